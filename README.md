@@ -1,0 +1,3 @@
+# Enough Light for Today
+
+A greenhouse panel for the terminal. So far it lists the beds in example/greenhouse.json.

@@ -1,0 +1,45 @@
+// Times of day. Iceland's clocks show UTC all year, so every day has the same 1,440 minutes.
+
+pub const minutes_in_day = 1440
+
+// One of the day's minutes. Minute 0 runs from 00:00 to 00:01.
+pub type Minute = Int where 0 <= it < minutes_in_day
+
+// The instant at which a minute starts, or the end of the day.
+pub type Time = Int where 0 <= it <= minutes_in_day
+
+// The minutes from `from` up to `to`. It runs through midnight if `to` is the earlier.
+pub data Span { from: Minute, to: Time } where from != to
+
+pub fn Span.covers(self, minute: Minute) -> Bool {
+  // It's covered if, going around the clock from the start, you reach it before the end.
+  spec length = if @from < @to { @to - @from } else { @to + minutes_in_day - @from }
+  claim result == ((minute - @from).floor_mod(minutes_in_day) < length)
+
+  if @from < @to { @from <= minute < @to } else { minute >= @from or minute < @to }
+}
+
+pub Span is Shown {
+  fn text(self) -> Text { "{time_text(@from)}-{time_text(@to)}" }
+}
+
+pub Span is FromText {
+  misfit = "must be two different times, such as 22:00-06:00"
+
+  fn read(text: Str) -> Span? {
+    (start, end) = text.cut('-')
+    from = try Minute.of(try read_time(start))
+    to = try read_time(try end)
+    if from == to { none } else { Span { from, to } }
+  }
+}
+
+pub fn time_text(at: Time) -> Text { "{(at / 60).zero_pad(2)}:{(at % 60).zero_pad(2)}" }
+
+fn read_time(text: Str) -> Time? {
+  (hours, some(minutes)) = text.cut(':') else return none
+  if hours.size != 2 or minutes.size != 2 { return none }
+  hour = Int(try hours.parse_digits(10))
+  minute = Int(try minutes.parse_digits(10))
+  if minute < 60 { Time.of(hour * 60 + minute) } else { none }
+}

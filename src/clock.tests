@@ -1,0 +1,15 @@
+test "a span that runs through midnight covers both ends of the day" {
+  night = Span { from: 22 * 60, to: 6 * 60 }
+  expect night.covers(each(22 * 60, 1439, 0, 6 * 60 - 1))
+  expect not night.covers(each(6 * 60, 22 * 60 - 1))
+}
+
+test "a span reads back from its text" (span: Span) { expect Span.read("{span}") == span }
+
+expect Span.read("22:00-06:30") == Span { from: 1320, to: 390 }
+expect Span.read("00:00-24:00") == Span { from: 0, to: 1440 }
+
+test "an empty or malformed span is refused" {
+  text = each("", "22:00", "06:00-06:00", "24:00-06:00", "22:60-06:00", "22:00-24:01", "6:00-7:00")
+  expect Span.read(text) is none
+}

@@ -1,0 +1,36 @@
+// Parses the example, with one piece of its text replaced.
+fn parse_with(original: Str, changed: Str) -> Greenhouse {
+  Greenhouse.parse(example_source.replace(original, changed))
+}
+
+test "a lamp's light and its spill are put in the order of the beds" {
+  middle = Greenhouse.example().lamps[1]
+  expect middle == Lamp { name: "Middle", watts: 600, over: 1, light: [30, 200, 40, 0] }
+}
+
+test "names have to be distinct, and have to exist" {
+  expect parse_with(`"name": "Basil"`, `"name": "Lettuce"`) fails Mistake.repeated_name("Lettuce")
+  expect parse_with(`"Low"`, `"West"`) fails Mistake.repeated_name("West")
+  expect parse_with(`"over": "Basil"`, `"over": "Mint"`) fails Mistake.unknown_bed("Mint")
+  expect parse_with(`"Basil": 45`, `"Mint": 45`) fails Mistake.unknown_bed("Mint")
+  expect parse_with(`"Basil": 45`, `"Tomatoes": 45`) fails Mistake.spills_on_own_bed("West")
+}
+
+test "a misspelled field, a missing price or a number out of range is refused" {
+  (original, changed) = each(
+    ("spill", "spil"),
+    (`, "dark": ["22:00-03:00"]`, ""),
+    ("22:00-03:00", "22-03"),
+    ("11.0, ", ""),
+    ("11.0", "-11.0"),
+    ("64.0", "91.0"),
+    (`"light": 300`, `"light": 5001`),
+  )
+  expect parse_with(original, changed) fails json.Error { .. }
+}
+
+test "a greenhouse needs a bed" {
+  prices = List.filled(24, "1").join(",")
+  source = `{"name":"","latitude":0,"longitude":0,"beds":[],"lamps":[],"prices":[` + prices + "]}"
+  expect Greenhouse.parse(source) fails Mistake.no_beds
+}

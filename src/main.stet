@@ -1,0 +1,42 @@
+// enough-light
+//
+// A greenhouse panel that totals each bed's light, and schedules the lamps for the rest.
+import cli
+import io
+import screen_io { ScreenIo }
+import terminal
+import extra/term_ui as ui
+import ./greenhouse { Greenhouse }
+import ./view
+
+// Shows the light that each bed has had today, and when its lamps are needed.
+data Options is cli.Cli {}
+
+// How long the program has to finish after a signal such as SIGTERM.
+const time_to_stop = 5s
+
+// Takes over the terminal, runs the view until it ends, and then puts the terminal back.
+fn run_on_screen(edit house: Greenhouse) -> ui.Ending {
+  (ending, received) = terminal.full_screen(time_to_stop, screen => with ScreenIo = screen.io() {
+    ui.run(edit house, (edit draft, edit provider) => with ui.View = edit provider {
+      view.show(draft)
+    })
+  })
+
+  // If a signal stopped the program, it exits by that signal once main has returned.
+  if received is some(signal) { Signals.exit_with_signal(signal) }
+  ending
+}
+
+fn main() -> u8 {
+  _ = cli.read<Options>("enough-light") catch e { return cli.report(e) }
+  var house = Greenhouse.example()
+  ending = run_on_screen(edit house) catch e {
+    return io.report(1, "enough-light: can't use the terminal: {e}")
+  }
+
+  match ending {
+    :quit => 0
+    :interrupted => 130  // as a shell reports Ctrl-C
+  }
+}
