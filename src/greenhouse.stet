@@ -1,6 +1,6 @@
 // The beds, the lamps and the price of electricity, and the file that describes them.
 import json { Json }
-import ./clock { Span }
+import ./clock { Minute, Span }
 
 // Brightness, in µmol of photons per m² per second. Full sun is about 2,000.
 pub type Light = Int where 0 <= it <= 5000
@@ -27,6 +27,8 @@ pub data Bed is Json {
   daylight_percent: Percent,
   dark: List<Span>,
 }
+
+pub fn Bed.is_dark(self, minute: Minute) -> Bool { @dark.any(span => span.covers(minute)) }
 
 pub data Lamp {
   name: Text,

@@ -1,0 +1,70 @@
+// The minutes in which a lamp may still burn today, and the order in which they're worth buying.
+import ./clock { Minute, Time, minutes_in_day }
+import ./greenhouse { Bed, Lamp, Price }
+
+// Whether the lamp would shine on any bed in that bed's dark hours.
+pub spec fn intrudes(lamp: Lamp, beds: [Bed], minute: Minute) -> Bool {
+  any bed in 0..min(beds.size, lamp.light.size) {
+    lamp.light[bed] > 0 and any span in beds[bed].dark { span.covers(minute) }
+  }
+}
+
+// The minutes from `now` on in which the lamp may burn, in order of time.
+pub fn open_minutes(lamp: Lamp, beds: [Bed], now: Time) -> List<Minute> {
+  require lamp.light.size == beds.size
+  claim every minute: Minute {
+    result.has(minute) == (minute >= now and not intrudes(lamp, beds, minute))
+  }
+
+  claim result.all_distinct(minute => minute)
+
+  var open = List<Minute>()
+  for minute in now..minutes_in_day {
+    invariant open.all_distinct(each_minute => each_minute)
+    invariant every earlier in open { earlier < minute }
+
+    if may_burn(lamp, beds, minute) { open.push(minute) }
+  }
+
+  open
+}
+
+fn may_burn(lamp: Lamp, beds: [Bed], minute: Minute) -> Bool {
+  require lamp.light.size == beds.size
+  claim result == not intrudes(lamp, beds, minute)
+
+  for at, bed in beds {
+    if lamp.light[at] > 0 and bed.is_dark(minute) { return false }
+  }
+
+  true
+}
+
+// Puts the cheapest minutes first. At the same price the latest come first, which gives the sky
+// time to do better than its forecast. But a lamp that's burning carries on while the price stays
+// the same, or it would blink at every small change in the forecast.
+pub fn by_preference(open: [Minute], prices: [Price; 24], burning_at: Minute?) -> List<Minute> {
+  claim is_permutation(result, open)
+  claim every later in 0..result.size {
+    every earlier in 0..later { prices[result[earlier] / 60] <= prices[result[later] / 60] }
+  }
+
+  run_end = if burning_at is some(last) { end_of_run(open, prices, last) } else { 0 }
+  open.sorted_by(
+    minute => (
+      prices[minute / 60].units,
+      if minute < run_end { minute } else { 2 * minutes_in_day - minute },
+    )
+  )
+}
+
+// Where a lamp that burned in the minute `last` would have to stop, or pay another price.
+fn end_of_run(open: [Minute], prices: [Price; 24], last: Minute) -> Time {
+  var end: Time = last + 1
+  for minute in open {
+    if minute != end or prices[minute / 60] != prices[last / 60] { break }
+    end = minute + 1
+  }
+
+  end
+}

@@ -1,0 +1,36 @@
+import ./greenhouse { Greenhouse }
+
+const flat: [Price; 24] = [10; 24]
+
+fn open_for(lamp: Size, now: Time) -> List<Minute> {
+  house = Greenhouse.example()
+  open_minutes(house.lamps[lamp], house.beds, now)
+}
+
+fn between(from: Minute, to: Time) -> List<Minute> { List.filled_by(to - from, i => from + i) }
+
+test "a lamp keeps the dark hours of its own bed, and of those that it spills on" {
+  // The tomatoes are dark from 22:00 to 03:00, the basil until 04:00 and the lettuce until 05:00.
+  expect open_for(0, 0) == between(4 * 60, 22 * 60)
+  expect open_for(1, 0) == between(5 * 60, 22 * 60)
+  expect open_for(2, 0) == between(5 * 60, 23 * 60)
+}
+
+test "minutes that have passed aren't open" {
+  expect open_for(0, 21 * 60 + 58) == [1318, 1319]
+  expect open_for(0, minutes_in_day).is_empty()
+}
+
+test "the cheapest minutes come first, and the latest of those" {
+  var prices = flat
+  prices[1] = 5
+  expect by_preference([0, 1, 60, 61, 120], prices, none) == [61, 60, 120, 1, 0]
+}
+
+test "a burning lamp carries on, but not across a gap or a change of price" {
+  expect by_preference([11, 12, 20, 21], flat, 10) == [11, 12, 21, 20]
+
+  var prices = flat
+  prices[0] = 5
+  expect by_preference([60, 61, 62], prices, 59) == [62, 61, 60]
+}
