@@ -1,0 +1,25 @@
+// A lamp's minutes of burning, and the light that they give.
+import ./clock { Minute }
+import ./greenhouse { Lamp, Light }
+
+// Doses are in µmol/m², so a minute gives 60 times the brightness.
+pub data Burn { lamp: Lamp, minutes: List<Minute> }
+
+pub fn Burn.dose_per_minute(self, bed: Size) -> Int {
+  claim result == 60 * light_on(@lamp, bed)
+
+  60 * @lamp.light[bed]
+}
+
+// What all of these lamps give one bed.
+pub fn dose(burns: [Burn], bed: Size) -> Int {
+  claim result == exact_dose(burns, bed)
+
+  burns.sum(burn => burn.dose_per_minute(bed) * burn.minutes.size)
+}
+
+pub spec fn light_on(lamp: Lamp, bed: Int) -> Int { lamp.light.get(bed) else 0 }
+
+pub spec fn exact_dose(burns: [Burn], bed: Int) -> Int {
+  burns.sum(burn => 60 * light_on(burn.lamp, bed) * burn.minutes.size)
+}
