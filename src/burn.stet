@@ -1,6 +1,6 @@
 // A lamp's minutes of burning, and the light that they give.
 import ./clock { Minute }
-import ./greenhouse { Lamp, Light }
+import ./greenhouse { Kronur, Lamp, Price }
 
 // Doses are in µmol/m², so a minute gives 60 times the brightness.
 pub data Burn { lamp: Lamp, minutes: List<Minute> }
@@ -16,6 +16,14 @@ pub fn dose(burns: [Burn], bed: Size) -> Int {
   claim result == exact_dose(burns, bed)
 
   burns.sum(burn => burn.dose_per_minute(bed) * burn.minutes.size)
+}
+
+// What the electricity for these lamps costs.
+pub fn cost(burns: [Burn], prices: [Price; 24]) -> Kronur {
+  // There are 60,000 watt-minutes in a kWh.
+  burns
+    .sum(burn => burn.minutes.sum(minute => prices[minute / 60] * burn.lamp.watts))
+    .div(60_000, :half_up)
 }
 
 pub spec fn light_on(lamp: Lamp, bed: Int) -> Int { lamp.light.get(bed) else 0 }

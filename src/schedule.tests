@@ -1,8 +1,10 @@
+import random
+import ./burn { cost }
 import ./clock { Span }
 import ./samples { Sketch, bed, flat_prices, house_of, lamp }
 
 fn plan(house: Greenhouse, now: Time, needs: [Int]) -> List<Burn> {
-  cut_back(all_available(house, now, house.lamps.map(_ => false)), needs)
+  cut_back(all_available(house, now, house.lamps.map(_ => false)), needs, house.prices)
 }
 
 fn minutes_of(burns: [Burn]) -> List<Size> { burns.map(burn => burn.minutes.size) }
@@ -49,4 +51,64 @@ test "minute by minute, a plan keeps the dark and gives what it can" (sketch: Sk
   }
 
   for at, need in needs { expect given[at] >= min(need, possible[at]) }
+}
+
+test "a kilowatt for an hour costs that hour's price" {
+  burn = Burn { lamp: lamp("A", 1000, [1]), minutes: List.filled_by(60, i => 120 + i) }
+  expect cost([burn], Greenhouse.example().prices) == 8
+}
+
+test "one lamp that lights two beds is chosen over two thriftier ones, if it costs less" {
+  (watts, expected) = each((150, [60, 0, 0]), (250, [0, 60, 60]))
+  lamps = [lamp("Both", watts, [100, 100]), lamp("A", 100, [100, 0]), lamp("B", 100, [0, 100])]
+  house = house_of([bed("a", 0), bed("b", 0)], lamps)
+  expect minutes_of(plan(house, 0, [minutes_worth(60), minutes_worth(60)])) == expected
+}
+
+test "free electricity still buys no more than is needed" {
+  house = house_of([bed("a", 0)], [lamp("A", 100, [100])], [0; 24])
+  expect minutes_of(plan(house, 0, [minutes_worth(5)])) == [5]
+}
+
+// The cost of a lamp's cheapest minutes after `now`, for each number of them, in units that need no
+// rounding.
+fn costs_by_count(house: Greenhouse, at: Size, now: Time) -> List<Int> {
+  prices = List.filled_by(1440 - now, i => house.prices[(now + i) / 60].units).sorted()
+  List.filled_by(prices.size + 1, count => prices[..count].sum() * house.lamps[at].watts)
+}
+
+test "a plan is within a minute for each lamp of the cheapest that a full search finds" (
+  seed: u32,
+) {
+  var rng = random.new(seed), prices = flat_prices
+  for hour in [22, 23] { prices[hour] = greenhouse.Kronur.units(rng.below(3000)) }
+  lamps = List.filled_by(3, at => {
+    light = List.filled_by(3, on => greenhouse.Light(rng.below(if on == at { 300 } else { 100 })))
+    lamp("{at}", 1 + rng.below(999), light)
+  })
+
+  house = house_of([bed("a", 0), bed("b", 0), bed("c", 0)], lamps, prices)
+  now = 22 * 60 + 30
+  needs = List.filled_by(3, at => rng.below(1 + 90 * 60 * lamps.sum(lamp => Int(lamp.light[at]))))
+
+  // This tries every number of minutes for two lamps, and the fewest that will do for the third.
+  costs = List.filled_by(3, at => costs_by_count(house, at, now))
+  var cheapest = Int.max_value()
+  for first in 0..=90 {
+    var third = 91
+    for second in 0..=90 {
+      while third > 0 and is_enough(lamps, [first, second, third - 1], needs) { third -= 1 }
+      if third <= 90 {
+        cheapest = min(cheapest, costs[0][first] + costs[1][second] + costs[2][third])
+      }
+    }
+  }
+
+  chosen = minutes_of(plan(house, now, needs))
+  expect is_enough(lamps, chosen.map(count => Int(count)), needs)
+  expect [0, 1, 2].sum(at => costs[at][max(chosen[at] - 1, 0)]) <= cheapest
+}
+
+fn is_enough(lamps: [greenhouse.Lamp], minutes: [Int], needs: [Int]) -> Bool {
+  [0, 1, 2].all(on => [0, 1, 2].sum(at => 60 * lamps[at].light[on] * minutes[at]) >= needs[on])
 }
