@@ -40,14 +40,18 @@ fn may_burn(lamp: Lamp, beds: [Bed], minute: Minute) -> Bool {
   true
 }
 
+pub spec fn is_cheapest_first(minutes: [Minute], prices: [Price; 24]) -> Bool {
+  every later in 0..minutes.size {
+    every earlier in 0..later { prices[minutes[earlier] / 60] <= prices[minutes[later] / 60] }
+  }
+}
+
 // Puts the cheapest minutes first. At the same price the latest come first, which gives the sky
 // time to do better than its forecast. But a lamp that's burning carries on while the price stays
 // the same, or it would blink at every small change in the forecast.
 pub fn by_preference(open: [Minute], prices: [Price; 24], burning_at: Minute?) -> List<Minute> {
   claim is_permutation(result, open)
-  claim every later in 0..result.size {
-    every earlier in 0..later { prices[result[earlier] / 60] <= prices[result[later] / 60] }
-  }
+  claim is_cheapest_first(result, prices)
 
   run_end = if burning_at is some(last) { end_of_run(open, prices, last) } else { 0 }
   open.sorted_by(

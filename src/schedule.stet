@@ -5,13 +5,50 @@
 import ./burn { Burn, dose, exact_dose, light_on }
 import ./clock { Minute, Time, minutes_in_day }
 import ./greenhouse { Greenhouse, Price }
-import ./hours { by_preference, intrudes, open_minutes }
+import ./hours { by_preference, intrudes, is_cheapest_first, open_minutes }
 import ./packing
+
+// The lamp burns in each minute from `now` on that it may, once, and they're listed cheapest first.
+pub spec fn is_all_available(burn: Burn, house: Greenhouse, now: Int) -> Bool {
+  burn.minutes.all_distinct(minute => minute)
+    and is_cheapest_first(burn.minutes, house.prices)
+    and every minute: Minute {
+      burn.minutes.has(minute) == (minute >= now and not intrudes(burn.lamp, house.beds, minute))
+    }
+}
+
+// Each lamp has only the first of its available minutes.
+pub spec fn is_cut_from(burns: [Burn], available: [Burn]) -> Bool {
+  burns.size == available.size and every lamp in 0..burns.size {
+    burns[lamp].lamp == available[lamp].lamp
+      and burns[lamp].minutes.size <= available[lamp].minutes.size
+      and burns[lamp].minutes == available[lamp].minutes[..burns[lamp].minutes.size]
+  }
+}
+
+// Each bed gets what it needs, or else all that's available.
+pub spec fn gives_enough(burns: [Burn], available: [Burn], needs: [Int]) -> Bool {
+  every bed in 0..needs.size {
+    exact_dose(burns, bed) >= min(needs[bed], exact_dose(available, bed))
+  }
+}
+
+// The lamp is off, or else one minute less of it would leave a bed that it reaches short.
+pub spec fn wastes_nothing(burn: Burn, burns: [Burn], needs: [Int]) -> Bool {
+  burn.minutes.size == 0 or any bed in 0..needs.size {
+    light_on(burn.lamp, bed) > 0
+      and exact_dose(burns, bed) - 60 * light_on(burn.lamp, bed) < needs[bed]
+  }
+}
 
 // Every minute that each lamp could still burn, cheapest first. `is_burning` says which lamps were
 // on in the minute before `now`.
 pub fn all_available(house: Greenhouse, now: Time, is_burning: [Bool]) -> List<Burn> {
   require is_burning.size == house.lamps.size
+  claim result.size == house.lamps.size
+  claim every at in 0..result.size {
+    result[at].lamp == house.lamps[at] and is_all_available(result[at], house, now)
+  }
 
   var burns = List<Burn>()
   for at, lamp in house.lamps {
@@ -25,23 +62,52 @@ pub fn all_available(house: Greenhouse, now: Time, is_burning: [Bool]) -> List<B
 
 // Keeps just enough of `available` to give each bed the dose in `needs`, at little cost.
 pub fn cut_back(available: [Burn], needs: [Int], prices: [Price; 24]) -> List<Burn> {
+  claim is_cut_from(result, available)
+  claim gives_enough(result, available, needs)
+  claim every lamp in 0..result.size { wastes_nothing(result[lamp], result, needs) }
+
   var burns = copy available
   for lamp, proposed in propose_cuts(available, needs, prices) {
+    invariant is_cut_from(burns, available) and gives_enough(burns, available, needs)
+
     cut(edit burns, lamp, min(proposed, spare_minutes(burns, lamp, needs)))
   }
 
   // The proposal was rounded down, and saw no gain in cutting minutes that are free.
-  for lamp in 0..burns.size { cut(edit burns, lamp, spare_minutes(burns, lamp, needs)) }
+  for lamp in 0..burns.size {
+    invariant is_cut_from(burns, available) and gives_enough(burns, available, needs)
+    invariant every done in 0..lamp { wastes_nothing(burns[done], burns, needs) }
+
+    cut(edit burns, lamp, spare_minutes(burns, lamp, needs))
+  }
+
   burns
 }
 
 // Takes away a lamp's dearest minutes.
 fn cut(edit burns: [Burn], lamp: Size, minutes: Size) {
+  require lamp < burns.size and minutes <= burns[lamp].minutes.size
+  claim every bed: Int {
+    exact_dose(burns, bed)
+      == exact_dose(old burns, bed) - 60 * light_on(burns[lamp].lamp, bed) * minutes
+  }
+
   burns[lamp].minutes.truncate(burns[lamp].minutes.size - minutes)
 }
 
 // How many of this lamp's minutes every bed could do without.
 fn spare_minutes(burns: [Burn], lamp: Size, needs: [Int]) -> Size {
+  require lamp < burns.size
+  claim result <= burns[lamp].minutes.size
+  claim every bed in 0..needs.size {
+    60 * light_on(burns[lamp].lamp, bed) * result <= max(exact_dose(burns, bed) - needs[bed], 0)
+  }
+
+  claim result == burns[lamp].minutes.size or any bed in 0..needs.size {
+    light_on(burns[lamp].lamp, bed) > 0
+      and 60 * light_on(burns[lamp].lamp, bed) * (result + 1) > exact_dose(burns, bed) - needs[bed]
+  }
+
   var spare = burns[lamp].minutes.size
   for bed, need in needs {
     step = burns[lamp].dose_per_minute(bed)
