@@ -1,4 +1,5 @@
 // Times of day. Iceland's clocks show UTC all year, so every day has the same 1,440 minutes.
+import time
 
 pub const minutes_in_day = 1440
 
@@ -7,6 +8,11 @@ pub type Minute = Int where 0 <= it < minutes_in_day
 
 // The instant at which a minute starts, or the end of the day.
 pub type Time = Int where 0 <= it <= minutes_in_day
+
+pub fn minute_of(moment: Moment) -> Minute {
+  shown = time.time_of_day(moment)
+  shown.hour * 60 + shown.minute
+}
 
 // The minutes from `from` up to `to`. It runs through midnight if `to` is the earlier.
 pub data Span { from: Minute, to: Time } where from != to

@@ -1,6 +1,11 @@
 // Small greenhouses for tests.
+import time
 import ./clock { Span }
 import ./greenhouse { Bed, Greenhouse, Lamp, Light, Moles, Price, Watts }
+
+pub const midwinter = time.Date { year: 2026, month: 12, day: 21 }
+
+pub fn at(date: time.Date, minute: Int) -> Moment { date.start_of_day() + 1m * minute }
 
 pub const flat_prices: [Price; 24] = [10; 24]
 
@@ -27,13 +32,17 @@ pub data BedSketch { tenths_of_mole: u8, dark: Span? }
 pub data LampSketch { watts: u8, light: [u8; 3] }
 
 pub fn Sketch.house(self) -> Greenhouse {
-  beds = List.filled_by(3, at => {
-    target = Moles.units(Int(@beds[at].tenths_of_mole))
-    bed("bed {at}", target, if @beds[at].dark is some(span) { [span] } else { [] })
+  beds = List.filled_by(3, index => {
+    target = Moles.units(Int(@beds[index].tenths_of_mole))
+    bed("bed {index}", target, if @beds[index].dark is some(span) { [span] } else { [] })
   })
 
-  lamps = List.filled_by(3, at => {
-    lamp("lamp {at}", 1 + Int(@lamps[at].watts), @lamps[at].light.map(light => Light(light)))
+  lamps = List.filled_by(3, index => {
+    lamp(
+      "lamp {index}",
+      1 + Int(@lamps[index].watts),
+      @lamps[index].light.map(light => Light(light)),
+    )
   })
 
   var prices = flat_prices

@@ -1,0 +1,56 @@
+// What has happened so far today: how far the day has gone, what the sensor read, and which lamps
+// burned.
+import time
+import ./burn { Burn }
+import ./clock { Minute, Time }
+import ./greenhouse { Greenhouse }
+import ./sensor { Reading, Readings }
+import ./sky { ClearSky }
+
+pub type Day {
+  pub readonly date: time.Date,
+  pub readonly clear: ClearSky,
+  // The minutes before this have been received, and the rest are still to come. It never goes back.
+  pub readonly now: Time,
+  pub readonly readings: Readings,
+  // There's one of these for each lamp.
+  pub readonly burned: List<Burn>,
+}
+  // Lamp light counts as received only once its minute is over, and only once.
+  claim every burn in @burned {
+    burn.minutes.all_distinct(minute => minute) and every minute in burn.minutes { minute < @now }
+  }
+
+pub fn Day.new(house: Greenhouse, date: time.Date, now: Time) -> Day {
+  Day {
+    date,
+    clear: sky.clear_sky(date, house.latitude, house.longitude),
+    now,
+    readings: Readings.new(),
+    burned: house.lamps.map(lamp => Burn { lamp, minutes: [] }),
+  }
+}
+
+pub fn Day.pass_to(edit self, now: Time) {
+  claim @now == max(old @now, now)
+
+  @now = max(@now, now)
+}
+
+// A reading from another day is left out.
+pub fn Day.add_reading(edit self, reading: Reading) {
+  if time.date(reading.at) == @date { @readings.add(clock.minute_of(reading.at), reading.light) }
+}
+
+// Records that a lamp burned in this minute, which is therefore over.
+pub fn Day.add_burn(edit self, lamp: Size, minute: Minute) {
+  claim @now >= old @now and @burned[lamp].minutes.has(minute)
+
+  @pass_to(minute + 1)
+  _ = @burned[lamp].minutes.push_unique(minute)
+}
+
+// Which lamps burned in the minute that has just ended.
+pub fn Day.just_burned(self) -> List<Bool> {
+  @burned.map(burn => burn.minutes.any(minute => minute + 1 == @now))
+}

@@ -1,0 +1,101 @@
+// Puts the day so far together with the forecast, to give a schedule and each bed's dose.
+import ./burn { Burn, dose, exact_dose, light_on }
+import ./clock { minutes_in_day }
+import ./day { Day }
+import ./greenhouse { Bed, Greenhouse }
+import ./hours { intrudes }
+import ./schedule
+import ./sky { Daylight }
+
+pub const micromoles_in_tenth = 100_000
+
+// One bed's light for the whole day, in µmol/m².
+pub data Dose {
+  target: Int,
+  // These two have been received.
+  daylight: Int,
+  lamplight: Int,
+  // These two are still to come.
+  forecast: Int,
+  planned: Int,
+}
+
+pub fn Dose.received(self) -> Int { @daylight + @lamplight }
+pub fn Dose.expected(self) -> Int { @received() + @forecast + @planned }
+pub fn Dose.shortfall(self) -> Int { max(@target - @expected(), 0) }
+
+// `schedule` has an entry for each lamp, and `doses` one for each bed.
+pub data Outlook { daylight: Daylight, schedule: List<Burn>, doses: List<Dose> }
+
+pub fn Outlook.of(house: Greenhouse, day: Day) -> Outlook {
+  claim result.schedule.size == house.lamps.size and result.doses.size == house.beds.size
+
+  // No lamp is scheduled in the dark hours of a bed that it reaches, in the past, or twice over.
+  claim every lamp, burn in result.schedule {
+    burn.lamp == house.lamps[lamp]
+      and burn.minutes.all_distinct(minute => minute)
+      and every minute in burn.minutes {
+        minute >= day.now and not intrudes(burn.lamp, house.beds, minute)
+      }
+  }
+
+  // The measurements stop at the present, where the forecast starts. Each part of a dose comes from
+  // its own side of that line.
+  claim result.daylight.measured == day.readings.until(day.now)
+  claim result.daylight.forecast.size == minutes_in_day - day.now
+  claim every bed, given in result.doses {
+    share = house.beds[bed].daylight_percent
+    given.target == house.beds[bed].target.units * 100_000
+      and given.daylight
+        == 60 * result.daylight.measured.sum(light => Int(light else 0)) * share / 100
+      and given.forecast == 60 * result.daylight.forecast.sum(light => Int(light)) * share / 100
+      and given.lamplight == exact_dose(day.burned, bed)
+      and given.planned == exact_dose(result.schedule, bed)
+  }
+
+  // A bed falls short only if the lamps can't give it any more.
+  claim every bed, given in result.doses {
+    given.expected() >= given.target
+      or given.planned >= exact_dose(schedule.all_available(house, day.now, day.just_burned()), bed)
+  }
+
+  // Each lamp that's scheduled reaches a bed that would be short with a minute less of it.
+  claim every burn in result.schedule {
+    burn.minutes.size == 0 or any bed, given in result.doses {
+      light_on(burn.lamp, bed) > 0
+        and given.expected() - 60 * light_on(burn.lamp, bed) < given.target
+    }
+  }
+
+  // No lamp passes over a minute that's cheaper than one in which it burns.
+  claim every burn in result.schedule {
+    every used in burn.minutes {
+      every other: clock.Minute {
+        if other >= day.now and house.prices[other / 60] < house.prices[used / 60] {
+          burn.minutes.has(other) or intrudes(burn.lamp, house.beds, other)
+        }
+      }
+    }
+  }
+
+  daylight = Daylight.estimate(day.clear, day.readings.until(day.now))
+
+  // A bed gets no credit for minutes in which the sensor was silent.
+  measured = daylight.measured.sum(light => Int(light else 0))
+  forecast = daylight.forecast.sum(light => Int(light))
+  unlit = List.filled_by(house.beds.size, bed => Dose {
+    target: house.beds[bed].target.units * micromoles_in_tenth,
+    daylight: daylight_dose(house.beds[bed], measured),
+    lamplight: dose(day.burned, bed),
+    forecast: daylight_dose(house.beds[bed], forecast),
+    planned: 0,
+  })
+
+  available = schedule.all_available(house, day.now, day.just_burned())
+  burns = schedule.cut_back(available, unlit.map(bed => bed.shortfall()), house.prices)
+  doses = List.filled_by(unlit.size, bed => Dose { ..unlit[bed], planned: dose(burns, bed) })
+  Outlook { daylight, schedule: burns, doses }
+}
+
+// `light` is the sum of the sensor's brightness over some minutes.
+fn daylight_dose(bed: Bed, light: Int) -> Int { 60 * light * bed.daylight_percent / 100 }

@@ -1,0 +1,45 @@
+import time
+import ./clock { Span, Time }
+import ./samples { at, bed, house_of, lamp, midwinter }
+import ./sensor { Reading }
+
+// The lamp gives 0.36 mol/m² an hour, and may burn until 18:00.
+fn one_bed(target: greenhouse.Moles) -> Greenhouse {
+  shaded = Bed { ..bed("a", target, [Span { from: 18 * 60, to: 1440 }]), daylight_percent: 50 }
+  house_of([shaded], [lamp("A", 100, [100])])
+}
+
+test "a bed has received its share of the readings, and the lamp minutes that are over" {
+  house = one_bed(5)
+  var day = Day.new(house, midwinter, 12 * 60 + 10)
+  day.add_reading(Reading { at: at(midwinter, 12 * 60), light: 40 })
+  day.add_reading(Reading { at: at(midwinter, 12 * 60 + 5) - 24h, light: 999 })
+  for minute in [60, 61, 61] { day.add_burn(0, minute) }
+
+  only = Outlook.of(house, day).doses[0]
+  expect only.daylight == 10 * 60 * 20 and only.lamplight == 2 * 60 * 100
+}
+
+test "the lamp makes up what the sky won't supply, to the minute" {
+  house = one_bed(5)
+  only = Outlook.of(house, Day.new(house, midwinter, 0)).doses[0]
+  expect only.forecast > 0 and 5_000_000 <= only.expected() < 5_000_000 + 60 * 100
+}
+
+test "in June the sky is enough" {
+  house = one_bed(5)
+  june = time.Date.of(2027, 6, 21) else panic("that's a date")
+  expect Outlook.of(house, Day.new(house, june, 0)).schedule[0].minutes.is_empty()
+}
+
+test "a target out of reach has a shortfall from the start of the day" {
+  house = one_bed(10)
+  only = Outlook.of(house, Day.new(house, midwinter, 0)).doses[0]
+  expect only.planned == 18 * 360_000 and only.shortfall() == 10_000_000 - 6_480_000 - only.forecast
+}
+
+test "at the end of the day nothing is still to come" {
+  house = one_bed(10)
+  only = Outlook.of(house, Day.new(house, midwinter, 1440)).doses[0]
+  expect only == Dose { target: 10_000_000, daylight: 0, lamplight: 0, forecast: 0, planned: 0 }
+}
