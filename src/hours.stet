@@ -2,6 +2,8 @@
 import ./clock { Minute, Time, minutes_in_day }
 import ./greenhouse { Bed, Lamp, Price }
 
+const minutes_in_reserve = 180
+
 // Whether the lamp would shine on any bed in that bed's dark hours.
 pub spec fn intrudes(lamp: Lamp, beds: [Bed], minute: Minute) -> Bool {
   any bed in 0..min(beds.size, lamp.light.size) {
@@ -46,20 +48,26 @@ pub spec fn is_cheapest_first(minutes: [Minute], prices: [Price; 24]) -> Bool {
   }
 }
 
-// Puts the cheapest minutes first. At the same price the latest come first, which gives the sky
-// time to do better than its forecast. But a lamp that's burning carries on while the price stays
-// the same, or it would blink at every small change in the forecast.
+// Puts the cheapest minutes first. Among those at one price:
+// 1. A lamp that's burning carries on, or it would blink at every small change in the forecast.
+// 2. Then the latest come first, which gives the sky time to do better than its forecast.
+// 3. The lamp's last hours come last, so that there's time to catch up if the sky does worse.
 pub fn by_preference(open: [Minute], prices: [Price; 24], burning_at: Minute?) -> List<Minute> {
   claim is_permutation(result, open)
   claim is_cheapest_first(result, prices)
 
   run_end = if burning_at is some(last) { end_of_run(open, prices, last) } else { 0 }
-  open.sorted_by(
-    minute => (
-      prices[minute / 60].units,
-      if minute < run_end { minute } else { 2 * minutes_in_day - minute },
-    )
-  )
+  reserve = open.last_items(minutes_in_reserve).first() else 0
+  open.sorted_by(minute => {
+    price = prices[minute / 60].units
+    if minute < run_end {
+      (price, 1, Int(minute))
+    } else if minute < reserve {
+      (price, 2, -minute)
+    } else {
+      (price, 3, Int(minute))
+    }
+  })
 }
 
 // Where a lamp that burned in the minute `last` would have to stop, or pay another price.

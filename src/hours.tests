@@ -21,16 +21,18 @@ test "minutes that have passed aren't open" {
   expect open_for(0, minutes_in_day).is_empty()
 }
 
-test "the cheapest minutes come first, and the latest of those" {
+const evening = between(21 * 60, 1440)
+
+test "the cheapest minutes come first, and the latest of those, apart from the last three hours" {
   var prices = flat
   prices[1] = 5
-  expect by_preference([0, 1, 60, 61, 120], prices, none) == [61, 60, 120, 1, 0]
+  expect by_preference([0, 1, 60, 61, 120] + evening, prices, none) == [61, 60, 120, 1, 0] + evening
 }
 
 test "a burning lamp carries on, but not across a gap or a change of price" {
-  expect by_preference([11, 12, 20, 21], flat, 10) == [11, 12, 21, 20]
+  expect by_preference([11, 12, 20, 21] + evening, flat, 10) == [11, 12, 21, 20] + evening
 
   var prices = flat
   prices[0] = 5
-  expect by_preference([60, 61, 62], prices, 59) == [62, 61, 60]
+  expect by_preference([60, 61, 62] + evening, prices, 59) == [62, 61, 60] + evening
 }
