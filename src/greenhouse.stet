@@ -7,7 +7,8 @@ pub type Light = Int where 0 <= it <= 5000
 
 // A day's light, in mol/m². The whole day at the greatest `Light` comes to 432.
 pub type Moles = Decimal(1)
-pub type Target = Moles where 0 <= it <= 432
+pub type Target = Moles where 0 <= it <= max_target
+pub const max_target: Moles = 432
 
 pub type Kronur = Decimal(2)
 

@@ -1,0 +1,83 @@
+import ./clock { Span, Time }
+import ./greenhouse { Light }
+import ./samples { Sketch, at, bed, house_of, lamp, midwinter }
+
+const march = time.Date { year: 2027, month: 3, day: 1 }
+
+// The lamp gives 0.36 mol/m² an hour, and may burn until 20:00.
+fn one_bed(target: Moles) -> Greenhouse {
+  house_of([bed("a", target, [Span { from: 20 * 60, to: 1440 }])], [lamp("A", 100, [100])])
+}
+
+// Lets time pass a minute at a time, with this percentage of a clear sky at the sensor.
+fn Panel.run_until(edit self, end: Time, percent: Int) {
+  date = @day.date
+  for minute in @day.now..end {
+    light = Light(@day.clear[minute] * percent / 100)
+    @add_readings([Reading { at: at(date, minute), light }])
+    @move_to(at(date, minute + 1))
+  }
+}
+
+test "following the schedule meets the target, and the next day starts from nothing" {
+  var panel = Panel.new(one_bed(5), at(midwinter, 0))
+  panel.run_until(1440, each(20, 100))
+  ended = (panel.yesterday else panic("a day has ended"))[0]
+  expect 5_000_000 <= ended.received() < 5_000_000 + 60 * 100
+  expect panel.day.now == 0 and panel.outlook.doses[0].received() == 0
+}
+
+test "a bright morning puts the lamp off, and a dull one reveals a shortfall well before dusk" {
+  var bright = Panel.new(one_bed(9), at(march, 0))
+  expect bright.outlook.doses[0].shortfall() == 0
+  expect not bright.outlook.schedule[0].minutes.is_empty()
+
+  var dull = copy bright
+  bright.run_until(12 * 60, 100)
+  expect bright.outlook.schedule[0].minutes.is_empty()
+  dull.run_until(11 * 60, 10)
+  expect dull.outlook.doses[0].shortfall() > 0
+}
+
+test "a late reading changes the outlook at once" {
+  var panel = Panel.new(one_bed(9), at(march, 12 * 60))
+  panel.add_readings([Reading { at: at(march, 11 * 60), light: 200 }])
+  expect panel.outlook.doses[0].daylight == 15 * 60 * 200
+}
+
+test "lamps get no credit for time that the panel slept through" {
+  var panel = Panel.new(one_bed(50), at(midwinter, 0))
+  panel.move_to(at(midwinter, 300))
+  expect panel.day.burned[0].minutes == [0]
+}
+
+test "a clock that's set back doesn't turn received light into forecast" {
+  var panel = Panel.new(one_bed(50), at(march, 12 * 60))
+  panel.run_until(13 * 60, 50)
+  before = copy panel.outlook
+  panel.move_to(at(march, 12 * 60))
+  expect panel.outlook == before
+}
+
+test "a jump to another date starts that day, with no yesterday" {
+  var panel = Panel.new(one_bed(5), at(midwinter, 600))
+  panel.move_to(at(midwinter, 600) + 24h * each(-1, 2, 36_500))
+  expect panel.day.date != midwinter and panel.day.now == 600 and panel.yesterday is none
+}
+
+test "a target can be raised out of reach, and lowered no further than zero" {
+  var panel = Panel.new(one_bed(5), at(midwinter, 0))
+  panel.adjust_target(0, 5)
+  expect panel.outlook.doses[0].shortfall() > 0
+  panel.adjust_target(0, -11)
+  expect panel.house.beds[0].target == 0 and panel.outlook.schedule[0].minutes.is_empty()
+}
+
+test "after dark, the shortfall that is shown is the one that the day ends with" (sketch: Sketch) {
+  var panel = Panel.new(sketch.house(), at(midwinter, 23 * 60 + 30))
+  expected = copy panel.outlook.doses
+  panel.run_until(1440, 50)
+  for index, ended in panel.yesterday else panic("a day has ended") {
+    expect ended.shortfall() == expected[index].shortfall()
+  }
+}
