@@ -91,8 +91,8 @@ pub fn Outlook.of(house: Greenhouse, day: Day) -> Outlook {
     planned: 0,
   })
 
-  available = schedule.all_available(house, day.now, day.just_burned())
-  burns = schedule.cut_back(available, unlit.map(bed => bed.shortfall()), house.prices)
+  var burns = schedule.all_available(house, day.now, day.just_burned())
+  schedule.cut_back(edit burns, unlit.map(bed => bed.shortfall()), house.prices)
   doses = List.filled_by(unlit.size, bed => Dose { ..unlit[bed], planned: dose(burns, bed) })
   Outlook { daylight, schedule: burns, doses }
 }

@@ -60,28 +60,26 @@ pub fn all_available(house: Greenhouse, now: Time, is_burning: [Bool]) -> List<B
   burns
 }
 
-// Keeps just enough of `available` to give each bed the dose in `needs`, at little cost.
-pub fn cut_back(available: [Burn], needs: [Int], prices: [Price; 24]) -> List<Burn> {
-  claim is_cut_from(result, available)
-  claim gives_enough(result, available, needs)
-  claim every lamp in 0..result.size { wastes_nothing(result[lamp], result, needs) }
+// Keeps just enough of `burns` to give each bed the dose in `needs`, at little cost.
+pub fn cut_back(edit burns: [Burn], needs: [Int], prices: [Price; 24]) {
+  claim is_cut_from(burns, old burns)
+  claim gives_enough(burns, old burns, needs)
+  claim every lamp in 0..burns.size { wastes_nothing(burns[lamp], burns, needs) }
 
-  var burns = copy available
-  for lamp, proposed in propose_cuts(available, needs, prices) {
-    invariant is_cut_from(burns, available) and gives_enough(burns, available, needs)
+  proposal = propose_cuts(burns, needs, prices)
+  for lamp, proposed in proposal {
+    invariant is_cut_from(burns, old burns) and gives_enough(burns, old burns, needs)
 
     cut(edit burns, lamp, min(proposed, spare_minutes(burns, lamp, needs)))
   }
 
   // The proposal was rounded down, and saw no gain in cutting minutes that are free.
   for lamp in 0..burns.size {
-    invariant is_cut_from(burns, available) and gives_enough(burns, available, needs)
+    invariant is_cut_from(burns, old burns) and gives_enough(burns, old burns, needs)
     invariant every done in 0..lamp { wastes_nothing(burns[done], burns, needs) }
 
     cut(edit burns, lamp, spare_minutes(burns, lamp, needs))
   }
-
-  burns
 }
 
 // Takes away a lamp's dearest minutes.

@@ -4,7 +4,9 @@ import ./clock { Span }
 import ./samples { Sketch, bed, flat_prices, house_of, lamp }
 
 fn plan(house: Greenhouse, now: Time, needs: [Int]) -> List<Burn> {
-  cut_back(all_available(house, now, house.lamps.map(_ => false)), needs, house.prices)
+  var burns = all_available(house, now, house.lamps.map(_ => false))
+  cut_back(edit burns, needs, house.prices)
+  burns
 }
 
 fn minutes_of(burns: [Burn]) -> List<Size> { burns.map(burn => burn.minutes.size) }
