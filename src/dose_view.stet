@@ -1,0 +1,109 @@
+// Shows each bed's dose, and which beds will fall short.
+import extra/term_ui as ui
+import extra/tui { Run }
+import ./greenhouse { Moles }
+import ./outlook { Dose, micromoles_in_tenth }
+import ./panel { Panel }
+import ./styles { alarm, good, lamp, muted, run, sun }
+
+// The columns that the numbers after a bar take.
+pub const numbers_width = 26
+
+pub fn moles(dose: Int) -> Moles { Moles.units(dose / micromoles_in_tenth) }
+
+// A shortfall is rounded up, so that a small one can't be shown as nothing.
+fn shown_shortfall(dose: Dose) -> Moles {
+  claim 0 <= result.units * 100_000 - max(dose.target - dose.expected(), 0) < 100_000
+
+  Moles.units(dose.shortfall().ceil_div(micromoles_in_tenth))
+}
+
+// The beds that will fall short and by how much, the worst first.
+fn shortfalls(doses: [Dose]) -> List<(Size, Moles)> {
+  claim every bed, dose in doses {
+    (dose.expected() < dose.target) == result.has((bed, shown_shortfall(dose)))
+  }
+
+  var short = List<(Size, Moles)>()
+  for bed, dose in doses {
+    if dose.shortfall() > 0 { short.push((bed, shown_shortfall(dose))) }
+  }
+
+  short.sort_by(((_, amount)) => -amount.units)
+  short
+}
+
+// This stays in sight whichever beds or page the rest of the screen shows.
+pub fn warning(panel: Panel) {
+  short = shortfalls(panel.outlook.doses)
+  if short.is_empty() {
+    return ui.label("Every bed will reach its target.", style: good)
+  }
+
+  named = short.map(((bed, amount)) => "{panel.house.beds[bed].name} by {amount}").join(", ")
+  ui.column(height: :at_most(2), () => {
+    ui.text("▲ {short.size.with_noun("bed", "beds")} will fall short: {named} mol/m²", style: alarm)
+  })
+}
+
+// The bar is as long as the target, unless the bed will get more than that.
+pub fn bar(dose: Dose, width: Size) -> List<Run> {
+  whole = max(max(dose.target, dose.expected()), 1)
+  parts = [
+    (dose.daylight, "█", sun),
+    (dose.lamplight, "▓", lamp),
+    (dose.forecast, "░", sun),
+    (dose.planned, "▒", lamp),
+  ]
+
+  // The light is rounded down, so any shortfall has at least one cell.
+  var runs = List<Run>(), total = 0, filled = 0
+  for (amount, mark, style) in parts {
+    total += amount
+    cells = total * width / whole - filled
+    runs.push(run(mark.repeat(cells), style))
+    filled += cells
+  }
+
+  runs + [run((if dose.shortfall() > 0 { "×" } else { " " }).repeat(width - filled), alarm)]
+}
+
+pub fn numbers(dose: Dose) -> List<Run> {
+  verdict = if dose.shortfall() > 0 {
+    run("short {shown_shortfall(dose)}", alarm)
+  } else if dose.received() >= dose.target {
+    run("enough", good)
+  } else {
+    run("on course", muted)
+  }
+
+  [
+    run(
+      "{moles(dose.received()).text().pad_start(5)} of {moles(dose.target).text().pad_start(4)}  "
+    ),
+    verdict,
+  ]
+}
+
+// The parts of one bed's dose, which are also the key to the bars.
+pub fn details(panel: Panel, bed: Size) {
+  dose = panel.outlook.doses[bed]
+  ui.styled_text(
+    runs: [
+      run("█ ", sun),
+      run("daylight {moles(dose.daylight)}  "),
+      run("▓ ", lamp),
+      run("lamps {moles(dose.lamplight)}  "),
+      run("░ ", sun),
+      run("forecast {moles(dose.forecast)}  "),
+      run("▒ ", lamp),
+      run("planned {moles(dose.planned)}  "),
+      if panel.yesterday is some(doses) { yesterday(doses[bed]) } else { run("mol/m²", muted) },
+    ],
+    wraps: false,
+  )
+}
+
+fn yesterday(dose: Dose) -> Run {
+  run("yesterday {moles(dose.received())}", if dose.shortfall() > 0 { alarm } else { muted })
+}
