@@ -25,6 +25,20 @@ pub fn Span.covers(self, minute: Minute) -> Bool {
   if @from < @to { @from <= minute < @to } else { minute >= @from or minute < @to }
 }
 
+// Joins minutes, in any order, into the fewest spans that don't run through midnight.
+pub fn spans_of(minutes: [Minute]) -> List<Span> {
+  var spans = List<Span>()
+  for minute in minutes.sorted() {
+    if edit spans.last() is some(last) and last.to >= minute {
+      last.to = minute + 1
+    } else {
+      spans.push(Span { from: minute, to: minute + 1 })
+    }
+  }
+
+  spans
+}
+
 pub Span is Shown {
   fn text(self) -> Text { "{time_text(@from)}-{time_text(@to)}" }
 }

@@ -13,3 +13,13 @@ test "an empty or malformed span is refused" {
   text = each("", "22:00", "06:00-06:00", "24:00-06:00", "22:60-06:00", "22:00-24:01", "6:00-7:00")
   expect Span.read(text) is none
 }
+
+expect spans_of([1439, 1, 0, 1, 3]).map(span => "{span}").join(" ")
+  == "00:00-00:02 00:03-00:04 23:59-24:00"
+
+test "spans cover just the minutes that they were made from" (minutes: List<Minute>) {
+  spans = spans_of(minutes)
+  for minute in 0..minutes_in_day {
+    expect spans.any(span => span.covers(minute)) == minutes.has(minute)
+  }
+}

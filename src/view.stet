@@ -3,6 +3,7 @@ import time
 import extra/term_ui as ui
 import extra/tui { Run }
 import ./clock { time_text }
+import ./countdown_view
 import ./dose_view
 import ./greenhouse { Moles }
 import ./panel { Panel }
@@ -19,6 +20,7 @@ pub fn show(edit panel: Panel, edit cursor: Cursor, now: Moment, status: Run) {
   ui.column(padding: (1, 0), () => {
     heading(panel, now)
     ui.label(status.text, style: status.style)
+    countdown_view.show(panel, now)
     dose_view.warning(panel)
     ui.with_size((columns, rows) => beds_page(panel, cursor.bed, columns, rows))
     ui.label("↑↓ bed  +/- target  q quit", style: muted)

@@ -1,5 +1,5 @@
 import ./greenhouse { Greenhouse }
-import ./samples { at, bed, house_of, midwinter }
+import ./samples { at, bed, house_of, lamp, midwinter }
 
 const down = "\x1b[B"
 const up = "\x1b[A"
@@ -36,6 +36,25 @@ test "a bed that's scrolled out of sight is still named, and can be reached" {
   expect screen(house, 1200).contains("Bed 39 by 2.0")
     and not screen(house, 1200).contains("short 2.0")
   expect screen(house, 1200, down.repeat(39)).contains("short 2.0")
+}
+
+// The lamp has to burn for an hour, and electricity is cheapest from 22:00 to 23:00.
+fn one_hour_of_lamp() -> Greenhouse {
+  var prices = samples.flat_prices
+  prices[22] = 5
+  house_of([bed("Mint", 0.6)], [lamp("North", 1000, [167])], prices)
+}
+
+test "the countdown runs to when a lamp is needed, and then to when it goes off" {
+  before = screen(one_hour_of_lamp(), 20 * 60 + 15)
+  expect before.contains("╺┓  ▄ ╻ ╻ ┏━╸ ▄ ┏━┓ ┏━┓")
+  expect before.contains("until lamp North is needed, at 22:00") and before.contains("5 kr to come")
+  expect screen(one_hour_of_lamp(), 22 * 60).contains("until the last lamp goes off, at 23:00")
+}
+
+test "with no lamp to come, the headline says whether that's enough" {
+  expect screen(one_hour_of_lamp(), 20 * 60, "--").contains("Enough light for today")
+  expect screen(house_of([bed("Mint", 1)], []), 20 * 60).contains("The lamps can do no more today")
 }
 
 test "a screen of any size can be drawn" (columns: u8, rows: u8, minute: clock.Minute) {

@@ -1,0 +1,35 @@
+// Works out what the lamps do next.
+import time
+import ./burn { Burn }
+import ./clock { Minute, Span }
+
+// One unbroken stretch of a lamp's burning.
+pub data Stint { lamp: Text, span: Span }
+
+// The stints of all these lamps, in the order in which they start.
+pub fn stints(burns: [Burn]) -> List<Stint> {
+  var all = List<Stint>()
+  for burn in burns {
+    for span in clock.spans_of(burn.minutes) { all.push(Stint { lamp: burn.lamp.name, span }) }
+  }
+
+  all.sort_by(stint => stint.span.from)
+  all
+}
+
+// The next stint to start after this minute.
+pub fn next_to_start(stints: [Stint], now: Minute) -> Stint? {
+  stints.filter(stint => stint.span.from > now).min_by(stint => stint.span.from)
+}
+
+// Of the stints that are under way in this minute, the one that ends last.
+pub fn last_to_end(stints: [Stint], now: Minute) -> Stint? {
+  stints.filter(stint => stint.span.covers(now)).max_by(stint => stint.span.to)
+}
+
+// The time from `now` until a time of that day, such as 2:05:09. It's rounded up to the second.
+pub fn time_left(now: Moment, until: clock.Time) -> Text {
+  left = time.date(now).start_of_day() + 1m * until - now
+  seconds = left.micros().ceil_div(1_000_000)
+  "{seconds / 3600}:{(seconds / 60 % 60).zero_pad(2)}:{(seconds % 60).zero_pad(2)}"
+}

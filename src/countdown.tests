@@ -1,0 +1,24 @@
+import ./samples { at, lamp, midwinter }
+
+fn two_lamps() -> List<Stint> {
+  stints([
+    Burn { lamp: lamp("A", 1, [1]), minutes: [31, 10, 11, 30] },
+    Burn { lamp: lamp("B", 1, [1]), minutes: [11, 12, 13] },
+  ])
+}
+
+test "the next lamp to start may be any of them" {
+  expect next_to_start(two_lamps(), 9) == Stint { lamp: "A", span: Span { from: 10, to: 12 } }
+  expect next_to_start(two_lamps(), 10)?.lamp == "B"
+  expect next_to_start(two_lamps(), 11)?.span == Span { from: 30, to: 32 }
+  expect next_to_start(two_lamps(), 30) is none
+}
+
+test "the lamps are on until the last of them goes off" {
+  expect last_to_end(two_lamps(), 11)?.lamp == "B"
+  expect last_to_end(two_lamps(), each(9, 14, 32)) is none
+}
+
+expect time_left(at(midwinter, 0), 1440) == "24:00:00"
+expect time_left(at(midwinter, 0) + 51s, 126) == "2:05:09"
+expect time_left(at(midwinter, 10) - 1ms, 10) == "0:00:01"
