@@ -1,11 +1,11 @@
-// The large countdown at the top of the screen.
+// The large countdown at the top of the screen, and the small one beside each bed.
 import extra/term_ui as ui
-import extra/tui { Frame, Style }
+import extra/tui { Frame, Run, Style }
 import ./burn { cost }
 import ./clock { minute_of, time_text }
 import ./countdown { last_to_end, next_to_start, stints, time_left }
 import ./panel { Panel }
-import ./styles { good, lamp, muted, sun }
+import ./styles { good, lamp, muted, run, strong, sun }
 
 // This is wide enough for 24:00:00.
 const digits_width = 27
@@ -75,5 +75,17 @@ fn draw(edit frame: Frame, text: Str, style: Style) {
     rows = glyph(char)
     for row, line in rows { frame.put(column, row, line, style) }
     column += rows[0].char_count() + 1
+  }
+}
+
+// What the lamps that hang over this bed do next.
+pub fn for_bed(panel: Panel, bed: Size, now: Moment) -> Run {
+  own = stints(panel.outlook.schedule.filter(burn => burn.lamp.over == bed))
+  if last_to_end(own, minute_of(now)) is some(last) {
+    run("on until {time_text(last.span.to)}", lamp)
+  } else if next_to_start(own, minute_of(now)) is some(next) {
+    run("on in {time_left(now, next.span.from)}", strong)
+  } else {
+    run("off", muted)
   }
 }

@@ -8,5 +8,7 @@ pub const good = Style { color: :green }
 pub const alarm = Style { color: :red, bold: true }
 pub const sun = Style { color: :yellow }
 pub const lamp = Style { color: :magenta }
+pub const night = Style { color: :blue }
+pub const price = Style { color: :cyan }
 
 pub fn run(text: Str, style: Style = plain) -> Run { Run { text, style } }

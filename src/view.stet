@@ -1,15 +1,21 @@
 // What the screen shows, and what each key does.
 import time
 import extra/term_ui as ui
-import extra/tui { Run }
+import extra/tui { Run, Style }
 import ./clock { time_text }
 import ./countdown_view
 import ./dose_view
 import ./greenhouse { Moles }
 import ./panel { Panel }
-import ./styles { muted, plain, strong }
+import ./styles { muted, plain, run, strong }
+import ./timeline
 
 const name_width = 15
+const countdown_width = 15
+
+// The rows that don't belong to a bed: the details, the smallest charts, the hours and the key.
+const fixed_rows = 6
+
 const target_step: Moles = 0.5
 
 // Which bed is selected.
@@ -22,7 +28,7 @@ pub fn show(edit panel: Panel, edit cursor: Cursor, now: Moment, status: Run) {
     ui.label(status.text, style: status.style)
     countdown_view.show(panel, now)
     dose_view.warning(panel)
-    ui.with_size((columns, rows) => beds_page(panel, cursor.bed, columns, rows))
+    ui.with_size((columns, rows) => beds_page(panel, cursor.bed, now, columns, rows))
     ui.label("↑↓ bed  +/- target  q quit", style: muted)
   })
 
@@ -44,12 +50,13 @@ fn heading(panel: Panel, now: Moment) {
   })
 }
 
-fn beds_page(panel: Panel, selected: Size, columns: Size, rows: Size) {
-  // If there isn't room for every bed, this shows the screenful that has the selected one.
-  count = panel.house.beds.size
-  room = max(rows - 1, 1)
+fn beds_page(panel: Panel, selected: Size, now: Moment, columns: Size, rows: Size) {
+  // Each bed takes a row for its dose, and another in the timeline if there's room for one. If the
+  // beds don't all fit, this shows the screenful that has the selected one.
+  has_timeline = rows >= fixed_rows + 2 and columns >= name_width + 24 + countdown_width
+  room = if has_timeline { (rows - fixed_rows) / 2 } else { max(rows - 1, 1) }
   first = selected / room * room
-  end = min(first + room, count)
+  end = min(first + room, panel.house.beds.size)
 
   bar_width = max(columns - name_width - dose_view.numbers_width, 0)
   for bed in first..end {
@@ -58,12 +65,46 @@ fn beds_page(panel: Panel, selected: Size, columns: Size, rows: Size) {
   }
 
   dose_view.details(panel, selected)
+  if not has_timeline { return }
+
+  scale = min((columns - name_width - countdown_width) / 24, 6)
+  charts(panel, now, scale, rows - fixed_rows - 2 * min(room, panel.house.beds.size))
+  for bed in first..end {
+    next = countdown_view.for_bed(panel, bed, now)
+    bed_row(panel, bed, selected, timeline.bed(panel, bed, scale) + [run(" "), next])
+  }
+
+  titled_row("", plain, timeline.key())
+}
+
+// The charts grow into the rows that the beds leave spare.
+fn charts(panel: Panel, now: Moment, scale: timeline.Scale, spare_rows: Size) {
+  price = panel.house.prices[clock.minute_of(now) / 60]
+  daylight = timeline.daylight(panel, scale, 2 + min(spare_rows - spare_rows / 3, 6))
+  prices = timeline.prices(panel, scale, 1 + min(spare_rows / 3, 2))
+  chart("Daylight", daylight, "")
+  chart("Price", prices, "{price} kr/kWh")
+  titled_row("", plain, timeline.hours(clock.minute_of(now), scale))
+}
+
+fn chart(title: Str, rows: [List<Run>], note: Str) {
+  for at, row in rows {
+    if at < rows.size - 1 {
+      titled_row("", plain, row)
+    } else {
+      titled_row("  {title}", muted, row + [run(" {note}", muted)])
+    }
+  }
 }
 
 fn bed_row(panel: Panel, bed: Size, selected: Size, take runs: List<Run>) {
   (marker, style) = if bed == selected { ("▸", strong) } else { (" ", plain) }
+  titled_row("{marker} {panel.house.beds[bed].name}", style, runs)
+}
+
+fn titled_row(title: Str, style: Style, take runs: List<Run>) {
   ui.row(gap: 1, () => {
-    ui.label("{marker} {panel.house.beds[bed].name}", style: style, width: :fixed(name_width - 1))
+    ui.label(title, style: style, width: :fixed(name_width - 1))
     ui.styled_text(runs, wraps: false, width: :fill)
   })
 }

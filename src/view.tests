@@ -52,6 +52,11 @@ test "the countdown runs to when a lamp is needed, and then to when it goes off"
   expect screen(one_hour_of_lamp(), 22 * 60).contains("until the last lamp goes off, at 23:00")
 }
 
+test "each bed has a countdown of its own" {
+  expect screen(one_hour_of_lamp(), 20 * 60 + 15).contains("▒▒·· on in 1:45:00")
+  expect screen(one_hour_of_lamp(), 22 * 60).contains("▒▒·· on until 23:00")
+}
+
 test "with no lamp to come, the headline says whether that's enough" {
   expect screen(one_hour_of_lamp(), 20 * 60, "--").contains("Enough light for today")
   expect screen(house_of([bed("Mint", 1)], []), 20 * 60).contains("The lamps can do no more today")
