@@ -2,15 +2,16 @@
 import time
 import ./burn { Burn }
 import ./clock { Minute, Span }
+import ./greenhouse { Lamp }
 
 // One unbroken stretch of a lamp's burning.
-pub data Stint { lamp: Text, span: Span }
+pub data Stint { lamp: Lamp, span: Span }
 
 // The stints of all these lamps, in the order in which they start.
 pub fn stints(burns: [Burn]) -> List<Stint> {
   var all = List<Stint>()
   for burn in burns {
-    for span in clock.spans_of(burn.minutes) { all.push(Stint { lamp: burn.lamp.name, span }) }
+    for span in clock.spans_of(burn.minutes) { all.push(Stint { lamp: burn.lamp, span }) }
   }
 
   all.sort_by(stint => stint.span.from)

@@ -8,14 +8,15 @@ fn two_lamps() -> List<Stint> {
 }
 
 test "the next lamp to start may be any of them" {
-  expect next_to_start(two_lamps(), 9) == Stint { lamp: "A", span: Span { from: 10, to: 12 } }
-  expect next_to_start(two_lamps(), 10)?.lamp == "B"
+  expect next_to_start(two_lamps(), 9)
+    == Stint { lamp: lamp("A", 1, [1]), span: Span { from: 10, to: 12 } }
+  expect next_to_start(two_lamps(), 10)?.lamp.name == "B"
   expect next_to_start(two_lamps(), 11)?.span == Span { from: 30, to: 32 }
   expect next_to_start(two_lamps(), 30) is none
 }
 
 test "the lamps are on until the last of them goes off" {
-  expect last_to_end(two_lamps(), 11)?.lamp == "B"
+  expect last_to_end(two_lamps(), 11)?.lamp.name == "B"
   expect last_to_end(two_lamps(), each(9, 14, 32)) is none
 }
 

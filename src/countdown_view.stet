@@ -44,7 +44,10 @@ pub fn show(panel: Panel, now: Moment) {
 fn headline(panel: Panel, now: Moment) -> Headline {
   all = stints(panel.outlook.schedule)
   if next_to_start(all, minute_of(now)) is some(next) {
-    caption = "until lamp {next.lamp} is needed, at {time_text(next.span.from)}"
+    is_on =
+      all.any(stint => stint.lamp.name == next.lamp.name and stint.span.covers(minute_of(now)))
+    needed = if is_on { "needed again" } else { "needed" }
+    caption = "until lamp {next.lamp.name} is {needed}, at {time_text(next.span.from)}"
     Headline { digits: time_left(now, next.span.from), caption, style: sun }
   } else if last_to_end(all, minute_of(now)) is some(last) {
     caption = "until the last lamp goes off, at {time_text(last.span.to)}"

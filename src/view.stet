@@ -7,6 +7,7 @@ import ./countdown_view
 import ./dose_view
 import ./greenhouse { Moles }
 import ./panel { Panel }
+import ./schedule_view
 import ./styles { muted, plain, run, strong }
 import ./timeline
 
@@ -18,8 +19,10 @@ const fixed_rows = 6
 
 const target_step: Moles = 0.5
 
-// Which bed is selected.
-pub data Cursor { bed: Size = 0 }
+pub type Page = beds | schedule
+
+// What the gardener is looking at.
+pub data Cursor { page: Page = :beds, bed: Size = 0 }
 
 // `status` is a line about where the readings come from.
 pub fn show(edit panel: Panel, edit cursor: Cursor, now: Moment, status: Run) {
@@ -28,16 +31,29 @@ pub fn show(edit panel: Panel, edit cursor: Cursor, now: Moment, status: Run) {
     ui.label(status.text, style: status.style)
     countdown_view.show(panel, now)
     dose_view.warning(panel)
-    ui.with_size((columns, rows) => beds_page(panel, cursor.bed, now, columns, rows))
-    ui.label("↑↓ bed  +/- target  q quit", style: muted)
+    match cursor.page {
+      :beds => {
+        ui.with_size((columns, rows) => beds_page(panel, cursor.bed, now, columns, rows))
+        ui.label("↑↓ bed  +/- target  s schedule  q quit", style: muted)
+        bed_keys(edit panel, edit cursor.bed)
+        if ui.is_pressed(:char('s')) { cursor.page = :schedule }
+      }
+      :schedule => {
+        ui.column(height: :fill, () => schedule_view.show(panel, now))
+        ui.label("↑↓ scroll  s beds  q quit", style: muted)
+        if ui.is_pressed(:char('s')) or ui.is_pressed(:escape) { cursor.page = :beds }
+      }
+    }
   })
 
-  if ui.is_pressed(:up) { cursor.bed = max(cursor.bed - 1, 0) }
-  if ui.is_pressed(:down) { cursor.bed = min(cursor.bed + 1, panel.house.beds.size - 1) }
-
-  if ui.is_pressed(:char('+')) { panel.adjust_target(cursor.bed, target_step) }
-  if ui.is_pressed(:char('-')) { panel.adjust_target(cursor.bed, -target_step) }
   if ui.is_pressed(:char('q')) { ui.quit() }
+}
+
+fn bed_keys(edit panel: Panel, edit selected: Size) {
+  if ui.is_pressed(:up) { selected = max(selected - 1, 0) }
+  if ui.is_pressed(:down) { selected = min(selected + 1, panel.house.beds.size - 1) }
+  if ui.is_pressed(:char('+')) { panel.adjust_target(selected, target_step) }
+  if ui.is_pressed(:char('-')) { panel.adjust_target(selected, -target_step) }
 }
 
 fn heading(panel: Panel, now: Moment) {

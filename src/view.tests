@@ -57,11 +57,19 @@ test "each bed has a countdown of its own" {
   expect screen(one_hour_of_lamp(), 22 * 60).contains("▒▒·· on until 23:00")
 }
 
+test "s lists the schedule, and the shortfall stays in sight" {
+  expect screen(one_hour_of_lamp(), 20 * 60, "s")
+    .contains("22:00-23:00       60        5.00  North, over Mint")
+  expect screen(one_hour_of_lamp(), 20 * 60, "--s").contains("No lamp is scheduled")
+  expect screen(Greenhouse.example(), 0, "s").contains("will fall short: Strawberries")
+  expect screen(Greenhouse.example(), 0, "ss") == screen(Greenhouse.example(), 0)
+}
+
 test "with no lamp to come, the headline says whether that's enough" {
   expect screen(one_hour_of_lamp(), 20 * 60, "--").contains("Enough light for today")
   expect screen(house_of([bed("Mint", 1)], []), 20 * 60).contains("The lamps can do no more today")
 }
 
 test "a screen of any size can be drawn" (columns: u8, rows: u8, minute: clock.Minute) {
-  _ = screen(Greenhouse.example(), minute, down, (Int(columns), Int(rows)))
+  _ = screen(Greenhouse.example(), minute, each(down, "s"), (Int(columns), Int(rows)))
 }
