@@ -1,0 +1,51 @@
+import system { FakeDisk }
+import ./greenhouse { Light }
+import ./samples { midwinter }
+
+with Fs, Disk, FileInfo, FileControl = FakeDisk.new()
+
+// Writes the whole file, and returns the brightness of the readings that are new.
+fn SensorLog.after_writing(edit self, text: Str) -> List<Light> {
+  Fs.write_file("log", text)
+  @read_new("log").map(reading => reading.light)
+}
+
+const first = "2026-12-21T12:00:00Z 10\n"
+const second = "2026-12-21T12:01:00Z 150\n"
+
+test "each line is read once, and only when it's whole" {
+  var log = SensorLog.new(midwinter)
+  expect log.after_writing(first + "2026-12-21T12:01:00Z 1") == [10]
+  expect log.after_writing(first + second) == [150]
+  expect log.after_writing(first + second).is_empty() and log.bad_line is none
+}
+
+test "a file that's been replaced is read from its start, whatever its size" {
+  var log = SensorLog.new(midwinter)
+  expect log.after_writing(first) == [10]
+  expect log.after_writing("2026-12-21T12:01:00Z 20\n") == [20]
+  expect log.after_writing(second + second) == [150, 150]
+  expect log.after_writing("").is_empty()
+  expect log.after_writing(first) == [10]
+}
+
+test "other days are left out, and so are their bad lines" {
+  var log = SensorLog.new(midwinter)
+  earlier = "time,light\n2026-12-20T12:00:00Z 99\n\n"
+  expect log.after_writing(earlier + first) == [10] and log.bad_line is none
+  expect log.after_writing(earlier + first + "oops\n" + second + "2026-12-22T00:00:00Z 1\n")
+    == [150]
+  expect log.bad_line == 5
+}
+
+test "a file of many chunks loses no line" {
+  var log = SensorLog.new(midwinter)
+  expect log.after_writing(first.repeat(5000)) == List.filled(5000, 10) and log.bad_line is none
+  expect log.after_writing(first.repeat(5000) + second) == [150]
+}
+
+test "any bytes can be read past" (junk: List<u8>) {
+  var log = SensorLog.new(midwinter)
+  Fs.write_file("log", concat([junk, "\n", second]))
+  expect log.read_new("log").last()?.light == 150
+}
