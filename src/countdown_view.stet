@@ -69,7 +69,7 @@ fn sky_report(panel: Panel) -> Text {
   }
 
   if daylight.forecast.all(light => light == 0) { return "Sensor {sensor}, no daylight to come" }
-  "Sensor {sensor}, expecting {daylight.clearness}% of clear sky"
+  "Sensor {sensor}, forecast {daylight.clearness}% of clear"
 }
 
 fn draw(edit frame: Frame, text: Str, style: Style) {

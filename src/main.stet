@@ -1,35 +1,50 @@
-// enough-light
+// enough-light [FOLDER] [--demo DATE]
 //
 // A greenhouse panel that totals each bed's light, and schedules the lamps for the rest.
 import cli
 import io
+import json
 import screen_io { ScreenIo }
 import terminal
 import time
 import extra/term_ui as ui
+import ./app { App }
 import ./demo { Demo }
-import ./demo_view
 import ./greenhouse { Greenhouse }
+import ./live { Live }
 import ./panel { Panel }
-import ./view { Cursor }
 
-// Shows the light that each bed has had today, and when its lamps are needed.
-data Options is cli.Cli {
+// Shows the light that each bed has had today, and when its lamps are needed. FOLDER holds
+// greenhouse.json and sensor.log. Without it, this shows a demo of an example greenhouse.
+data Options {
+  folder: cli.File?,
   demo: time.Date?,  // make up the sky, starting on this date
 }
+
+Options is cli.Cli { folder as "FOLDER", demo as "--demo DATE" }
 
 // Late in the winter, the sky supplies enough for the weather to matter.
 const usual_demo_date = time.Date { year: 2027, month: 2, day: 24 }
 
-type App { panel: Panel, demo: Demo, cursor: Cursor = Cursor {} }
-
-fn App.show(edit self) {
-  demo_view.drive(edit @demo, edit @panel)
-  view.show(edit @panel, edit @cursor, @demo.now, demo_view.status(@demo))
-}
-
 // How long the program has to finish after a signal such as SIGTERM.
 const time_to_stop = 5s
+
+fn start(options: Options) -> App {
+  folder = options.folder?.path()
+    else return start_demo(Greenhouse.example(), options.demo else usual_demo_date)
+  house = Greenhouse.parse(io.read("{folder}/greenhouse.json"))
+  if options.demo is some(date) { return start_demo(house, date) }
+
+  now = Clock.now()
+  var panel = Panel.new(house, now), live = Live.new(folder, now)
+  live.update(edit panel, now)
+  App { panel, source: :live(live) }
+}
+
+fn start_demo(house: Greenhouse, date: time.Date) -> App {
+  demo = Demo.new(date, Random.below(1_000_000))
+  App { panel: Panel.new(house, demo.now), source: :demo(demo) }
+}
 
 // Takes over the terminal, runs the view until it ends, and then puts the terminal back.
 fn run_on_screen(edit app: App) -> ui.Ending {
@@ -42,10 +57,16 @@ fn run_on_screen(edit app: App) -> ui.Ending {
   ending
 }
 
-fn main() -> u8 {
+pub fn main() -> u8 {
   options = cli.read<Options>("enough-light") catch e { return cli.report(e) }
-  demo = Demo.new(options.demo else usual_demo_date, Random.below(1_000_000))
-  var app = App { panel: Panel.new(Greenhouse.example(), demo.now), demo }
+  var app = start(options) catch e {
+    return match e {
+      io.Error(reason) => io.report(2, "enough-light: {reason}")
+      json.Error(reason) => io.report(2, "enough-light: greenhouse.json: {reason}")
+      greenhouse.Mistake(reason) => io.report(2, "enough-light: greenhouse.json: {reason}")
+    }
+  }
+
   ending = run_on_screen(edit app) catch e {
     return io.report(1, "enough-light: can't use the terminal: {e}")
   }

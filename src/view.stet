@@ -28,7 +28,7 @@ pub data Cursor { page: Page = :beds, bed: Size = 0 }
 pub fn show(edit panel: Panel, edit cursor: Cursor, now: Moment, status: Run) {
   ui.column(padding: (1, 0), () => {
     heading(panel, now)
-    ui.label(status.text, style: status.style)
+    ui.column(height: :at_most(2), () => ui.text(status.text, style: status.style))
     countdown_view.show(panel, now)
     dose_view.warning(panel)
     match cursor.page {

@@ -1,0 +1,35 @@
+// Joins the panel to its screen, and to the demo or the real greenhouse that drives it.
+import extra/term_ui as ui
+import ./demo { Demo }
+import ./demo_view
+import ./live { Live }
+import ./panel { Panel }
+import ./styles { alarm, muted, run }
+import ./view { Cursor }
+
+// This is short enough for the countdown's seconds to look even.
+const live_tick = 250ms
+
+pub type Source = demo(Demo) | live(Live)
+
+pub data App { panel: Panel, source: Source, cursor: Cursor = Cursor {} }
+
+pub fn App.show(edit self) {
+  match edit @source {
+    :demo(demo) => {
+      demo_view.drive(edit demo, edit @panel)
+      view.show(edit @panel, edit @cursor, demo.now, demo_view.status(demo))
+    }
+    :live(live) => {
+      if ui.every("live", live_tick) { live.update(edit @panel, Clock.now()) }
+      problems = live.problems(@panel)
+      status = if problems.is_empty() {
+        run("Following sensor.log", muted)
+      } else {
+        run(problems.join(" "), alarm)
+      }
+
+      view.show(edit @panel, edit @cursor, live.now, status)
+    }
+  }
+}

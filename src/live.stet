@@ -1,0 +1,57 @@
+// Runs the panel in a real greenhouse, by the clock and the files in its folder.
+import time
+import ./clock { time_text }
+import ./panel { Panel }
+import ./sensor_log { SensorLog }
+
+pub type Live {
+  pub readonly now: Moment,
+  folder: Path,
+  log: SensorLog,
+  // Why the log couldn't be read the last time, if it couldn't.
+  log_problem: Text? = none,
+}
+
+pub fn Live.new(folder: Path, now: Moment) -> Live {
+  Live { now, folder, log: SensorLog.new(time.date(now)) }
+}
+
+// The plants can't wait for a broken sensor, so the panel carries on, and says what's wrong.
+pub fn Live.update(edit self, edit panel: Panel, now: Moment) {
+  @now = now
+  panel.move_to(now)
+  @read_log(edit panel)
+}
+
+fn Live.read_log(edit self, edit panel: Panel) {
+  if @log.date != panel.day.date { @log = SensorLog.new(panel.day.date) }
+  readings = @log.read_new("{@folder}/sensor.log") catch e {
+    @log_problem = "Can't read the sensor: {e}."
+    return
+  }
+
+  @log_problem = none
+  panel.add_readings(readings)
+}
+
+// Whatever makes the numbers on the screen less trustworthy.
+pub fn Live.problems(self, panel: Panel) -> List<Text> {
+  var problems = List<Text>()
+  if clock.minute_of(@now) < panel.day.now {
+    problems.push("The clock went back, so no lamp is scheduled before {time_text(panel.day.now)}.")
+  }
+
+  if @log_problem is some(problem) { problems.push(problem) }
+
+  var missed = 0
+  for minute, light in panel.outlook.daylight.measured {
+    if light is none and panel.day.clear[minute] > 0 { missed += 1 }
+  }
+
+  if missed > 0 {
+    problems.push("No readings for {missed} min of daylight, which count as dark.")
+  }
+
+  if @log.bad_line is some(number) { problems.push("Skipped line {number} of sensor.log.") }
+  problems
+}

@@ -1,0 +1,118 @@
+// These tests run the real main on a simulated machine, whose clock starts at 09:00 on 1 March
+// 2027.
+import extra/tui
+import server/scenarios {
+  CommandResult, HostProcess, becomes_true, move_clock, run_command, start_command, wait,
+  write_file,
+}
+import ./main
+
+with scenarios
+
+// The lamp gives 0.1 mol/m² a minute, and electricity is cheap from 09:00 to 10:00.
+const mint = `
+  {
+    "name": "Shed", "latitude": 64, "longitude": -21,
+    "prices": [9,9,9,9,9,9,9,9,9,1,9,9,9,9,9,9,9,9,9,9,9,9,9,9],
+    "beds": [{ "name": "Mint", "target": 30, "daylight_percent": 100, "dark": ["20:00-04:00"] }],
+    "lamps": [{ "name": "North", "watts": 1000, "over": "Mint", "light": 1667 }]
+  }
+  `
+
+fn in_shed(scene: fn()) {
+  files: [(Str, [u8]); 2] = [("shed/greenhouse.json", mint), ("shed/sensor.log", "")]
+  scenarios.run(main.main, autostart: false, files: files, scene)
+}
+
+fn open(arguments: Str) -> HostProcess { start_command(arguments, has_terminal: true) }
+
+// A message may wrap, so this joins the screen's words with single spaces.
+fn words_on(app: HostProcess) -> Text {
+  var pane = tui.Pane.new(80, 24, 0)
+  _ = pane.push(app.terminal_output().bytes)
+  pane.frame(0).text().words().list().join(" ")
+}
+
+fn expect_shown(app: HostProcess, text: Str) {
+  _ = becomes_true(2s, () => words_on(app).contains(text))
+  expect words_on(app).contains(text)
+}
+
+test "with no folder it shows a demo, whose keys work, and q quits" {
+  in_shed(() => {
+    app = open("")
+    expect_shown(app, "until lamp West is needed, at 04:00")
+    app.type_text("w\x1b[C")
+    expect_shown(app, "Demo at 1200×, clear sky")
+    app.type_text(" ")
+    expect_shown(app, "Demo paused")
+    app.type_text("q")
+    expect app.wait_for_exit(1s) == 0
+  })
+}
+
+test "a demo can show your own greenhouse on any date, and Ctrl-C isn't a success" {
+  in_shed(() => {
+    app = open("shed --demo 2027-12-21")
+    expect_shown(app, "Mint")
+    expect_shown(app, "21 December 2027")
+    app.type_text("\x03")
+    expect app.wait_for_exit(1s) == 130
+  })
+}
+
+test "the panel follows the sensor's log, and says what it couldn't use" {
+  in_shed(() => {
+    app = open("shed")
+    expect_shown(app, "min of daylight, which count as dark")
+    write_file("shed/sensor.log", "2027-03-01T08:50:00Z 1000\nERR\n")
+    expect_shown(app, "daylight 0.6")
+    expect_shown(app, "Sensor 1000 µmol/m²/s")
+    expect_shown(app, "Skipped line 2 of sensor.log")
+  })
+}
+
+test "the panel runs without its log, and says so" {
+  in_shed(() => {
+    write_file("bare/greenhouse.json", mint)
+    app = open("bare")
+    expect_shown(app, "Can't read the sensor")
+    expect_shown(app, "on until 10:00")
+  })
+}
+
+test "a clock that goes back is reported, and no lamp is shown as on meanwhile" {
+  in_shed(() => {
+    app = open("shed")
+    expect_shown(app, "on until 10:00")
+    move_clock(-6h)
+    expect_shown(app, "The clock went back, so no lamp is scheduled before 09:00.")
+    expect_shown(app, "on in 5:59:")
+  })
+}
+
+test "a new day takes up the readings that are already in the log" {
+  in_shed(() => {
+    write_file("shed/sensor.log", "2027-03-02T08:50:00Z 1000\n")
+    app = open("shed")
+    expect_shown(app, "daylight 0.0")
+    move_clock(24h)
+    expect_shown(app, "daylight 0.6")
+  })
+}
+
+test "it says why it can't start" {
+  in_shed(() => {
+    expect run_command("nowhere").exit_code == 2
+    expect run_command("shed").stderr.contains("can't use the terminal")
+
+    write_file("shed/greenhouse.json", mint.replace(`"over": "Mint"`, `"over": "Dill"`))
+    expect run_command("shed") == CommandResult {
+      exit_code: 2,
+      stderr: "enough-light: greenhouse.json: there's no bed named Dill\n",
+    }
+
+    write_file("shed/greenhouse.json", mint.replace("20:00-04:00", "night"))
+    expect run_command("shed").stderr.contains("such as 22:00-06:00")
+  })
+}
