@@ -1,6 +1,9 @@
 // Runs the panel in a real greenhouse, by the clock and the files in its folder.
+import io
+import json
 import time
-import ./clock { time_text }
+import ./clock { Time, minutes_in_day, time_text }
+import ./lamp_record
 import ./panel { Panel }
 import ./sensor_log { SensorLog }
 
@@ -8,19 +11,44 @@ pub type Live {
   pub readonly now: Moment,
   folder: Path,
   log: SensorLog,
-  // Why the log couldn't be read the last time, if it couldn't.
+  // When the lamp record was last tried.
+  recorded_at: (time.Date, Time)? = none,
+  // What went wrong with each file the last time, if anything did.
   log_problem: Text? = none,
+  record_problem: Text? = none,
 }
 
 pub fn Live.new(folder: Path, now: Moment) -> Live {
   Live { now, folder, log: SensorLog.new(time.date(now)) }
 }
 
-// The plants can't wait for a broken sensor, so the panel carries on, and says what's wrong.
+// The plants can't wait for a broken sensor or a full disk, so the panel carries on, and says
+// what's wrong.
 pub fn Live.update(edit self, edit panel: Panel, now: Moment) {
   @now = now
+  if time.date(now) != panel.day.date {
+    panel.pass_to(minutes_in_day)
+    @record_lamps(edit panel)
+  }
+
   panel.move_to(now)
+  @record_lamps(edit panel)
   @read_log(edit panel)
+}
+
+// This reaches the disk once a minute.
+fn Live.record_lamps(edit self, edit panel: Panel) {
+  if @recorded_at == (panel.day.date, panel.day.now) { return }
+  @record_problem = none
+  lamp_record.exchange(edit panel, "{@folder}/lamps") catch e {
+    @record_problem = match e {
+      io.Error(reason) => "Can't keep the lamp record: {reason}."
+      json.Error(_) =>
+        "lamps/{panel.day.date}.json is damaged, so earlier lamp light isn't counted."
+    }
+  }
+
+  @recorded_at = (panel.day.date, panel.day.now)
 }
 
 fn Live.read_log(edit self, edit panel: Panel) {
@@ -42,6 +70,7 @@ pub fn Live.problems(self, panel: Panel) -> List<Text> {
   }
 
   if @log_problem is some(problem) { problems.push(problem) }
+  if @record_problem is some(problem) { problems.push(problem) }
 
   var missed = 0
   for minute, light in panel.outlook.daylight.measured {

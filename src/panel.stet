@@ -1,6 +1,6 @@
 // The panel's state. Every change goes through here, and revises the outlook before it returns.
 import time
-import ./clock { Minute, minutes_in_day }
+import ./clock { Minute, Time, minutes_in_day }
 import ./day { Day }
 import ./greenhouse { Greenhouse, Moles }
 import ./outlook { Dose, Outlook }
@@ -21,26 +21,36 @@ pub fn Panel.new(take house: Greenhouse, now: Moment) -> Panel {
   Panel { outlook: Outlook.of(house, day), house, day }
 }
 
-// Moves on to this time. The lamps are taken to have followed the schedule for the minute that was
-// on the screen. If the clock has jumped further, nobody saw a schedule for the rest.
+// Moves on to this time, which starts a new day if it's on another date.
 pub fn Panel.move_to(edit self, now: Moment) {
   date = time.date(now)
-  minute = clock.minute_of(now)
-  if date == @day.date and minute <= @day.now { return }
+  if date == @day.date { return @pass_to(clock.minute_of(now)) }
 
-  if Minute.of(@day.now) is some(shown) {
-    for lamp, burn in @outlook.schedule {
-      if burn.minutes.has(shown) { @day.add_burn(lamp, shown) }
-    }
+  @pass_to(minutes_in_day)
+  @yesterday = if time.days_between(@day.date, date) == 1 { @outlook.doses } else { none }
+  @day = Day.new(@house, date, clock.minute_of(now))
+  @outlook = Outlook.of(@house, @day)
+}
+
+// Moves on within the day. The lamps are taken to have followed the schedule for the minute that
+// was on the screen. If the clock has jumped further, nobody saw a schedule for the rest.
+pub fn Panel.pass_to(edit self, now: Time) {
+  claim @day.now >= old @day.now
+
+  if now <= @day.now { return }
+  shown = Minute(@day.now)
+  for lamp, burn in @outlook.schedule {
+    if burn.minutes.has(shown) { @day.add_burn(lamp, shown) }
   }
 
-  if date == @day.date {
-    @day.pass_to(minute)
-  } else {
-    @day.pass_to(minutes_in_day)
-    is_next_day = time.days_between(@day.date, date) == 1
-    @yesterday = if is_next_day { Outlook.of(@house, @day).doses } else { none }
-    @day = Day.new(@house, date, minute)
+  @day.pass_to(now)
+  @outlook = Outlook.of(@house, @day)
+}
+
+// Adds minutes in which each lamp is known to have burned. Those already counted change nothing.
+pub fn Panel.add_burns(edit self, by_lamp: [List<Minute>]) {
+  for lamp, minutes in by_lamp {
+    for minute in minutes { @day.add_burn(lamp, minute) }
   }
 
   @outlook = Outlook.of(@house, @day)

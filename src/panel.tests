@@ -1,4 +1,4 @@
-import ./clock { Span, Time }
+import ./clock { Span }
 import ./greenhouse { Light }
 import ./samples { Sketch, at, bed, house_of, lamp, midwinter }
 

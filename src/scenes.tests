@@ -2,8 +2,8 @@
 // 2027.
 import extra/tui
 import server/scenarios {
-  CommandResult, HostProcess, becomes_true, move_clock, run_command, start_command, wait,
-  write_file,
+  CommandResult, HostProcess, becomes_true, move_clock, read_file, run_command, set_disk_fault,
+  start_command, wait, write_file,
 }
 import ./main
 
@@ -98,6 +98,92 @@ test "a new day takes up the readings that are already in the log" {
     expect_shown(app, "daylight 0.0")
     move_clock(24h)
     expect_shown(app, "daylight 0.6")
+  })
+}
+
+const record = "shed/lamps/2027-03-01.json"
+
+// Lets minutes pass, with one beat of the panel's timer in each.
+fn pass_minutes(count: Int) {
+  for _ in 0..count {
+    move_clock(1m)
+    wait(300ms)
+  }
+}
+
+test "lamp light outlasts a kill, and none is counted for the time that the panel was off" {
+  in_shed(() => {
+    first = open("shed")
+    expect_shown(first, "lamps 0.0")
+    pass_minutes(3)
+    expect_shown(first, "lamps 0.3")
+    first.signal(:kill)
+    pass_minutes(2)
+
+    second = open("shed")
+    expect_shown(second, "lamps 0.3")
+    pass_minutes(1)
+    expect_shown(second, "lamps 0.4")
+    expect read_file(record) == `{"burned":{"North":["09:00-09:03","09:05-09:06"]}}` + "\n"
+  })
+}
+
+test "two panels on one folder count each minute once" {
+  in_shed(() => {
+    panels = [open("shed"), open("shed")]
+    for app in panels { expect_shown(app, "lamps 0.0") }
+    pass_minutes(3)
+    for app in panels { expect_shown(app, "lamps 0.3") }
+    expect read_file(record) == `{"burned":{"North":["09:00-09:03"]}}` + "\n"
+  })
+}
+
+test "a restart with a slow clock doesn't plan minutes that have already burned" {
+  in_shed(() => {
+    write_file(record, `{"burned":{"North":["09:00-09:30"],"Old":["05:00-06:00"]}}`)
+    app = open("shed")
+    expect_shown(app, "lamps 3.0")
+    expect_shown(app, "no lamp is scheduled before 09:30")
+    expect (read_file(record) else "").contains(`"Old":["05:00-06:00"]`)
+  })
+}
+
+test "the day's last minute is recorded, and its total is shown the next day" {
+  in_shed(() => {
+    write_file("shed/greenhouse.json", mint.replace("20:00-04:00", "00:00-04:00"))
+    move_clock(14h + 58m)
+    app = open("shed")
+    expect_shown(app, "23:58")
+    pass_minutes(2)
+    expect_shown(app, "yesterday 0.2")
+    expect read_file(record) == `{"burned":{"North":["23:58-24:00"]}}` + "\n"
+  })
+}
+
+test "a damaged record is reported and left alone, and is taken up once it's mended" {
+  in_shed(() => {
+    write_file(record, "oops")
+    app = open("shed")
+    expect_shown(app, "lamps/2027-03-01.json is damaged")
+    pass_minutes(1)
+    expect read_file(record) == "oops"
+
+    write_file(record, `{"burned":{"North":["05:00-05:10"]}}`)
+    pass_minutes(1)
+    expect_shown(app, "lamps 1.2")
+  })
+}
+
+test "a full disk is reported, and the record catches up afterward" {
+  in_shed(() => {
+    app = open("shed")
+    expect_shown(app, "lamps 0.0")
+    set_disk_fault(:full)
+    pass_minutes(2)
+    expect_shown(app, "Can't keep the lamp record")
+    set_disk_fault(:ok)
+    pass_minutes(1)
+    expect read_file(record) == `{"burned":{"North":["09:00-09:03"]}}` + "\n"
   })
 }
 
