@@ -21,7 +21,13 @@ pub data Dose {
 }
 
 pub fn Dose.received(self) -> Int { @daylight + @lamplight }
-pub fn Dose.expected(self) -> Int { @received() + @forecast + @planned }
+
+pub fn Dose.expected(self) -> Int {
+  claim result == @daylight + @lamplight + @forecast + @planned
+
+  @received() + @forecast + @planned
+}
+
 pub fn Dose.shortfall(self) -> Int { max(@target - @expected(), 0) }
 
 // `schedule` has an entry for each lamp, and `doses` one for each bed.

@@ -81,3 +81,29 @@ test "after dark, the shortfall that is shown is the one that the day ends with"
     expect ended.shortfall() == expected[index].shortfall()
   }
 }
+
+type Event = tick | jump(i16) | reading(minute: Minute, light: Light) | burned(Minute) | raise
+
+test "whatever happens in a day, no minute is lost or counted twice" (
+  sketch: Sketch,
+  events: List<Event>,
+) {
+  var panel = Panel.new(sketch.house(), at(march, 600))
+  for event in events.first_items(12) {
+    before = copy panel.day
+    match event {
+      :tick => panel.pass_to(min(panel.day.now + 1, 1440))
+      :jump(minute) => panel.move_to(at(march, Int(minute).floor_mod(1440)))
+      :reading(minute, light) => panel.add_readings([Reading { at: at(march, minute), light }])
+      :burned(minute) => panel.add_burns([[minute], [], []])
+      :raise => panel.adjust_target(0, 1)
+    }
+
+    expect panel.day.now >= before.now
+    for index, past in panel.day.burned {
+      expect before.burned[index].minutes.all(minute => past.minutes.has(minute))
+      all = past.minutes + panel.outlook.schedule[index].minutes
+      expect Set.of(all).size == all.size
+    }
+  }
+}

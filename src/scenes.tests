@@ -2,8 +2,8 @@
 // 2027.
 import extra/tui
 import server/scenarios {
-  CommandResult, HostProcess, becomes_true, move_clock, read_file, run_command, set_disk_fault,
-  start_command, wait, write_file,
+  CommandResult, HostProcess, becomes_true, move_clock, power_loss, read_file, run_command,
+  set_disk_fault, start_command, wait, write_file,
 }
 import ./main
 
@@ -111,13 +111,13 @@ fn pass_minutes(count: Int) {
   }
 }
 
-test "lamp light outlasts a kill, and none is counted for the time that the panel was off" {
+test "lamp light outlasts a kill or a power cut, and none is counted for the time that the panel was off" {
   in_shed(() => {
     first = open("shed")
     expect_shown(first, "lamps 0.0")
     pass_minutes(3)
     expect_shown(first, "lamps 0.3")
-    first.signal(:kill)
+    if each(true, false) { first.signal(:kill) } else { power_loss() }
     pass_minutes(2)
 
     second = open("shed")
