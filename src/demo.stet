@@ -34,10 +34,10 @@ pub fn Demo.run_for(edit self, edit panel: Panel, real: Duration) {
   if @is_paused { return }
   end = @now + real * @speed()
   loop {
-    minute = clock.minute_of(@now)
-    start = time.date(@now).start_of_day() + 1m * minute
+    start = Moment.from_seconds(@now.seconds().floor_div(60) * 60)
     if start + 1m > end { break }
 
+    minute = clock.minute_of(start)
     light = (F64(panel.day.clear[minute]) * @openness(start)).round().to_int(0, 5000)
     panel.add_readings([Reading { at: start, light: light else panic("clouds only dim the sky") }])
     @now = start + 1m

@@ -41,3 +41,10 @@ test "through a whole day, no lamp burns in a bed's dark hours, or blinks" {
     expect starts <= 6
   }
 }
+
+test "a demo that runs off the end of the calendar doesn't hang" {
+  var demo = Demo.new(time.Date { year: 9999, month: 12, day: 31 }, 1)
+  var panel = Panel.new(Greenhouse.example(), demo.now)
+  demo.run_for(edit panel, 25h / demo.speed())
+  expect panel.day.now == 1439
+}
