@@ -2,7 +2,7 @@
 import extra/term_ui as ui
 import extra/tui { Run }
 import ./greenhouse { Moles }
-import ./outlook { Dose, micromoles_in_tenth }
+import ./outlook { Dose, micromoles_in_tenth, total }
 import ./panel { Panel }
 import ./styles { alarm, good, lamp, muted, run, sun }
 
@@ -13,7 +13,7 @@ pub fn moles(dose: Int) -> Moles { Moles.units(dose / micromoles_in_tenth) }
 
 // A shortfall is rounded up, so that a small one can't be shown as nothing.
 fn shown_shortfall(dose: Dose) -> Moles {
-  claim 0 <= result.units * 100_000 - max(dose.target - dose.expected(), 0) < 100_000
+  claim 0 <= result.units * 100_000 - max(dose.target - total(dose), 0) < 100_000
 
   Moles.units(dose.shortfall().ceil_div(micromoles_in_tenth))
 }
@@ -21,7 +21,7 @@ fn shown_shortfall(dose: Dose) -> Moles {
 // The beds that will fall short and by how much, the worst first.
 fn shortfalls(doses: [Dose]) -> List<(Size, Moles)> {
   claim every bed, dose in doses {
-    (dose.expected() < dose.target) == result.has((bed, shown_shortfall(dose)))
+    (total(dose) < dose.target) == result.has((bed, shown_shortfall(dose)))
   }
 
   var short = List<(Size, Moles)>()
@@ -57,10 +57,10 @@ pub fn bar(dose: Dose, width: Size) -> List<Run> {
   ]
 
   // The light is rounded down, so any shortfall has at least one cell.
-  var runs = List<Run>(), total = 0, filled = 0
+  var runs = List<Run>(), light = 0, filled = 0
   for (amount, mark, style) in parts {
-    total += amount
-    cells = total * width / whole - filled
+    light += amount
+    cells = light * width / whole - filled
     runs.push(run(mark.repeat(cells), style))
     filled += cells
   }

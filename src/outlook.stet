@@ -20,10 +20,14 @@ pub data Dose {
   planned: Int,
 }
 
+pub spec fn total(given: Dose) -> Int {
+  given.daylight + given.lamplight + given.forecast + given.planned
+}
+
 pub fn Dose.received(self) -> Int { @daylight + @lamplight }
 
 pub fn Dose.expected(self) -> Int {
-  claim result == @daylight + @lamplight + @forecast + @planned
+  claim result == total(self)
 
   @received() + @forecast + @planned
 }
@@ -61,15 +65,14 @@ pub fn Outlook.of(house: Greenhouse, day: Day) -> Outlook {
 
   // A bed falls short only if the lamps can't give it any more.
   claim every bed, given in result.doses {
-    given.expected() >= given.target
+    total(given) >= given.target
       or given.planned >= exact_dose(schedule.all_available(house, day.now, day.just_burned()), bed)
   }
 
   // Each lamp that's scheduled reaches a bed that would be short with a minute less of it.
   claim every burn in result.schedule {
     burn.minutes.size == 0 or any bed, given in result.doses {
-      light_on(burn.lamp, bed) > 0
-        and given.expected() - 60 * light_on(burn.lamp, bed) < given.target
+      light_on(burn.lamp, bed) > 0 and total(given) - 60 * light_on(burn.lamp, bed) < given.target
     }
   }
 
