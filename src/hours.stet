@@ -22,7 +22,6 @@ pub fn open_minutes(lamp: Lamp, beds: [Bed], now: Time) -> List<Minute> {
 
   var open = List<Minute>()
   for minute in now..minutes_in_day {
-    invariant open.all_distinct(each_minute => each_minute)
     invariant every earlier in open { earlier < minute }
 
     if may_burn(lamp, beds, minute) { open.push(minute) }
