@@ -6,14 +6,36 @@
 - **What is the sensor?** The spec doesn't say. It's taken to be one PAR sensor that the lamps don't
   reach, whose logger adds lines to a file. Each bed gets a fixed share of what it measures.
 - **Are dark hours set by the clock?** They're taken to be times of day, such as 22:00-06:00, and not
-  a number of hours that the panel may place.
+  a number of hours that the panel may place. Daylight in those hours still counts.
 - **How much is a bed that will fall short worth?** Plants come before price. It gets every lamp that
   reaches it, whenever that lamp may burn, even a neighbor's that only spills a little onto it.
+- **Should the schedule hedge against its forecast?** It buys for the light that it expects. So cheap
+  hours before dawn can prove needless on a bright day, and dear ones that it passed over can prove
+  to have been needed on a dull one.
 
 ## Rules that must always hold
 1. No lamp is scheduled in the dark hours of any bed that it reaches, even if it only spills there.
 2. Light that I've already received is never counted again as forecast, or as planned lamp light.
 3. If a bed can't reach its target, I'm shown by how much as soon as the estimate says so.
-4. If a bed can reach its target, the schedule gets it there.
+4. If by the estimate a bed can still reach its target, the schedule gets it there.
 5. I buy only what the sky fails to supply: no lamp burns a minute that every bed could do without.
 6. A lamp never burns in a dear minute while it leaves a cheaper one unused.
+
+## Other rules
+- A day runs from midnight to midnight. Neither a shortfall nor a surplus is carried over.
+- Light is counted in whole minutes, and the minute that's under way is still to come.
+- A minute's daylight is the mean of its readings. A reading stands for up to 15 minutes. After that
+  the beds get no credit, and the panel says how much daylight went unmeasured.
+- A reading from -10 to 0 is darkness. One below that or above 5,000 is skipped and reported, as is
+  a line that makes no sense. A line is read only once it has its line break.
+- Each day starts by assuming half of a clear sky's light. The forecast then follows the clouds,
+  recent ones most, up to 120% of clear.
+- Among minutes at one price, a burning lamp carries on. Otherwise it waits as long as it can, but
+  keeps its last three hours in reserve.
+- If the clock jumps forward, lamps get credit only for the minute that was on the screen. If it
+  goes back within a day, no lamp is scheduled until it has caught up.
+- If sensor.log or the lamp record can't be used, the panel carries on and says so. It never saves
+  over a damaged record.
+- The lamp record goes by a lamp's name, so renaming a lamp drops its light from that day's doses.
+- Two panels on one folder count a minute that either of them scheduled, once.
+- A wrong option or greenhouse.json exits with 2, no terminal with 1, and Ctrl-C with 130.

@@ -1,3 +1,90 @@
 # Enough Light for Today
 
-A greenhouse panel for the terminal. So far it lists the beds in example/greenhouse.json.
+A greenhouse panel for the terminal. It follows a light sensor, adds up each bed's daily dose,
+forecasts the rest of the daylight, and keeps revising a cheap lamp schedule for what the sky won't
+supply. It counts down to the next lamp, and names the beds that will still fall short. It doesn't
+switch the lamps: it takes them to follow its schedule.
+
+```
+ Enough Light for Today  Hveragerði                     24 February 2027  16:34
+ Demo at 300×, changing sky.  ←→ speed  Space pause  w weather
+ ┏━┓ ▄ ┏━┓ ┏━┓ ▄ ┏━┓ ┏━┓      until lamp Middle is needed, at 16:37
+ ┃ ┃   ┃ ┃ ┏━┛    ━┫ ┃ ┃      Sensor 134 µmol/m²/s, forecast 31% of clear
+ ┗━┛ ▀ ┗━┛ ┗━╸ ▀ ┗━┛ ┗━┛      Electricity 343 kr so far, 121 kr to come
+ ▲ 1 bed will fall short: Strawberries by 3.6 mol/m²
+ ▸ Tomatoes     ███▓▓▓▓▓▓▓▓▓▓▓▓▓▓▓▓▓▓▓▓▓▓▓▓▓░▒▒▒▒▒▒▒▒ 14.0 of 18.0  on course
+   Basil        ████▓▓▓▓▓▓▓▓▓▓▓▓▓▓▓▓▓▓▓▓▓▓▓▓░▒▒▒▒▒▒▒▒  9.3 of 12.0  on course
+   Lettuce      ████▓▓▓▓▓▓▓▓▓▓▓▓▓▓▓▓▓▓▓▓▓▓▓░▒▒▒▒▒▒▒▒▒  7.5 of 10.0  on course
+   Strawberries ████▓▓▓▓▓▓▓▓▓▓▓▓▓▓▓▓▓░▒▒▒▒×××××××××××  7.2 of 12.5  short 3.6
+ █ daylight 1.5  ▓ lamps 12.4  ░ forecast 0.1  ▒ planned 3.8  mol/m²
+                                              ▂▃▁
+   Daylight                       ▁▁▂▂▂▃▃▃▄▇▇████▅▃▂▁
+                              ▄▄▆▆▆▆▄▄▃▃▂▂▂▂▂▂▃▃▅▅████▆▆▃▃▁▁
+   Price        ▇▇▆▆▆▆▆▆▆▆▇▇██████████████████████████████████▇▇ 19.00 kr/kWh
+                00    03    06    09    12    15 ▼  18    21
+ ▸ Tomatoes     ━━━━━━··▓▓▓▓▓▓▓▓···▓▓▓▓▓▓▓▓▓▓▓▓▓▓▒····▒▒▒▒▒▒━━━━ on until 17:00
+   Basil        ━━━━━━━━~~▓▓▓▓~~···~▓▓▓▓▓▓▓▓▓▓▓▓~▒····~~▒▒▒▒~~━━ on in 0:02:30
+   Lettuce      ━━━━━━━━━━▓▓▓▓~~~~~~▓▓▓▓▓▓▓▓▓▓▓▓~▒~~~~··▒▒▒▒▒▒·· on in 0:23:30
+   Strawberries ━━━━━━━━━━━━━━▓▓▓▓▓▓▓▓▓▓▓▓▓▓▓▓▓▓▓▒▒▒▒▒━━━━━━━━━━ on until 19:00
+                ▓ burned  ▒ planned  ~ spill  ━ dark hours
+ ↑↓ bed  +/- target  s schedule  q quit
+```
+
+## Running it
+Build it with `stet build`. Then, in a terminal of 80 by 24 or more, start a demo with a made-up sky:
+
+    tmp/main
+    tmp/main --demo 2027-12-21
+
+| Key | What it does |
+|-|-|
+| ↑ ↓ | Chooses a bed |
+| + - | Changes that bed's target by 0.5 mol/m², until you quit |
+| s | Lists the schedule to the minute, or goes back |
+| ← → Space w | In a demo, changes the speed, pauses, and changes the weather |
+| q | Quits |
+
+For a real greenhouse, give it a folder:
+
+    mkdir shed
+    cp example/greenhouse.json shed/
+    echo "$(date -u +%FT%TZ) 85.5" >> shed/sensor.log
+    tmp/main shed
+
+- **sensor.log** gets a line from your logger for each reading: an RFC 3339 time, a space or a comma,
+  and the daylight in µmol/m²/s. Put the sensor where the lamps don't reach it.
+- **greenhouse.json** is read at the start. Its times are Iceland's, which is UTC.
+  - `latitude` and `longitude` are degrees north and east.
+  - `prices` are kr/kWh for each hour from midnight, and can't be negative.
+  - A bed has a `target` in mol/m² a day, the `daylight_percent` of the sensor's light that reaches
+    it, and its `dark` hours, which may be `[]`.
+  - A lamp has its `watts`, the bed that it hangs `over`, the `light` that it gives that bed in
+    µmol/m²/s, and its `spill` on any others.
+- **lamps/** is where the panel records each day's lamp minutes, so a restart doesn't buy them again.
+
+`tmp/main shed --demo 2027-02-01` tries your greenhouse under a made-up sky, and saves nothing.
+
+## What's proved
+These hold for every greenhouse and every state of the day.
+- No lamp is scheduled in the dark hours of a bed that it reaches, even by spill.
+- Each minute's daylight is either measured or forecast, never both. Lamp light counts as received
+  only for minutes that are over, is planned only for those that aren't, and counts once.
+- The schedule and the doses are never out of date with the readings, the minute and the targets
+  that the panel holds.
+- By the estimate, each bed reaches its target, or else gets all that the lamps may still give it.
+- A bed is on the warning's list exactly when its estimate is below its target, with the shortfall
+  rounded up to 0.1 mol/m².
+- No lamp could burn a minute less without leaving a bed short, and none passes over a cheaper
+  minute in which it may burn.
+
+## What's only tested
+- That the lamps' shares are nearly the cheapest. On small greenhouses, the plan comes within a
+  minute for each lamp of what a full search finds.
+- The sun's position and the cloud forecast. They're checked against Reykjavík's noon and rough
+  seasonal totals, and not against a real sensor.
+- Reading the files, turning readings into minutes, following the clock, and keeping the lamp record
+  through a kill, a power cut, a full disk or a second panel.
+- The countdown, the costs and all that's drawn.
+
+Arithmetic and indexes are checked at run time where they aren't proved. The largest test has 200
+beds, for which a revision takes about 0.1 s. With 500 it takes about 2 s, and the screen lags.
