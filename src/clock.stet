@@ -25,10 +25,52 @@ pub fn Span.covers(self, minute: Minute) -> Bool {
   if @from < @to { @from <= minute < @to } else { minute >= @from or minute < @to }
 }
 
+// The span is an unbroken run of these minutes, which can't be made longer at either end.
+pub spec fn is_whole_run(span: Span, minutes: [Minute]) -> Bool {
+  span.from < span.to
+    and (every minute: Minute {
+      if span.from <= minute < span.to { minutes.has(minute) }
+    })
+    and every minute in minutes { minute + 1 != span.from and minute != span.to }
+}
+
+// The spans are in order, with a gap between any two.
+pub spec fn is_apart(spans: [Span]) -> Bool {
+  every later in 0..spans.size {
+    every earlier in 0..later { spans[earlier].to < spans[later].from }
+  }
+}
+
 // Joins minutes, in any order, into the fewest spans that don't run through midnight.
 pub fn spans_of(minutes: [Minute]) -> List<Span> {
+  claim every span in result { is_whole_run(span, minutes) }
+  claim every minute in minutes {
+    any span in result { span.from <= minute < span.to }
+  }
+
+  claim is_apart(result)
+
   var spans = List<Span>()
-  for minute in minutes.sorted() {
+  in_order = minutes.sorted()
+  for at, minute in in_order {
+    invariant is_apart(spans)
+    invariant if at == 0 {
+      spans.size == 0
+    } else {
+      spans.size > 0 and spans[spans.size - 1].to == in_order[at - 1] + 1
+    }
+
+    invariant every span in spans { span.from < span.to }
+    invariant every span in spans {
+      every covered: Minute {
+        if span.from <= covered < span.to { minutes.has(covered) }
+      }
+    }
+
+    invariant every done in 0..at {
+      any span in spans { span.from <= in_order[done] < span.to }
+    }
+
     if edit spans.last() is some(last) and last.to >= minute {
       last.to = minute + 1
     } else {

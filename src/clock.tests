@@ -6,6 +6,15 @@ test "a span that runs through midnight covers both ends of the day" {
 
 test "a span reads back from its text" (span: Span) { expect Span.read("{span}") == span }
 
+test "every time of day is written as a clock shows it, and is read as that time" {
+  for hour in 0..24 {
+    for minute in 0..60 {
+      shown = "{hour / 10}{hour % 10}:{minute / 10}{minute % 10}"
+      expect time_text(Time(60 * hour + minute)) == shown and read_time(shown) == 60 * hour + minute
+    }
+  }
+}
+
 expect Span.read("22:00-06:30") == Span { from: 1320, to: 390 }
 expect Span.read("00:00-24:00") == Span { from: 0, to: 1440 }
 

@@ -7,6 +7,16 @@ fn two_lamps() -> List<Stint> {
   ])
 }
 
+test "stints are listed by their starts, and lamps that start together keep their order" {
+  listed = stints([
+    Burn { lamp: lamp("A", 1, [1]), minutes: [1439, 7, 5] },
+    Burn { lamp: lamp("Off", 1, [1]), minutes: [] },
+    Burn { lamp: lamp("B", 1, [1]), minutes: [6, 5, 0] },
+  ])
+  expect listed.map(stint => "{stint.lamp.name} {stint.span}")
+    == ["B 00:00-00:01", "A 00:05-00:06", "B 00:05-00:07", "A 00:07-00:08", "A 23:59-24:00"]
+}
+
 test "the next lamp to start may be any of them" {
   expect next_to_start(two_lamps(), 9)
     == Stint { lamp: lamp("A", 1, [1]), span: Span { from: 10, to: 12 } }
