@@ -1,7 +1,7 @@
 // Works out what the lamps do next.
 import time
 import ./burn { Burn }
-import ./clock { Minute, Span, is_whole_run }
+import ./clock { Minute, Span, is_whole_run, minutes_in_day }
 import ./greenhouse { Lamp }
 
 // One unbroken stretch of a lamp's burning.
@@ -45,13 +45,74 @@ pub fn stints(burns: [Burn]) -> List<Stint> {
   all
 }
 
+// What a countdown runs to. It's idle if there's nothing left to run to today.
+pub type Countdown = to_start(Stint) | to_end(Stint) | idle
+
+// The lamp doesn't go on after `now` and before `end`, though it may be on already.
+pub spec fn waits_until(burn: Burn, now: Minute, end: Int) -> Bool {
+  every minute in burn.minutes {
+    if now < minute < end { burn.minutes.has(minute - 1) }
+  }
+}
+
+// The lamp burns in no minute from `now` up to `end`.
+pub spec fn is_off_until(burn: Burn, now: Int, end: Int) -> Bool {
+  every minute in burn.minutes { minute < now or minute >= end }
+}
+
+// The large countdown runs to when any lamp next goes on, and then to when the last goes off.
+pub fn overall(burns: [Burn], now: Minute) -> Countdown {
+  claim match result {
+    :to_start(next) => is_stint_of(next, burns)
+      and now < next.span.from
+      and every burn in burns { waits_until(burn, now, next.span.from) }
+    :to_end(last) => is_stint_of(last, burns)
+      and last.span.from <= now < last.span.to
+      and every burn in burns {
+        waits_until(burn, now, minutes_in_day) and is_off_until(burn, last.span.to, minutes_in_day)
+      }
+    :idle => every burn in burns { is_off_until(burn, now, minutes_in_day) }
+  }
+
+  all = stints(burns)
+  prove every burn in burns {
+    every minute in burn.minutes {
+      minute == 0 or burn.minutes.has(minute - 1) or any stint in all { stint.span.from == minute }
+    }
+  }
+
+  if next_to_start(all, now) is some(next) { return :to_start(next) }
+  if last_to_end(all, now) is some(last) { :to_end(last) } else { :idle }
+}
+
+// A bed's countdown is for the lamps that hang over it. It runs to an end while any of them is on.
+pub fn for_bed(burns: [Burn], bed: Size, now: Minute) -> Countdown {
+  claim match result {
+    :to_end(lit) =>
+      is_stint_of(lit, burns) and lit.lamp.over == bed and lit.span.from <= now < lit.span.to
+    :to_start(next) => is_stint_of(next, burns)
+      and next.lamp.over == bed
+      and now < next.span.from
+      and every burn in burns {
+        burn.lamp.over != bed or is_off_until(burn, now, next.span.from)
+      }
+    :idle => every burn in burns {
+      burn.lamp.over != bed or is_off_until(burn, now, minutes_in_day)
+    }
+  }
+
+  own = stints(burns.filter(burn => burn.lamp.over == bed))
+  if last_to_end(own, now) is some(last) { return :to_end(last) }
+  if next_to_start(own, now) is some(next) { :to_start(next) } else { :idle }
+}
+
 // The next stint to start after this minute.
-pub fn next_to_start(stints: [Stint], now: Minute) -> Stint? {
+fn next_to_start(stints: [Stint], now: Minute) -> Stint? {
   stints.filter(stint => stint.span.from > now).min_by(stint => stint.span.from)
 }
 
 // Of the stints that are under way in this minute, the one that ends last.
-pub fn last_to_end(stints: [Stint], now: Minute) -> Stint? {
+fn last_to_end(stints: [Stint], now: Minute) -> Stint? {
   stints.filter(stint => stint.span.covers(now)).max_by(stint => stint.span.to)
 }
 

@@ -33,3 +33,13 @@ test "the lamps are on until the last of them goes off" {
 expect time_left(at(midwinter, 0), 1440) == "24:00:00"
 expect time_left(at(midwinter, 0) + 51s, 126) == "2:05:09"
 expect time_left(at(midwinter, 10) - 1ms, 10) == "0:00:01"
+
+test "the time left is rounded up to the second" (now: Minute, wait: Minute, early: u32) {
+  until = min(now + 1 + wait, 1440)
+  micros = Int(early) % 60_000_000
+  text = time_left(at(midwinter, now) + 1us * micros, until)
+  [hours, minutes, seconds] = text.split(':').map(part => part.to_int() else panic("it's a number"))
+    else panic("it has three parts")
+  expect minutes < 60 and seconds < 60 and text.size == "{hours}:00:00".size
+  expect 3600 * hours + 60 * minutes + seconds == 60 * (until - now) - micros / 1_000_000
+}

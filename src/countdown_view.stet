@@ -3,7 +3,7 @@ import extra/term_ui as ui
 import extra/tui { Frame, Run, Style }
 import ./burn { cost }
 import ./clock { minute_of, time_text }
-import ./countdown { last_to_end, next_to_start, stints, time_left }
+import ./countdown { time_left }
 import ./panel { Panel }
 import ./styles { good, lamp, muted, run, strong, sun }
 
@@ -42,20 +42,24 @@ pub fn show(panel: Panel, now: Moment) {
 }
 
 fn headline(panel: Panel, now: Moment) -> Headline {
-  all = stints(panel.outlook.schedule)
-  if next_to_start(all, minute_of(now)) is some(next) {
-    is_on =
-      all.any(stint => stint.lamp.name == next.lamp.name and stint.span.covers(minute_of(now)))
-    needed = if is_on { "needed again" } else { "needed" }
-    caption = "until lamp {next.lamp.name} is {needed}, at {time_text(next.span.from)}"
-    Headline { digits: time_left(now, next.span.from), caption, style: sun }
-  } else if last_to_end(all, minute_of(now)) is some(last) {
-    caption = "until the last lamp goes off, at {time_text(last.span.to)}"
-    Headline { digits: time_left(now, last.span.to), caption, style: lamp }
-  } else if panel.outlook.doses.any(dose => dose.shortfall() > 0) {
-    Headline { digits: "-:--:--", caption: "The lamps can do no more today", style: muted }
-  } else {
-    Headline { digits: "-:--:--", caption: "Enough light for today", style: good }
+  schedule = panel.outlook.schedule
+  match countdown.overall(schedule, minute_of(now)) {
+    :to_start(next) => {
+      is_on = schedule.any(burn => burn.lamp == next.lamp and burn.minutes.has(minute_of(now)))
+      needed = if is_on { "needed again" } else { "needed" }
+      caption = "until lamp {next.lamp.name} is {needed}, at {time_text(next.span.from)}"
+      Headline { digits: time_left(now, next.span.from), caption, style: sun }
+    }
+    :to_end(last) => {
+      caption = "until the last lamp goes off, at {time_text(last.span.to)}"
+      Headline { digits: time_left(now, last.span.to), caption, style: lamp }
+    }
+    :idle if panel.outlook.doses.any(dose => dose.shortfall() > 0) => Headline {
+      digits: "-:--:--",
+      caption: "The lamps can do no more today",
+      style: muted,
+    }
+    :idle => Headline { digits: "-:--:--", caption: "Enough light for today", style: good }
   }
 }
 
@@ -83,12 +87,9 @@ fn draw(edit frame: Frame, text: Str, style: Style) {
 
 // What the lamps that hang over this bed do next.
 pub fn for_bed(panel: Panel, bed: Size, now: Moment) -> Run {
-  own = stints(panel.outlook.schedule.filter(burn => burn.lamp.over == bed))
-  if last_to_end(own, minute_of(now)) is some(last) {
-    run("on until {time_text(last.span.to)}", lamp)
-  } else if next_to_start(own, minute_of(now)) is some(next) {
-    run("on in {time_left(now, next.span.from)}", strong)
-  } else {
-    run("off", muted)
+  match countdown.for_bed(panel.outlook.schedule, bed, minute_of(now)) {
+    :to_end(lit) => run("on until {time_text(lit.span.to)}", lamp)
+    :to_start(next) => run("on in {time_left(now, next.span.from)}", strong)
+    :idle => run("off", muted)
   }
 }

@@ -57,6 +57,15 @@ test "each bed has a countdown of its own" {
   expect screen(one_hour_of_lamp(), 22 * 60).contains("▒▒·· on until 23:00")
 }
 
+test "a lamp that's on, and will go on a second time, is needed again" {
+  var prices = samples.flat_prices
+  for hour in [20, 22] { prices[hour] = 5 }
+  house = house_of([bed("Mint", 1.2)], [lamp("North", 1000, [167])], prices)
+  expect screen(house, 20 * 60 - 1).contains("until lamp North is needed, at 20:00")
+  expect screen(house, 20 * 60).contains("until lamp North is needed again, at 22:00")
+  expect screen(house, 20 * 60).contains("on until 21:00")
+}
+
 test "s lists the schedule, and the shortfall stays in sight" {
   expect screen(one_hour_of_lamp(), 20 * 60, "s")
     .contains("22:00-23:00       60        5.00  North, over Mint")
