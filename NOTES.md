@@ -3,6 +3,9 @@
 ## Open questions about the spec
 - **Does the panel switch the lamps?** The spec only has it schedule them, so it drives no hardware.
   It takes the lamps to follow the schedule while it's running, and to be off while it isn't.
+- **Can a bed have several lamps?** It can, but its row has room for one countdown, which names no
+  lamp. "On until" is when the first of its burning lamps goes off, and "on in" is when the first
+  goes on. So switch such lamps by the schedule's page, which names each one.
 - **What is the sensor?** The spec doesn't say. It's taken to be one PAR sensor that the lamps don't
   reach, whose logger adds lines to a file. Each bed gets a fixed share of what it measures.
 - **Are dark hours set by the clock?** They're taken to be times of day, such as 22:00-06:00, and not

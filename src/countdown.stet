@@ -21,7 +21,9 @@ pub fn stints(burns: [Burn]) -> List<Stint> {
   claim every burn in burns {
     every minute in burn.minutes {
       any stint in result {
-        stint.lamp == burn.lamp and stint.span.from <= minute < stint.span.to
+        stint.lamp == burn.lamp
+          and stint.span.from <= minute < stint.span.to
+          and is_whole_run(stint.span, burn.minutes)
       }
     }
   }
@@ -85,7 +87,8 @@ pub fn overall(burns: [Burn], now: Minute) -> Countdown {
   if last_to_end(all, now) is some(last) { :to_end(last) } else { :idle }
 }
 
-// A bed's countdown is for the lamps that hang over it. It runs to an end while any of them is on.
+// A bed's countdown is for the lamps that hang over it. While any of them is on, it runs to
+// when the first of those goes off.
 pub fn for_bed(burns: [Burn], bed: Size, now: Minute) -> Countdown {
   claim match result {
     :to_end(lit) =>
@@ -101,14 +104,30 @@ pub fn for_bed(burns: [Burn], bed: Size, now: Minute) -> Countdown {
     }
   }
 
+  // A gardener who leaves the bed's lamps on until the time that's shown keeps none on too long.
+  claim if result is :to_end(lit) {
+    every burn in burns {
+      if burn.lamp.over == bed and burn.minutes.has(now) {
+        every minute: Minute {
+          if now <= minute < lit.span.to { burn.minutes.has(minute) }
+        }
+      }
+    }
+  }
+
   own = stints(burns.filter(burn => burn.lamp.over == bed))
-  if last_to_end(own, now) is some(last) { return :to_end(last) }
+  if first_to_end(own, now) is some(first) { return :to_end(first) }
   if next_to_start(own, now) is some(next) { :to_start(next) } else { :idle }
 }
 
 // The next stint to start after this minute.
 fn next_to_start(stints: [Stint], now: Minute) -> Stint? {
   stints.filter(stint => stint.span.from > now).min_by(stint => stint.span.from)
+}
+
+// Of the stints that are under way in this minute, the one that ends first.
+fn first_to_end(stints: [Stint], now: Minute) -> Stint? {
+  stints.filter(stint => stint.span.covers(now)).min_by(stint => stint.span.to)
 }
 
 // Of the stints that are under way in this minute, the one that ends last.

@@ -57,6 +57,13 @@ test "each bed has a countdown of its own" {
   expect screen(one_hour_of_lamp(), 22 * 60).contains("▒▒·· on until 23:00")
 }
 
+test "a bed with two lamps isn't shown as on past when one has to stop for a neighbor's night" {
+  beds = [bed("Mint", 50), bed("Dill", 0, [clock.Span { from: 22 * 60, to: 6 * 60 }])]
+  house = house_of(beds, [lamp("Wide", 100, [100, 10]), lamp("Narrow", 100, [100, 0])])
+  expect screen(house, 21 * 60).contains("on until 22:00")
+  expect screen(house, 22 * 60).contains("on until 24:00")
+}
+
 test "a lamp that's on, and will go on a second time, is needed again" {
   var prices = samples.flat_prices
   for hour in [20, 22] { prices[hour] = 5 }
