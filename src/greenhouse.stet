@@ -80,8 +80,53 @@ pub Mistake is Shown {
   }
 }
 
+// What the file says that this lamp gives the bed with this name.
+spec fn stated_light(lamp: LampDescription, bed: Text) -> Int {
+  if bed == lamp.over { lamp.light } else { lamp.spill.get(bed) else 0 }
+}
+
+spec fn is_placed_as_stated(placed: Lamp, lamp: LampDescription, beds: [Bed]) -> Bool {
+  placed.name == lamp.name
+    and placed.watts == lamp.watts
+    and placed.over < beds.size
+    and beds[placed.over].name == lamp.over
+    and placed.light.size == beds.size
+    and every at, bed in beds { placed.light[at] == stated_light(lamp, bed.name) }
+}
+
+spec fn is_as_stated(house: Greenhouse, file: Description) -> Bool {
+  house.name == file.name
+    and identical(house.latitude, file.latitude)
+    and identical(house.longitude, file.longitude)
+    and house.prices == file.prices
+    and house.beds == file.beds
+    and house.lamps.size == file.lamps.size
+    and every at, lamp in file.lamps { is_placed_as_stated(house.lamps[at], lamp, file.beds) }
+}
+
+// The lamp names only beds that exist, and says just once what it gives its own.
+spec fn fits(lamp: LampDescription, beds: [Bed]) -> Bool {
+  (any bed in beds { bed.name == lamp.over }) and every name, _ in lamp.spill {
+    name != lamp.over and any bed in beds { bed.name == name }
+  }
+}
+
+spec fn makes_sense(file: Description) -> Bool {
+  file.beds.size > 0
+    and file.beds.all_distinct(bed => bed.name)
+    and file.lamps.all_distinct(lamp => lamp.name)
+    and every lamp in file.lamps { fits(lamp, file.beds) }
+}
+
 // Unknown fields are refused, since a misspelled "spill" would let a lamp into a bed's night.
 pub fn Greenhouse.parse(source: [u8]) -> Greenhouse {
+  claim if succeeds {
+    is_as_stated(result, json.decode_strict<Description>(source))
+  }
+
+  // A file that has the right fields is refused exactly when its names make no sense.
+  claim if json.decode_strict<Description>(source) returns file { succeeds == makes_sense(file) }
+
   Description { name, latitude, longitude, prices, beds, lamps } =
     json.decode_strict<Description>(source)
   if beds.is_empty() { fail Mistake.no_beds }
@@ -100,16 +145,31 @@ pub fn Greenhouse.example() -> Greenhouse {
 }
 
 fn check_distinct(names: [Name]) {
+  claim succeeds == names.all_distinct(name => name)
+
   for at, name in names {
     if names[..at].has(name) { fail Mistake.repeated_name(name) }
   }
 }
 
 fn place(lamp: LampDescription, beds: [Bed]) -> Lamp {
+  claim succeeds == fits(lamp, beds)
+  claim if succeeds and beds.all_distinct(bed => bed.name) {
+    is_placed_as_stated(result, lamp, beds)
+  }
+
   over = find_bed(beds, lamp.over)
   var light: List<Light> = List.filled(beds.size, 0)
   light[over] = lamp.light
   for name, spilled in lamp.spill {
+    invariant light.size == beds.size
+    invariant if beds.all_distinct(each => each.name) {
+      every at, each in beds {
+        light[at]
+          == if at != over and _rest.has(each.name) { 0 } else { stated_light(lamp, each.name) }
+      }
+    }
+
     bed = find_bed(beds, name)
     if bed == over { fail Mistake.spills_on_own_bed(lamp.name) }
     light[bed] = spilled

@@ -29,6 +29,27 @@ test "a misspelled field, a missing price or a number out of range is refused" {
   expect parse_with(original, changed) fails json.Error { .. }
 }
 
+test "a second spill or dark list can't quietly replace the first" {
+  (original, changed) = each(
+    (`"Basil": 45`, `"Basil": 45, "Basil": 0`),
+    (`{ "Basil": 45 }`, `{ "Basil": 45 }, "spill": {}`),
+    (`["22:00-03:00"]`, `["22:00-03:00"], "dark": []`),
+  )
+  expect parse_with(original, changed) fails json.Error { .. }
+}
+
+test "a faint spill or a missing dark list isn't taken as none" {
+  (original, changed) =
+    each((`"Basil": 45`, `"Basil": 0.4`), (`{ "Basil": 45 }`, "null"), (`["22:00-03:00"]`, "null"))
+  expect parse_with(original, changed) fails json.Error { .. }
+}
+
+test "a bed's target, share and dark hours are read as they're written" {
+  dark = [Span { from: 22 * 60, to: 3 * 60 }, Span { from: 12 * 60 + 5, to: 12 * 60 + 50 }]
+  expect parse_with(`"22:00-03:00"`, `"22:00-03:00", "12:05-12:50"`).beds[0]
+    == Bed { name: "Tomatoes", target: 18, daylight_percent: 75, dark }
+}
+
 test "a greenhouse needs a bed" {
   prices = List.filled(24, "1").join(",")
   source = `{"name":"","latitude":0,"longitude":0,"beds":[],"lamps":[],"prices":[` + prices + "]}"
