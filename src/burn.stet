@@ -31,3 +31,15 @@ pub spec fn light_on(lamp: Lamp, bed: Int) -> Int { lamp.light.get(bed) else 0 }
 pub spec fn exact_dose(burns: [Burn], bed: Int) -> Int {
   burns.sum(burn => 60 * light_on(burn.lamp, bed) * burn.minutes.size)
 }
+
+// There's a burn for each of these lamps, in their order.
+pub spec fn is_for(burns: [Burn], lamps: [Lamp]) -> Bool {
+  burns.size == lamps.size and every at, lamp in lamps { burns[at].lamp == lamp }
+}
+
+// It's the same lamp, with the minutes that it had before, these ones, and no others.
+pub spec fn has_gained(burn: Burn, before: Burn, gained: [Minute]) -> Bool {
+  burn.lamp == before.lamp and every minute: Minute {
+    burn.minutes.has(minute) == (before.minutes.has(minute) or gained.has(minute))
+  }
+}

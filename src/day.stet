@@ -1,7 +1,7 @@
 // What has happened so far today: how far the day has gone, what the sensor read, and which lamps
 // burned.
 import time
-import ./burn { Burn }
+import ./burn { Burn, has_gained, is_for }
 import ./clock { Minute, Time }
 import ./greenhouse { Greenhouse }
 import ./sensor { Reading, Readings }
@@ -22,6 +22,9 @@ pub type Day {
   }
 
 pub fn Day.new(house: Greenhouse, date: time.Date, now: Time) -> Day {
+  claim result.date == date and result.now == now and is_for(result.burned, house.lamps)
+  claim every burn in result.burned { burn.minutes.size == 0 }
+
   Day {
     date,
     clear: sky.clear_sky(date, house.latitude, house.longitude),
@@ -44,7 +47,10 @@ pub fn Day.add_reading(edit self, reading: Reading) {
 
 // Records that a lamp burned in this minute, which is therefore over.
 pub fn Day.add_burn(edit self, lamp: Size, minute: Minute) {
-  claim @now >= old @now and @burned[lamp].minutes.has(minute)
+  claim @now == max(old @now, minute + 1)
+  claim @burned.size == (old @burned).size and every at, burn in @burned {
+    has_gained(burn, (old @burned)[at], if at == lamp { [minute] } else { [] })
+  }
 
   @pass_to(minute + 1)
   _ = @burned[lamp].minutes.push_unique(minute)

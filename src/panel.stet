@@ -1,8 +1,9 @@
 // The panel's state. Every change goes through here, and revises the outlook before it returns.
 import time
+import ./burn { Burn, has_gained, is_for }
 import ./clock { Minute, Time, minutes_in_day }
 import ./day { Day }
-import ./greenhouse { Greenhouse, Moles }
+import ./greenhouse { Bed, Greenhouse, Moles }
 import ./outlook { Dose, Outlook }
 import ./sensor { Reading }
 
@@ -13,16 +14,64 @@ pub type Panel {
   // Each bed's dose as the last day ended, if the panel was running then.
   pub readonly yesterday: List<Dose>? = none,
 }
+  // What has burned and what's scheduled are both listed by the greenhouse's lamps, in their order.
+  claim is_for(@day.burned, @house.lamps) and is_for(@outlook.schedule, @house.lamps)
   // The schedule and the shortfalls are never out of date.
   claim identical(@outlook, Outlook.of(@house, @day))
+  // So the dark hours and the spill stay as they were read.
+  claim every method { differs_only_in_targets(@house, old @house) }
+  claim every method except [adjust_target] { identical(@house, old @house) }
+
+spec fn differs_only_in_targets(house: Greenhouse, before: Greenhouse) -> Bool {
+  house.lamps == before.lamps
+    and house.prices == before.prices
+    and house.beds.size == before.beds.size
+    and every at, bed in house.beds { bed == Bed { ..before.beds[at], target: bed.target } }
+}
+
+// Nothing differs but the time and the lamps' minutes.
+spec fn is_same_sky(day: Day, before: Day) -> Bool {
+  day.date == before.date and day.clear == before.clear and day.readings == before.readings
+}
+
+// The day has gone on to `now`, unless that's past. Each lamp has gained the minute that was under
+// way if it was scheduled then, and has gained or lost no other.
+spec fn has_passed_to(day: Day, before: Day, schedule: [Burn], now: Int) -> Bool {
+  day.now == max(before.now, now)
+    and is_same_sky(day, before)
+    and day.burned.size == before.burned.size
+    and day.burned.size == schedule.size
+    and every lamp, burn in day.burned {
+      every minute: Minute {
+        burn.minutes.has(minute)
+          == (before.burned[lamp].minutes.has(minute)
+            or (minute == before.now and minute < now and schedule[lamp].minutes.has(minute)))
+      }
+    }
+}
+
+// Nothing has been received on this day, which has got as far as `now`.
+spec fn is_new_at(day: Day, now: Moment) -> Bool {
+  day.date == time.date(now)
+    and day.now == clock.minute_of(now)
+    and every burn in day.burned { burn.minutes.size == 0 }
+}
 
 pub fn Panel.new(take house: Greenhouse, now: Moment) -> Panel {
+  claim identical(result.house, old house) and is_new_at(result.day, now)
+
   day = Day.new(house, time.date(now), clock.minute_of(now))
   Panel { outlook: Outlook.of(house, day), house, day }
 }
 
 // Moves on to this time, which starts a new day if it's on another date.
 pub fn Panel.move_to(edit self, now: Moment) {
+  claim if time.date(now) == (old @day).date {
+    has_passed_to(@day, old @day, old @outlook.schedule, clock.minute_of(now))
+  } else {
+    is_new_at(@day, now)
+  }
+
   date = time.date(now)
   if date == @day.date { return @pass_to(clock.minute_of(now)) }
 
@@ -35,11 +84,20 @@ pub fn Panel.move_to(edit self, now: Moment) {
 // Moves on within the day. The lamps are taken to have followed the schedule for the minute that
 // was on the screen. If the clock has jumped further, nobody saw a schedule for the rest.
 pub fn Panel.pass_to(edit self, now: Time) {
-  claim @day.now >= old @day.now
+  claim has_passed_to(@day, old @day, old @outlook.schedule, now)
 
   if now <= @day.now { return }
   shown = Minute(@day.now)
   for lamp, burn in @outlook.schedule {
+    invariant shown <= @day.now <= shown + 1 and is_for(@day.burned, @house.lamps)
+    invariant every at, past in @day.burned {
+      every minute: Minute {
+        past.minutes.has(minute)
+          == ((old @day).burned[at].minutes.has(minute)
+            or (at < lamp and minute == shown and @outlook.schedule[at].minutes.has(minute)))
+      }
+    }
+
     if burn.minutes.has(shown) { @day.add_burn(lamp, shown) }
   }
 
@@ -49,14 +107,37 @@ pub fn Panel.pass_to(edit self, now: Time) {
 
 // Adds minutes in which each lamp is known to have burned. Those already counted change nothing.
 pub fn Panel.add_burns(edit self, by_lamp: [List<Minute>]) {
+  claim is_same_sky(@day, old @day)
+  claim every lamp, burn in @day.burned {
+    has_gained(burn, (old @day).burned[lamp], if lamp < by_lamp.size { by_lamp[lamp] } else { [] })
+  }
+
+  // The day goes on only as far as it must for those minutes to be over.
+  claim @day.now == (old @day).now
+    or (@day.now > (old @day).now and any minutes in by_lamp { minutes.has(@day.now - 1) })
+
   for lamp, minutes in by_lamp {
-    for minute in minutes { @day.add_burn(lamp, minute) }
+    invariant every at, burn in @day.burned {
+      has_gained(burn, (old @day).burned[at], if at < lamp { by_lamp[at] } else { [] })
+    }
+
+    spec before = @day.burned
+    for done, minute in minutes {
+      invariant every at, burn in @day.burned {
+        has_gained(burn, before[at], if at == lamp { minutes[..done] } else { [] })
+      }
+
+      @day.add_burn(lamp, minute)
+    }
   }
 
   @outlook = Outlook.of(@house, @day)
 }
 
 pub fn Panel.add_readings(edit self, readings: [Reading]) {
+  claim @day.date == (old @day).date and @day.now == (old @day).now
+  claim @day.burned == (old @day).burned
+
   if readings.is_empty() { return }
   for reading in readings { @day.add_reading(reading) }
   @outlook = Outlook.of(@house, @day)
@@ -64,6 +145,12 @@ pub fn Panel.add_readings(edit self, readings: [Reading]) {
 
 // A target stops at the ends of its range.
 pub fn Panel.adjust_target(edit self, bed: Size, change: Moles) {
+  claim identical(@day, old @day)
+  claim @house.beds.size == (old @house).beds.size and every at, after in @house.beds {
+    before = (old @house).beds[at].target.units
+    after.target.units == if at == bed { min(max(before + change.units, 0), 4320) } else { before }
+  }
+
   edit target = @house.beds[bed].target
   target = (target + change).clamp(0, greenhouse.max_target)
   @outlook = Outlook.of(@house, @day)
