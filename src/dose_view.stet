@@ -18,11 +18,24 @@ fn shown_shortfall(dose: Dose) -> Moles {
   Moles.units(dose.shortfall().ceil_div(micromoles_in_tenth))
 }
 
+// The bed is short, and `amount` is the least that can be shown which would make that up.
+spec fn is_short_by(dose: Dose, amount: Moles) -> Bool {
+  total(dose) < dose.target and 0 <= total(dose) + amount.units * 100_000 - dose.target < 100_000
+}
+
 // The beds that will fall short and by how much, the worst first.
 fn shortfalls(doses: [Dose]) -> List<(Size, Moles)> {
+  // It lists each bed that's short, once, and nothing else.
   claim every bed, dose in doses {
-    (total(dose) < dose.target) == result.has((bed, shown_shortfall(dose)))
+    total(dose) >= dose.target or any entry in result { entry.0 == bed }
   }
+
+  claim result.all_distinct(entry => entry.0)
+  claim every entry in result {
+    entry.0 < doses.size and is_short_by(doses[entry.0], entry.1)
+  }
+
+  claim every at in 1..result.size { result[at - 1].1.units >= result[at].1.units }
 
   var short = List<(Size, Moles)>()
   for bed, dose in doses {

@@ -30,6 +30,12 @@ test "a shortfall appears with the key that causes it, and goes with the one tha
   expect screen(house, 1200, "+-").contains("Every bed will reach its target.")
 }
 
+test "the warning names just the short beds, each with its own amount, on both pages" {
+  house = house_of([bed("Mint", 1), bed("Sage", 0), bed("Dill", 2.5), bed("Kale", 1)], [])
+  warnings = screen(house, 1200, each("", "s")).lines().filter(line => line.contains("▲"))
+  expect warnings == [" ▲ 3 beds will fall short: Dill by 2.5, Mint by 1.0, Kale by 1.0 mol/m²"]
+}
+
 test "a bed that's scrolled out of sight is still named, and can be reached" {
   house =
     house_of(List.filled_by(40, index => bed("Bed {index}", if index == 39 { 2 } else { 0 })), [])
