@@ -3,6 +3,8 @@ import time
 import ./burn { Burn }
 import ./clock { Minute, Span, is_whole_run, minutes_in_day }
 import ./greenhouse { Lamp }
+import ./hours { intrudes }
+import ./panel { Panel }
 
 // One unbroken stretch of a lamp's burning.
 pub data Stint { lamp: Lamp, span: Span }
@@ -45,6 +47,18 @@ pub fn stints(burns: [Burn]) -> List<Stint> {
 
   all.sort_by(stint => stint.span.from)
   all
+}
+
+// A gardener who follows the stints lights no bed in its dark hours, and buys no minute twice.
+pub proof fn stints_are_safe_to_follow(panel: Panel) {
+  claim every stint in stints(panel.outlook.schedule) {
+    panel.house.lamps.has(stint.lamp) and every minute: Minute {
+      if stint.span.covers(minute) {
+        not intrudes(stint.lamp, panel.house.beds, minute)
+          and every burn in panel.day.burned { not burn.minutes.has(minute) }
+      }
+    }
+  }
 }
 
 // What a countdown runs to. It's idle if there's nothing left to run to today.

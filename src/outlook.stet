@@ -53,6 +53,11 @@ pub fn Outlook.of(house: Greenhouse, day: Day) -> Outlook {
   // its own side of that line.
   claim result.daylight.measured == day.readings.until(day.now)
   claim result.daylight.forecast.size == minutes_in_day - day.now
+  claim every minute in day.now..minutes_in_day {
+    result.daylight.forecast[minute - day.now]
+      == day.clear[minute] * result.daylight.clearness / 100
+  }
+
   claim every bed, given in result.doses {
     share = house.beds[bed].daylight_percent
     given.target == house.beds[bed].target.units * 100_000
@@ -67,6 +72,15 @@ pub fn Outlook.of(house: Greenhouse, day: Day) -> Outlook {
   claim every bed, given in result.doses {
     total(given) >= given.target
       or given.planned >= exact_dose(schedule.all_available(house, day.now, day.just_burned()), bed)
+  }
+
+  // That is, each lamp that reaches it is on in every minute left that isn't some bed's dark.
+  claim every bed, given in result.doses {
+    total(given) >= given.target or every burn in result.schedule {
+      light_on(burn.lamp, bed) == 0 or every minute: clock.Minute {
+        burn.minutes.has(minute) or minute < day.now or intrudes(burn.lamp, house.beds, minute)
+      }
+    }
   }
 
   // Each lamp that's scheduled reaches a bed that would be short with a minute less of it.

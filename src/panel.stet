@@ -4,6 +4,7 @@ import ./burn { Burn, has_gained, is_for }
 import ./clock { Minute, Time, minutes_in_day }
 import ./day { Day }
 import ./greenhouse { Bed, Greenhouse, Moles }
+import ./hours { intrudes }
 import ./outlook { Dose, Outlook }
 import ./sensor { Reading }
 
@@ -16,6 +17,11 @@ pub type Panel {
 }
   // What has burned and what's scheduled are both listed by the greenhouse's lamps, in their order.
   claim is_for(@day.burned, @house.lamps) and is_for(@outlook.schedule, @house.lamps)
+  claim every burn in @outlook.schedule {
+    every minute in burn.minutes {
+      minute >= @day.now and not intrudes(burn.lamp, @house.beds, minute)
+    }
+  }
   // The schedule and the shortfalls are never out of date.
   claim identical(@outlook, Outlook.of(@house, @day))
   // So the dark hours and the spill stay as they were read.

@@ -33,6 +33,16 @@ pub spec fn gives_enough(burns: [Burn], available: [Burn], needs: [Int]) -> Bool
   }
 }
 
+// No minute has been taken from a lamp that reaches a bed that's short.
+pub spec fn spares_the_short(burns: [Burn], available: [Burn], needs: [Int]) -> Bool {
+  burns.size == available.size and every bed in 0..needs.size {
+    exact_dose(burns, bed) >= needs[bed] or every lamp in 0..burns.size {
+      light_on(burns[lamp].lamp, bed) == 0
+        or burns[lamp].minutes.size == available[lamp].minutes.size
+    }
+  }
+}
+
 // The lamp is off, or else one minute less of it would leave a bed that it reaches short.
 pub spec fn wastes_nothing(burn: Burn, burns: [Burn], needs: [Int]) -> Bool {
   burn.minutes.size == 0 or any bed in 0..needs.size {
@@ -65,15 +75,19 @@ pub fn cut_back(edit burns: [Burn], needs: [Int], prices: [Price; 24]) {
   claim is_cut_from(burns, old burns)
   claim gives_enough(burns, old burns, needs)
   claim every lamp in 0..burns.size { wastes_nothing(burns[lamp], burns, needs) }
+  claim spares_the_short(burns, old burns, needs)
 
   proposal = propose_cuts(burns, needs, prices)
   for lamp, proposed in proposal {
+    invariant spares_the_short(burns, old burns, needs)
+
     cut(edit burns, lamp, min(proposed, spare_minutes(burns, lamp, needs)))
   }
 
   // The proposal was rounded down, and saw no gain in cutting minutes that are free.
   for lamp in 0..burns.size {
     invariant is_cut_from(burns, old burns) and gives_enough(burns, old burns, needs)
+    invariant spares_the_short(burns, old burns, needs)
     invariant every done in 0..lamp { wastes_nothing(burns[done], burns, needs) }
 
     cut(edit burns, lamp, spare_minutes(burns, lamp, needs))
