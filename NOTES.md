@@ -36,7 +36,7 @@
 - Among minutes at one price, a burning lamp carries on. Otherwise it waits as long as it can, but
   keeps its last three hours in reserve.
 - If the clock jumps forward, lamps get credit only for the minute that was on the screen. If it
-  goes back within a day, no lamp is scheduled until it has caught up.
+  goes back within a day, no lamp is scheduled or credited until it has caught up.
 - If sensor.log or the lamp record can't be used, the panel carries on and says so. It never saves
   over a damaged record.
 - The lamp record goes by a lamp's name, so renaming a lamp drops its light from that day's doses.

@@ -25,16 +25,19 @@ pub fn Live.new(folder: Path, now: Moment) -> Live {
 // The plants can't wait for a broken sensor or a full disk, so the panel carries on, and says
 // what's wrong.
 pub fn Live.update(edit self, edit panel: Panel, now: Moment) {
-  @now = now
-  if time.date(now) != panel.day.date {
-    panel.pass_to(minutes_in_day)
-    @record_lamps(edit panel)
-  }
+  is_new_day = time.date(now) != panel.day.date
+  end: Time = if is_new_day { minutes_in_day } else { clock.minute_of(now) }
+  if @is_behind(panel) { panel.skip_to(end) } else { panel.pass_to(end) }
+  if is_new_day { @record_lamps(edit panel) }
 
+  @now = now
   panel.move_to(now)
   @record_lamps(edit panel)
   @read_log(edit panel)
 }
+
+// Whether the clock has gone back. Until it catches up, the screen shows no lamp as on.
+fn Live.is_behind(self, panel: Panel) -> Bool { clock.minute_of(@now) < panel.day.now }
 
 // This reaches the disk once a minute.
 fn Live.record_lamps(edit self, edit panel: Panel) {
@@ -65,7 +68,7 @@ fn Live.read_log(edit self, edit panel: Panel) {
 // Whatever makes the numbers on the screen less trustworthy.
 pub fn Live.problems(self, panel: Panel) -> List<Text> {
   var problems = List<Text>()
-  if clock.minute_of(@now) < panel.day.now {
+  if @is_behind(panel) {
     problems.push("The clock went back, so no lamp is scheduled before {time_text(panel.day.now)}.")
   }
 

@@ -111,6 +111,16 @@ pub fn Panel.pass_to(edit self, now: Time) {
   @outlook = Outlook.of(@house, @day)
 }
 
+// Moves on within the day, when none of the minutes in between was on the screen.
+pub fn Panel.skip_to(edit self, now: Time) {
+  claim @day.now == max((old @day).now, now) and is_same_sky(@day, old @day)
+  claim @day.burned == (old @day).burned
+
+  if now <= @day.now { return }
+  @day.pass_to(now)
+  @outlook = Outlook.of(@house, @day)
+}
+
 // Adds minutes in which each lamp is known to have burned. Those already counted change nothing.
 pub fn Panel.add_burns(edit self, by_lamp: [List<Minute>]) {
   claim is_same_sky(@day, old @day)

@@ -148,6 +148,32 @@ test "a restart with a slow clock doesn't plan minutes that have already burned"
   })
 }
 
+test "a slow clock that's put right earns the lamps no minute that was never shown" {
+  in_shed(() => {
+    write_file(record, `{"burned":{"North":["09:00-09:30"]}}`)
+    app = open("shed")
+    expect_shown(app, "on in 0:29:")
+    (jump, shown) = each((1h, "1 March 2027 10:00"), (24h, "2 March 2027 09:00"))
+    move_clock(jump)
+    expect_shown(app, shown)
+    expect read_file(record) == `{"burned":{"North":["09:00-09:30"]}}` + "\n"
+  })
+}
+
+test "a clock that strays to another date and back loses none of the day's light" {
+  in_shed(() => {
+    write_file(record, `{"burned":{"North":["05:00-05:10"]}}`)
+    write_file("shed/sensor.log", "2027-03-01T08:50:00Z 1000\n")
+    app = open("shed")
+    expect_shown(app, "daylight 0.6 ▓ lamps 1.0")
+    stray = each(24h, -24h)
+    move_clock(stray)
+    expect_shown(app, "daylight 0.0 ▓ lamps 0.0")
+    move_clock(-stray)
+    expect_shown(app, "daylight 0.6 ▓ lamps 1.1")
+  })
+}
+
 test "the day's last minute is recorded, and its total is shown the next day" {
   in_shed(() => {
     write_file("shed/greenhouse.json", mint.replace("20:00-04:00", "00:00-04:00"))
