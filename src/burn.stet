@@ -20,10 +20,12 @@ pub fn dose(burns: [Burn], bed: Size) -> Int {
 
 // What the electricity for these lamps costs.
 pub fn cost(burns: [Burn], prices: [Price; 24]) -> Kronur {
-  // There are 60,000 watt-minutes in a kWh.
-  burns
-    .sum(burn => burn.minutes.sum(minute => prices[minute / 60] * burn.lamp.watts))
-    .div(60_000, :half_up)
+  total = burns.sum(burn => {
+    i128(burn.minutes.sum(minute => prices[minute / 60].units)) * burn.lamp.watts
+  })
+
+  // There are 60,000 watt-minutes in a kWh, and half a unit rounds up.
+  Kronur.units(Int((total + 30_000) / 60_000))
 }
 
 pub spec fn light_on(lamp: Lamp, bed: Int) -> Int { lamp.light.get(bed) else 0 }

@@ -60,6 +60,13 @@ test "a kilowatt for an hour costs that hour's price" {
   expect cost([burn], Greenhouse.example().prices) == 8
 }
 
+test "a cost is rounded once, to the nearest hundredth" {
+  // At 10 kr for each kWh, a minute of 60 watts costs 0.01 kr.
+  (watts, expected) = each((14, 0), (15, 1), (44, 1), (45, 2))
+  burn = Burn { lamp: lamp("A", watts, [1]), minutes: [0] }
+  expect cost([burn, burn], flat_prices).units == expected
+}
+
 test "one lamp that lights two beds is chosen over two thriftier ones, if it costs less" {
   (watts, expected) = each((150, [60, 0, 0]), (250, [0, 60, 60]))
   lamps = [lamp("Both", watts, [100, 100]), lamp("A", 100, [100, 0]), lamp("B", 100, [0, 100])]

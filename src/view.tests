@@ -92,6 +92,14 @@ test "with no lamp to come, the headline says whether that's enough" {
   expect screen(house_of([bed("Mint", 1)], []), 20 * 60).contains("The lamps can do no more today")
 }
 
+test "a greenhouse at the limits of every number can be drawn" {
+  lamps = List.filled_by(70, index => lamp("L{index}", 1_000_000, [1, 5000]))
+  house = house_of([bed("Dim", 432), bed("Bright", 432)], lamps, [1_000_000; 24])
+
+  // That's 70 MW for 24 hours, at a million kr for each kWh.
+  expect screen(house, 0, each("", "+", "s"), (120, 24)).contains("1680000000000 kr to come")
+}
+
 test "a screen of any size can be drawn" (columns: u8, rows: u8, minute: clock.Minute) {
   _ = screen(Greenhouse.example(), minute, each(down, "s"), (Int(columns), Int(rows)))
 }
