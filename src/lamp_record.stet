@@ -1,6 +1,7 @@
 // Keeps a day's lamp minutes in a file, so that a restart doesn't buy the same light again.
 import io
 import json { Json }
+import ./burn { Burn }
 import ./clock { Minute, Span, minutes_in_day }
 import ./panel { Panel }
 
@@ -16,12 +17,30 @@ pub fn exchange(edit panel: Panel, folder: Path) {
   io.update("{folder}/{panel.day.date}.json", wait: 1s, saved => {
     var record = if saved is some(bytes) { json.decode_strict<Record>(bytes) } else { Record {} }
     panel.add_burns(panel.house.lamps.map(lamp => minutes_of(record, lamp.name)))
-    for burn in panel.day.burned { record.burned[burn.lamp.name] = clock.spans_of(burn.minutes) }
+    for burn in panel.day.burned { record.put(burn) }
     concat([json.encode(record), "\n"])
   })
 }
 
+spec fn says_burned(record: Record, lamp: Str, minute: Minute) -> Bool {
+  record.burned.get(lamp) is some(spans) and any span in spans { span.covers(minute) }
+}
+
+fn Record.put(edit self, burn: Burn) {
+  claim every minute: Minute {
+    says_burned(self, burn.lamp.name, minute) == burn.minutes.has(minute)
+  }
+
+  claim every other: Text {
+    other == burn.lamp.name or @burned.get(other) == (old @burned).get(other)
+  }
+
+  @burned[burn.lamp.name] = clock.spans_of(burn.minutes)
+}
+
 fn minutes_of(record: Record, lamp: Str) -> List<Minute> {
+  claim every minute: Minute { result.has(minute) == says_burned(record, lamp, minute) }
+
   spans = record.burned.get(lamp) else return []
   List
     .filled_by(minutes_in_day, minute => Minute(minute))
