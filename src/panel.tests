@@ -107,3 +107,52 @@ test "whatever happens in a day, no minute is lost or counted twice" (
     }
   }
 }
+
+// A reading in the 40 minutes from noon, on the panel's day or one beside it.
+data Sample { days: DaysAway, second: NearNoon, light: Light }
+type DaysAway = Int where -1 <= it <= 1
+type NearNoon = Int where 0 <= it < 40 * 60
+
+// The mean of the readings in the latest of the last 15 minutes that has any.
+fn plain_light(samples: [Sample], minute: Int) -> Int {
+  for age in 0..15 {
+    found = samples.filter(sample => sample.days == 0 and sample.second / 60 == minute - age)
+    if not found.is_empty() { return found.sum(sample => Int(sample.light)) / found.size }
+  }
+
+  0
+}
+
+test "a bed's daylight is its share of each past minute, however the readings arrive" (
+  batches: [List<Sample>; 3],
+  share: greenhouse.Percent,
+) {
+  house = house_of([Bed { ..bed("a", 0), daylight_percent: share }], [])
+  var panel = Panel.new(house, at(march, 720)), seen = List<Sample>()
+  for round, batch in batches {
+    passed = 18 * (round + 1)
+    panel.add_readings(batch.map(sample => Reading {
+      at: at(march, 720) + 24h * sample.days + 1s * sample.second,
+      light: sample.light,
+    }))
+
+    panel.move_to(at(march, 720 + passed))
+    seen.extend(batch)
+
+    light = List.filled_by(passed, minute => plain_light(seen, minute)).sum()
+    expect panel.outlook.doses[0].daylight == 60 * light * share / 100
+  }
+}
+
+test "the forecast is for the greenhouse's own place and the day's own date" {
+  // On 1 March, noon in Tromsø is at 10:56 UTC. At midwinter there isn't even a glow.
+  tromso = Greenhouse { ..one_bed(5), latitude: 69.65, longitude: 18.96 }
+  var panel = Panel.new(tromso, at(midwinter, 0))
+  expect panel.outlook.doses[0].forecast == 0
+
+  panel.move_to(at(march, 0))
+  forecast = panel.outlook.daylight.forecast
+  dawn = forecast.find_where(light => light > 0) else panic("the sun rises")
+  dusk = forecast.find_last_where(light => light > 0) else panic("the sun rises")
+  expect ((dawn + dusk) / 2 - (10 * 60 + 56)).abs() <= 2
+}

@@ -17,6 +17,12 @@ test "drift below zero is darkness, and an error code is no reading" {
   expect light_of("02:00 5") is none
 }
 
+test light_of {
+  "2027-02-20T02:00:00Z -10"   => 0
+  "2027-02-20T02:00:00Z -10.1" => none
+  "2027-02-20T02:00:00Z 5000"  => 5000
+}
+
 test "a minute has the mean of its readings" {
   var readings = Readings.new()
   for light in [100, 200, 100, 200] { readings.add(600, light) }

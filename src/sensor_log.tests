@@ -44,6 +44,19 @@ test "a file of many chunks loses no line" {
   expect log.after_writing(first.repeat(5000) + second) == [150]
 }
 
+test "a line that's longer than a chunk is skipped whole, and nothing is read twice" {
+  var log = SensorLog.new(midwinter)
+  text = first + "x".repeat(300_000) + "\n" + second
+  expect log.after_writing(text) == [10, 150] and log.bad_line == 2
+  expect log.after_writing(text).is_empty()
+}
+
+test "a device isn't read" {
+  Fs.write_file("/dev/sensor", first)
+  var log = SensorLog.new(midwinter)
+  expect log.read_new("/dev/sensor") fails io.Error { reason: :not_file, .. }
+}
+
 test "any bytes can be read past" (junk: List<u8>) {
   var log = SensorLog.new(midwinter)
   Fs.write_file("log", concat([junk, "\n", second]))

@@ -46,6 +46,11 @@ test "by early afternoon, the forecast has followed the clouds" {
   expect (clearness(clear, under_cloud(clear, 13 * 60, percent)) - percent).abs() <= 5
 }
 
+test "a sky that's brighter than clear is followed up to 120%" {
+  clear = reykjavik(2, 20)
+  expect clearness(clear, under_cloud(clear, 13 * 60, each(150, 400))) == 120
+}
+
 test "recent clouds count for more than the morning's" {
   clear = reykjavik(2, 20)
   overcast = under_cloud(clear, 16 * 60, 10)
