@@ -1,13 +1,19 @@
 import ./greenhouse { Greenhouse }
 import ./samples { at, bed, house_of, lamp, midwinter }
+import ./sensor { Reading }
 
 const down = "\x1b[B"
 const up = "\x1b[A"
 
 // Returns the text on the screen after these keys are typed at this minute of a midwinter day.
 fn screen(house: Greenhouse, minute: Int, keys: Str = "", size: (Int, Int) = (80, 24)) -> Text {
-  now = at(midwinter, minute)
-  var panel = Panel.new(house, now), cursor = Cursor {}, session = ui.Session.new(size)
+  var panel = Panel.new(house, at(midwinter, minute))
+  screen_of(edit panel, keys, size)
+}
+
+fn screen_of(edit panel: Panel, keys: Str = "", size: (Int, Int) = (80, 24)) -> Text {
+  now = at(panel.day.date, panel.day.now)
+  var cursor = Cursor {}, session = ui.Session.new(size)
   session.send_keys(keys)
   frame = session.render((edit provider) => with ui.View = edit provider {
     show(edit panel, edit cursor, now, styles.run("status"))
@@ -56,6 +62,7 @@ test "the countdown runs to when a lamp is needed, and then to when it goes off"
   expect before.contains("╺┓  ▄ ╻ ╻ ┏━╸ ▄ ┏━┓ ┏━┓")
   expect before.contains("until lamp North is needed, at 22:00") and before.contains("5 kr to come")
   expect screen(one_hour_of_lamp(), 22 * 60).contains("until the last lamp goes off, at 23:00")
+  expect screen(one_hour_of_lamp(), 22 * 60).contains("╺┓  ▄ ┏━┓ ┏━┓ ▄ ┏━┓ ┏━┓")
 }
 
 test "each bed has a countdown of its own" {
@@ -90,6 +97,59 @@ test "s lists the schedule, and the shortfall stays in sight" {
 test "with no lamp to come, the headline says whether that's enough" {
   expect screen(one_hour_of_lamp(), 20 * 60, "--").contains("Enough light for today")
   expect screen(house_of([bed("Mint", 1)], []), 20 * 60).contains("The lamps can do no more today")
+  expect screen(house_of([bed("Mint", 0), bed("Dill", 1)], []), 20 * 60).contains("can do no more")
+}
+
+// At noon, after 15 minutes of daylight at 1,000 and 12 of the lamp. That gives Mint 0.06 mol/m² a
+// minute and Dill half as much, for 1 kr. From 12:00 to 13:00 it costs twice that.
+fn at_noon() -> Panel {
+  var prices: [greenhouse.Price; 24] = [60; 24]
+  prices[12] = 120
+  dill = greenhouse.Bed {
+    ..bed("Dill", 30, [clock.Span { from: 14 * 60, to: 0 }]),
+    daylight_percent: 50,
+  }
+
+  house = house_of([bed("Mint", 2), dill], [lamp("North", 1000, [1000, 500])], prices)
+  var panel = Panel.new(house, at(midwinter, 720))
+  panel.add_burns([List.filled_by(12, minute => clock.Minute(600 + minute))])
+  panel.add_readings([
+    Reading { at: at(midwinter, 705), light: 1000 },
+    Reading { at: at(midwinter, 720), light: 77 },
+  ])
+
+  panel
+}
+
+test "every number on the screen is the right bed's, and the right part of its dose" {
+  var panel = at_noon()
+  shown = screen_of(edit panel)
+  expect shown.contains("Sensor 77 µmol/m²/s, forecast 120% of clear")
+  expect shown.contains("Electricity 12 kr so far, 180 kr to come")
+  expect shown.contains(
+    "Mint         ███▓▓▓░░▒▒▒▒▒▒▒▒▒▒▒▒▒▒▒▒▒▒▒▒▒▒▒▒▒▒▒▒▒  1.6 of  2.0  on course"
+  )
+  expect shown.contains(
+    "Dill         ░▒▒▒▒××××××××××××××××××××××××××××××××  0.8 of 30.0  short 25.4"
+  )
+  expect shown.contains("daylight 0.9  ▓ lamps 0.7  ░ forecast 0.5  ▒ planned 7.2")
+  expect screen_of(edit panel, down)
+    .contains("daylight 0.4  ▓ lamps 0.3  ░ forecast 0.2  ▒ planned 3.6")
+}
+
+test "the charts show the daylight and the prices at their own hours" {
+  var panel = at_noon()
+  shown = screen_of(edit panel)
+  expect shown.contains("Daylight                            █▅▇█▇▆▄▂▁")
+  expect shown.contains("             ▄▄▄▄▄▄▄▄▄▄▄▄▄▄▄▄▄▄▄▄▄▄▄▄██▄▄▄▄▄▄▄▄▄▄▄▄▄▄▄▄▄▄▄▄▄▄")
+  expect shown.contains("█ 120.00 kr/kWh")
+}
+
+test "yesterday's total is the chosen bed's" {
+  var panel = at_noon()
+  panel.move_to(at(midwinter, 1440))
+  expect screen_of(edit panel).contains("yesterday 1.7")
+  expect screen_of(edit panel, down).contains("yesterday 0.8")
 }
 
 test "a greenhouse at the limits of every number can be drawn" {
