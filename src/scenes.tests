@@ -44,6 +44,8 @@ test "with no folder it shows a demo, whose keys work, and q quits" {
     expect_shown(app, "until lamp West is needed, at 04:00")
     app.type_text("w\x1b[C")
     expect_shown(app, "Demo at 1200×, clear sky")
+    app.type_text("\x1b[D")
+    expect_shown(app, "Demo at 300×")
     app.type_text(" ")
     expect_shown(app, "Demo paused")
     app.type_text("q")
@@ -72,12 +74,27 @@ test "the panel follows the sensor's log, and says what it couldn't use" {
   })
 }
 
-test "the panel runs without its log, and says so" {
+test "only daylight for which the sensor was silent is reported as missing" {
+  in_shed(() => {
+    // The sky starts to glow some time after 08:00. A reading of zero is still a reading.
+    readings = ["08:00", "08:15", "08:30", "08:45"].map(stamp => "2027-03-01T{stamp}:00Z 0\n")
+    write_file("shed/sensor.log", readings.join(""))
+    app = open("shed")
+    expect_shown(app, "Following sensor.log")
+    pass_minutes(2)
+    expect_shown(app, "No readings for 2 min of daylight")
+  })
+}
+
+test "the panel runs without its log, and says so until it's back" {
   in_shed(() => {
     write_file("bare/greenhouse.json", mint)
     app = open("bare")
     expect_shown(app, "Can't read the sensor")
     expect_shown(app, "on until 10:00")
+    write_file("bare/sensor.log", "2027-03-01T08:50:00Z 1000\n")
+    expect_shown(app, "daylight 0.6")
+    expect not words_on(app).contains("Can't read")
   })
 }
 
@@ -188,15 +205,17 @@ test "the day's last minute is recorded, and its total is shown the next day" {
 
 test "a damaged record is reported and left alone, and is taken up once it's mended" {
   in_shed(() => {
-    write_file(record, "oops")
+    damaged = each("oops", `{"burnt":{"North":["05:00-05:10"]}}`, `{"burned":{"North":["05:00"]}}`)
+    write_file(record, damaged)
     app = open("shed")
     expect_shown(app, "lamps/2027-03-01.json is damaged")
     pass_minutes(1)
-    expect read_file(record) == "oops"
+    expect read_file(record) == damaged
 
     write_file(record, `{"burned":{"North":["05:00-05:10"]}}`)
     pass_minutes(1)
     expect_shown(app, "lamps 1.2")
+    expect not words_on(app).contains("damaged")
   })
 }
 
@@ -216,6 +235,7 @@ test "a full disk is reported, and the record catches up afterward" {
 test "it says why it can't start" {
   in_shed(() => {
     expect run_command("nowhere").exit_code == 2
+    expect run_command("shed --demo soon").exit_code == 2
     expect run_command("shed").stderr.contains("can't use the terminal")
 
     write_file("shed/greenhouse.json", mint.replace(`"over": "Mint"`, `"over": "Dill"`))
@@ -225,6 +245,7 @@ test "it says why it can't start" {
     }
 
     write_file("shed/greenhouse.json", mint.replace("20:00-04:00", "night"))
-    expect run_command("shed").stderr.contains("such as 22:00-06:00")
+    refused = run_command("shed")
+    expect refused.exit_code == 2 and refused.stderr.contains("such as 22:00-06:00")
   })
 }
