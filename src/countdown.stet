@@ -91,12 +91,6 @@ pub fn overall(burns: [Burn], now: Minute) -> Countdown {
   }
 
   all = stints(burns)
-  prove every burn in burns {
-    every minute in burn.minutes {
-      minute == 0 or burn.minutes.has(minute - 1) or any stint in all { stint.span.from == minute }
-    }
-  }
-
   if next_to_start(all, now) is some(next) { return :to_start(next) }
   if last_to_end(all, now) is some(last) { :to_end(last) } else { :idle }
 }

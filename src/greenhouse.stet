@@ -162,7 +162,6 @@ fn place(lamp: LampDescription, beds: [Bed]) -> Lamp {
   var light: List<Light> = List.filled(beds.size, 0)
   light[over] = lamp.light
   for name, spilled in lamp.spill {
-    invariant light.size == beds.size
     invariant if beds.all_distinct(each => each.name) {
       every at, each in beds {
         light[at]

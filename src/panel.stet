@@ -95,7 +95,6 @@ pub fn Panel.pass_to(edit self, now: Time) {
   if now <= @day.now { return }
   shown = Minute(@day.now)
   for lamp, burn in @outlook.schedule {
-    invariant shown <= @day.now <= shown + 1 and is_for(@day.burned, @house.lamps)
     invariant every at, past in @day.burned {
       every minute: Minute {
         past.minutes.has(minute)

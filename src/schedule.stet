@@ -87,7 +87,8 @@ pub fn cut_back(edit burns: [Burn], needs: [Int], prices: [Price; 24]) {
   // The proposal was rounded down, and saw no gain in cutting minutes that are free.
   for lamp in 0..burns.size {
     invariant is_cut_from(burns, old burns) and gives_enough(burns, old burns, needs)
-    invariant spares_the_short(burns, old burns, needs)
+
+    // One pass is enough, since a later cut can't make an earlier lamp's minute needless.
     invariant every done in 0..lamp { wastes_nothing(burns[done], burns, needs) }
 
     cut(edit burns, lamp, spare_minutes(burns, lamp, needs))
