@@ -35,6 +35,10 @@
   recent ones most, up to 120% of clear.
 - Among minutes at one price, a burning lamp carries on. Otherwise it waits as long as it can, but
   keeps its last three hours in reserve.
+- A lamp is credited with a whole minute if the schedule has it on as that minute ends, even if a
+  key or a late reading changed the schedule partway through.
+- The warning counts every short bed, but names only as many as fit in two rows, the worst first.
+  Each bed's own row has its shortfall too.
 - If the clock jumps forward, lamps get credit only for the minute that was on the screen. If it
   goes back within a day, no lamp is scheduled or credited until it has caught up.
 - If sensor.log or the lamp record can't be used, the panel carries on and says so. It never saves

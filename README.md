@@ -66,25 +66,55 @@ For a real greenhouse, give it a folder:
 
 ## What's proved
 These hold for every greenhouse and every state of the day.
+
+**From the file to the schedule**
+- Each lamp gives each bed just the `light` or `spill` that greenhouse.json states, and no change to
+  the panel alters those, the prices or the dark hours. A file with the right fields is refused only
+  if it has no bed, repeats a name, names a missing bed, or has a lamp spill on its own bed. This
+  starts from the decoded JSON: reading its text, such as "22:00-03:00", is only tested.
 - No lamp is scheduled in the dark hours of a bed that it reaches, even by spill.
-- Each minute's daylight is either measured or forecast, never both. Lamp light counts as received
-  only for minutes that are over, is planned only for those that aren't, and counts once.
-- The schedule and the doses are never out of date with the readings, the minute and the targets
-  that the panel holds.
-- By the estimate, each bed reaches its target, or else gets all that the lamps may still give it.
-- A bed is on the warning's list exactly when its estimate is below its target, with the shortfall
-  rounded up to 0.1 mol/m².
+- By the estimate, each bed reaches its target, or else each lamp that reaches it is scheduled for
+  every minute left in which that lamp may burn.
 - No lamp could burn a minute less without leaving a bed short, and none passes over a cheaper
   minute in which it may burn.
+- The schedule and the doses are never out of date with the readings, the minute and the targets
+  that the panel holds.
+
+**Counting the light**
+- Each minute's daylight is either measured or forecast, never both. Lamp light counts as received
+  only for minutes that are over, is planned only for those that aren't, and counts once.
+- When a minute passes, just the lamps that were scheduled in it are credited, with just that
+  minute. The only other credit is for minutes from the lamp record. None is lost within a day, and
+  a new day starts with none. Telling the panel what time it is, and whether the minute was on the
+  screen, is only tested.
+- A lamp's entry in the record covers just its minutes, and putting it there leaves the other
+  entries alone. Matching entries to lamps, and the file itself, are only tested.
+
+**What the screen is given to show**
+- The stints on the schedule's page cover just the scheduled minutes, in order. So none is in the
+  dark hours of a bed that its lamp reaches, or in a minute that's already been credited.
+- The large countdown runs to when a lamp next goes on, or if none will, to when the last goes off.
+  A bed's says "on until" just when a lamp over it is on, and no such lamp has to stop sooner.
+  Otherwise it runs to when the first of them goes on, or says "off" if none will.
+- The warning's list has each bed whose estimate is below its target, once, and nothing else. The
+  worst is first, and each shortfall is rounded up to 0.1 mol/m².
+
+Those three stop at the lists and times. Turning them into text is only tested.
 
 ## What's only tested
-- That the lamps' shares are nearly the cheapest. On small greenhouses, the plan comes within a
-  minute for each lamp of what a full search finds.
-- The sun's position and the cloud forecast. They're checked against Reykjavík's noon and rough
+- That the lamps' shares are nearly the cheapest: leave out each lamp's dearest minute, and the plan
+  costs no more than the best one. That's tried on whole days with hourly prices, dark hours and
+  beds that fall short, against a full search for four lamps, and against plans that are known to be
+  the cheapest for up to 31 beds.
+- The sun's position and the cloud forecast. They're checked against the time of noon and rough
   seasonal totals, and not against a real sensor.
-- Reading the files, turning readings into minutes, following the clock, and keeping the lamp record
-  through a kill, a power cut, a full disk or a second panel.
-- The countdown, the costs and all that's drawn.
+- Reading the files, turning readings into minutes, and following the clock. Each bed's daylight is
+  compared with a plain model, on readings that come late, early or from another day.
+- Keeping the lamp record through a kill, a power cut or a failing disk, even during a save, and
+  with several panels saving at once.
+- The costs and all that's drawn. One test writes a greenhouse.json, switches the lamps by the
+  screen's text, and checks the dark hours and the doses against that file.
 
-Arithmetic and indexes are checked at run time where they aren't proved. The largest test has 200
-beds, for which a revision takes about 0.1 s. With 500 it takes about 2 s, and the screen lags.
+It isn't proved that the program never panics: arithmetic and indexes are checked at run time where
+they aren't proved. The largest test has 200 beds, for which a revision takes about 0.1 s. With 500
+it takes about 2 s, and the screen lags.
