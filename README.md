@@ -84,8 +84,8 @@ These hold for every greenhouse and every state of the day.
 - Each minute's daylight is either measured or forecast, never both. Lamp light counts as received
   only for minutes that are over, is planned only for those that aren't, and counts once.
 - When a minute passes, just the lamps that were scheduled in it are credited, with just that
-  minute. The only other credit is for minutes from the lamp record. None is lost within a day, and
-  a new day starts with none. Telling the panel what time it is, and whether the minute was on the
+  minute. Adding recorded minutes adds just those, and a reading or a new target changes none. A
+  new day starts with none. Telling the panel what time it is, and whether the minute was on the
   screen, is only tested.
 - A lamp's entry in the record covers just its minutes, and putting it there leaves the other
   entries alone. Matching entries to lamps, and the file itself, are only tested.
@@ -115,6 +115,6 @@ Those three stop at the lists and times. Turning them into text is only tested.
 - The costs and all that's drawn. One test writes a greenhouse.json, switches the lamps by the
   screen's text, and checks the dark hours and the doses against that file.
 
-It isn't proved that the program never panics: arithmetic and indexes are checked at run time where
-they aren't proved. The largest test has 200 beds, for which a revision takes about 0.1 s. With 500
-it takes about 2 s, and the screen lags.
+The proofs cover calls that return, and don't rule out a panic: arithmetic and indexes are checked
+at run time where they aren't proved. The largest test has 200 beds, for which a revision takes
+about 0.1 s. With 500 it takes about 2 s, and the screen lags.

@@ -24,7 +24,7 @@ pub type Panel {
   }
   // The schedule and the shortfalls are never out of date.
   claim identical(@outlook, Outlook.of(@house, @day))
-  // So the dark hours and the spill stay as they were read.
+  // The dark hours, the spill and the prices stay as they were read.
   claim every method { differs_only_in_targets(@house, old @house) }
   claim every method except [adjust_target] { identical(@house, old @house) }
 
