@@ -1,0 +1,45 @@
+// A gardener switches the lamps by hand, so the schedule mustn't change for no reason. No daylight
+// reaches the beds in these tests, so the panel learns nothing new as the day goes by.
+import ./clock { Minute, Time }
+import ./greenhouse { Bed, Greenhouse, Light, Moles }
+import ./panel { Panel }
+import ./samples { at, bed, flat_prices, house_of, lamp, midwinter }
+
+fn indoor_bed(name: Str, target: Moles) -> Bed { Bed { ..bed(name, target), daylight_percent: 0 } }
+
+// The minutes in which the lamps weren't as the schedule had said a minute before.
+fn surprises(house: Greenhouse, from: Minute, to: Time) -> List<Minute> {
+  var panel = Panel.new(house, at(midwinter, from)), found = List<Minute>()
+  for minute in from + 1..to {
+    promised = panel.outlook.schedule.map(burn => burn.minutes.has(minute))
+    panel.pass_to(minute)
+    if panel.outlook.schedule.map(burn => burn.minutes.has(minute)) != promised {
+      found.push(minute)
+    }
+  }
+
+  found
+}
+
+// A row of beds, each with two lamps that are alike and spill onto the beds beside it.
+fn row_of(targets: [Moles]) -> Greenhouse {
+  size = targets.size
+  lamps = List.filled_by(2 * size, index => {
+    over = index % size
+    light: List<Light> = List.filled_by(size, on => [200, 40, 0][min((on - over).abs(), 2)])
+    lamp("L{index}", 600, light)
+  })
+
+  beds = List.filled_by(size, index => indoor_bed("B{index}", targets[index]))
+  house_of(beds, lamps, Greenhouse.example().prices)
+}
+
+test "a burning lamp isn't swapped for one that's just like it" {
+  house = Greenhouse { ..row_of([1.5, 1.5]), prices: flat_prices }
+  expect surprises(house, 19 * 60, 1440) == []
+}
+
+test "a countdown doesn't run out and start again, minute after minute" {
+  targets: [Moles; 4] = each([9.2, 9.8, 7.6, 11.3], [10.8, 16.2, 13.7, 6.9])
+  expect surprises(row_of(targets), 0, 8 * 60) == []
+}
