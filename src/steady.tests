@@ -1,5 +1,6 @@
 // A gardener switches the lamps by hand, so the schedule mustn't change for no reason. No daylight
 // reaches the beds in these tests, so the panel learns nothing new as the day goes by.
+import random
 import ./clock { Minute, Time }
 import ./greenhouse { Bed, Greenhouse, Light, Moles }
 import ./panel { Panel }
@@ -42,4 +43,24 @@ test "a burning lamp isn't swapped for one that's just like it" {
 test "a countdown doesn't run out and start again, minute after minute" {
   targets: [Moles; 4] = each([9.2, 9.8, 7.6, 11.3], [10.8, 16.2, 13.7, 6.9])
   expect surprises(row_of(targets), 0, 8 * 60) == []
+}
+
+// Ties are what unsettle a plan, so these have like lamps, and often one price or none. Rounding to
+// whole minutes can still move the odd minute (see NOTES.md), so the seeds are fixed.
+test "while nothing new is learned, the lamps do as the schedule said" {
+  seed = each(0..24)
+  var rng = random.new(seed)
+  targets = List.filled_by(1 + rng.below(4), _ => Moles.units(5 + rng.below(100)))
+  var house = row_of(targets)
+  if seed % 4 > 1 {
+    house.prices = if seed % 8 == 7 { [0; 24] } else { flat_prices }
+  }
+
+  for edit each_bed in house.beds {
+    if seed % 3 == 0 {
+      each_bed.dark = [clock.Span { from: 21 * 60 + 30 * rng.below(6), to: 0 }]
+    }
+  }
+
+  expect surprises(house, 14 * 60, 1440) == []
 }
