@@ -35,6 +35,9 @@
   recent ones most, up to 120% of clear.
 - Among minutes at one price, a burning lamp carries on. Otherwise it waits as long as it can, but
   keeps its last three hours in reserve.
+- Of lamps that would do equally well, the one that's listed last is used first. While nothing new
+  is learned, the lamps do as the schedule said, except that rounding to whole minutes now and then
+  moves some minutes between lamps that cost about the same.
 - A lamp is credited with a whole minute if the schedule has it on as that minute ends, even if a
   key or a late reading changed the schedule partway through.
 - The warning counts every short bed, but names only as many as fit in two rows, the worst first.

@@ -84,15 +84,28 @@ pub fn cut_back(edit burns: [Burn], needs: [Int], prices: [Price; 24]) {
     cut(edit burns, lamp, min(proposed, spare_minutes(burns, lamp, needs)))
   }
 
-  // The proposal was rounded down, and saw no gain in cutting minutes that are free.
-  for lamp in 0..burns.size {
+  // The proposal was rounded down, and saw no gain in cutting minutes that are free. If a cheap
+  // minute went and a dear one stayed, the next revision would do so again, and so on for hours.
+  order = dearest_first(burns, prices)
+  for at, lamp in order {
     invariant is_cut_from(burns, old burns) and gives_enough(burns, old burns, needs)
 
     // One pass is enough, since a later cut can't make an earlier lamp's minute needless.
-    invariant every done in 0..lamp { wastes_nothing(burns[done], burns, needs) }
+    invariant every done in 0..at { wastes_nothing(burns[order[done]], burns, needs) }
 
     cut(edit burns, lamp, spare_minutes(burns, lamp, needs))
   }
+}
+
+// The lamps' positions, by what each would save if it burned a minute less.
+fn dearest_first(burns: [Burn], prices: [Price; 24]) -> List<Size> {
+  claim every lamp in result { lamp < burns.size }
+  claim every lamp in 0..burns.size { result.has(lamp) }
+
+  List.filled_by(burns.size, lamp => Size(lamp)).sorted_by(lamp => {
+    dearest = burns[lamp].minutes.last() else return 0
+    -burns[lamp].lamp.watts * prices[dearest / 60].units
+  })
 }
 
 // Takes away a lamp's dearest minutes.
@@ -133,10 +146,12 @@ fn spare_minutes(burns: [Burn], lamp: Size, needs: [Int]) -> Size {
 fn propose_cuts(available: [Burn], needs: [Int], prices: [Price; 24]) -> List<Size> {
   var items = List<packing.Item>(), owners = List<Size>()
   for lamp, burn in available {
+    // Earlier lamps count as a shade dearer, so that every revision settles a tie the same way.
+    bias = 1.0 + 1e-9 * F64(available.size - lamp)
     for minutes in burn.minutes.chunks_by(minute => prices[minute / 60]) {
       owners.push(lamp)
       items.push(packing.Item {
-        gain: F64(burn.lamp.watts * prices[minutes[0] / 60].units),
+        gain: bias * F64(burn.lamp.watts * prices[minutes[0] / 60].units),
         usage: burn.lamp.light.map(light => F64(light)),
         limit: F64(minutes.size),
       })
