@@ -42,6 +42,14 @@ test "through a whole day, no lamp burns in a bed's dark hours, or blinks" {
   }
 }
 
+test "a lamp doesn't blink while a spring evening's forecast sinks" {
+  var demo = Demo.new(time.Date { year: 2027, month: 3, day: 25 }, 3)
+  var panel = Panel.new(Greenhouse.example(), demo.now)
+  demo.run_for(edit panel, 19h / demo.speed())
+  east = panel.day.burned[3]
+  expect clock.spans_of(east.minutes).size <= 10
+}
+
 test "a demo that runs off the end of the calendar doesn't hang" {
   var demo = Demo.new(time.Date { year: 9999, month: 12, day: 31 }, 1)
   var panel = Panel.new(Greenhouse.example(), demo.now)
