@@ -50,6 +50,19 @@ test "a lamp doesn't blink while a spring evening's forecast sinks" {
   expect clock.spans_of(east.minutes).size <= 10
 }
 
+test "in any season, no lamp is switched on more than three times in an hour" {
+  (month, day) = each((1, 20), (3, 10), (3, 25), (4, 10), (10, 1))
+  var demo = Demo.new(time.Date.of(2027, month, day) else panic("that's a date"), each(6, 7, 10))
+  var panel = Panel.new(Greenhouse.example(), demo.now)
+  demo.run_for(edit panel, (24h - 1m) / demo.speed())
+  for burn in panel.day.burned {
+    starts = clock.spans_of(burn.minutes).map(span => span.from)
+    for start in starts {
+      expect starts.count(other => start <= other < start + 60) <= 3
+    }
+  }
+}
+
 test "a demo that runs off the end of the calendar doesn't hang" {
   var demo = Demo.new(time.Date { year: 9999, month: 12, day: 31 }, 1)
   var panel = Panel.new(Greenhouse.example(), demo.now)
