@@ -34,7 +34,8 @@
 - Each day starts by assuming half of a clear sky's light. The forecast then follows the clouds,
   recent ones most, up to 120% of clear.
 - Among minutes at one price, a burning lamp carries on. Otherwise it waits as long as it can, but
-  keeps its last three hours in reserve.
+  keeps its last three hours in reserve. In those, once it has gone off, it rests for 30 minutes if
+  later minutes at that price will do.
 - Of lamps that would do equally well, the one that's listed last is used first. While nothing new
   is learned, the lamps do as the schedule said, except that rounding to whole minutes now and then
   moves some minutes between lamps that cost about the same.

@@ -172,7 +172,7 @@ test "a large greenhouse is within a minute a lamp of a plan that can't be beate
   })
 
   needs = List.filled_by(size, on => owed[on] + if is_short[on] { 1_000_000 } else { 0 })
-  var plan = schedule.all_available(house, 0, house.lamps.map(_ => false))
+  var plan = schedule.all_available(house, 0, List.filled(house.lamps.size, none))
   schedule.cut_back(edit plan, needs, prices)
   expect_nearly_cheapest(plan, house, owed, cheapest)
 }

@@ -56,7 +56,5 @@ pub fn Day.add_burn(edit self, lamp: Size, minute: Minute) {
   _ = @burned[lamp].minutes.push_unique(minute)
 }
 
-// Which lamps burned in the minute that has just ended.
-pub fn Day.just_burned(self) -> List<Bool> {
-  @burned.map(burn => burn.minutes.any(minute => minute + 1 == @now))
-}
+// The latest minute in which each lamp burned.
+pub fn Day.last_burned(self) -> List<Minute?> { @burned.map(burn => burn.minutes.max()) }

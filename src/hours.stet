@@ -3,6 +3,7 @@ import ./clock { Minute, Time, minutes_in_day }
 import ./greenhouse { Bed, Lamp, Price }
 
 const minutes_in_reserve = 180
+const minutes_of_rest = 30
 
 // Whether the lamp would shine on any bed in that bed's dark hours.
 pub spec fn intrudes(lamp: Lamp, beds: [Bed], minute: Minute) -> Bool {
@@ -51,11 +52,18 @@ pub spec fn is_cheapest_first(minutes: [Minute], prices: [Price; 24]) -> Bool {
 // 1. A lamp that's burning carries on, or it would blink at every small change in the forecast.
 // 2. Then the latest come first, which gives the sky time to do better than its forecast.
 // 3. The lamp's last hours come last, so that there's time to catch up if the sky does worse.
-pub fn by_preference(open: [Minute], prices: [Price; 24], burning_at: Minute?) -> List<Minute> {
+// 4. Of those, the very last are any just after the lamp went off. Otherwise it would come on again
+//    for a minute each time the forecast sank a little.
+pub fn by_preference(open: [Minute], prices: [Price; 24], last_burned: Minute?) -> List<Minute> {
   claim is_permutation(result, open)
   claim is_cheapest_first(result, prices)
 
-  run_end = if burning_at is some(last) { end_of_run(open, prices, last) } else { 0 }
+  (run_end, rest_end) = match last_burned {
+    some(last) if open.first() == Minute.of(last + 1) => (end_of_run(open, prices, last), 0)
+    some(last) => (0, last + 1 + minutes_of_rest)
+    none => (0, 0)
+  }
+
   reserve = open.last_items(minutes_in_reserve).first() else 0
   open.sorted_by(minute => {
     price = prices[minute / 60].units
@@ -63,8 +71,10 @@ pub fn by_preference(open: [Minute], prices: [Price; 24], burning_at: Minute?) -
       (price, 1, Int(minute))
     } else if minute < reserve {
       (price, 2, -minute)
-    } else {
+    } else if minute >= rest_end {
       (price, 3, Int(minute))
+    } else {
+      (price, 4, -minute)
     }
   })
 }

@@ -36,3 +36,13 @@ test "a burning lamp carries on, but not across a gap or a change of price" {
   prices[0] = 5
   expect by_preference([60, 61, 62] + evening, prices, 59) == [62, 61, 60] + evening
 }
+
+test "in its last hours, a lamp that has gone off rests for half an hour, unless that's dearer" {
+  // It went off at 21:30, and now it's 21:58.
+  open = between(1318, 1322)
+  expect by_preference(open, flat, 1289) == [1320, 1321, 1319, 1318]
+
+  var prices = flat
+  prices[21] = 5
+  expect by_preference(open, prices, 1289) == [1319, 1318, 1320, 1321]
+}

@@ -71,7 +71,7 @@ pub fn Outlook.of(house: Greenhouse, day: Day) -> Outlook {
   // A bed falls short only if the lamps can't give it any more.
   claim every bed, given in result.doses {
     total(given) >= given.target
-      or given.planned >= exact_dose(schedule.all_available(house, day.now, day.just_burned()), bed)
+      or given.planned >= exact_dose(schedule.all_available(house, day.now, day.last_burned()), bed)
   }
 
   // That is, each lamp that reaches it is on in every minute left that isn't some bed's dark.
@@ -114,7 +114,7 @@ pub fn Outlook.of(house: Greenhouse, day: Day) -> Outlook {
     planned: 0,
   })
 
-  var burns = schedule.all_available(house, day.now, day.just_burned())
+  var burns = schedule.all_available(house, day.now, day.last_burned())
   schedule.cut_back(edit burns, unlit.map(bed => bed.shortfall()), house.prices)
   doses = List.filled_by(unlit.size, bed => Dose { ..unlit[bed], planned: dose(burns, bed) })
   Outlook { daylight, schedule: burns, doses }

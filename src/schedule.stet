@@ -51,10 +51,10 @@ pub spec fn wastes_nothing(burn: Burn, burns: [Burn], needs: [Int]) -> Bool {
   }
 }
 
-// Every minute that each lamp could still burn, cheapest first. `is_burning` says which lamps were
-// on in the minute before `now`.
-pub fn all_available(house: Greenhouse, now: Time, is_burning: [Bool]) -> List<Burn> {
-  require is_burning.size == house.lamps.size
+// Every minute that each lamp could still burn, cheapest first. `last_burned` has the latest minute
+// in which each lamp was on.
+pub fn all_available(house: Greenhouse, now: Time, last_burned: [Minute?]) -> List<Burn> {
+  require last_burned.size == house.lamps.size
   claim result.size == house.lamps.size
   claim every at in 0..result.size {
     result[at].lamp == house.lamps[at] and is_all_available(result[at], house, now)
@@ -63,8 +63,7 @@ pub fn all_available(house: Greenhouse, now: Time, is_burning: [Bool]) -> List<B
   var burns = List<Burn>()
   for at, lamp in house.lamps {
     open = open_minutes(lamp, house.beds, now)
-    burning_at = if is_burning[at] { Minute.of(now - 1) } else { none }
-    burns.push(Burn { lamp, minutes: by_preference(open, house.prices, burning_at) })
+    burns.push(Burn { lamp, minutes: by_preference(open, house.prices, last_burned[at]) })
   }
 
   burns
