@@ -219,6 +219,18 @@ test "a damaged record is reported and left alone, and is taken up once it's men
   })
 }
 
+const long_folder = "home/gudrun/greenhouses/hveragerdi/north-house"
+
+test "a missing log doesn't hide a damaged record" {
+  in_shed(() => {
+    write_file("{long_folder}/greenhouse.json", mint)
+    write_file("{long_folder}/lamps/2027-03-01.json", "oops")
+    app = open(long_folder)
+    expect_shown(app, "Can't read the sensor")
+    expect_shown(app, "is damaged, so earlier lamp light isn't counted.")
+  })
+}
+
 test "a full disk is reported, and the record catches up afterward" {
   in_shed(() => {
     app = open("shed")
