@@ -231,6 +231,40 @@ test "a missing log doesn't hide a damaged record" {
   })
 }
 
+test "whichever problems come together, all are shown in full, and so is a shortfall" {
+  in_shed(() => {
+    write_file("{long_folder}/greenhouse.json", mint.replace(`"target": 30`, `"target": 300`))
+    var expected: List<Text> = ["which count as dark.", "will fall short: Mint by", "q quit"]
+    if each(true, false) {
+      write_file("{long_folder}/sensor.log", "ERR\n")
+      expected.push("Skipped line 1 of sensor.log.")
+    } else {
+      expected.push("no such file or folder.")
+    }
+
+    match each("none", "damaged", "blocked") {
+      "damaged" => {
+        write_file("{long_folder}/lamps/2027-03-01.json", "oops")
+        expected.push("so earlier lamp light isn't counted.")
+      }
+      "blocked" => {
+        write_file("{long_folder}/lamps", "")
+        expected.push("Can't keep the lamp record:")
+      }
+      else => {}
+    }
+
+    app = open(long_folder)
+    expect_shown(app, "Mint")
+    if each(true, false) {
+      move_clock(-1h)
+      expected.push("no lamp is scheduled before 09:00.")
+    }
+
+    for text in expected { expect_shown(app, text) }
+  })
+}
+
 test "a full disk is reported, and the record catches up afterward" {
   in_shed(() => {
     app = open("shed")
