@@ -24,11 +24,11 @@ pub type Page = beds | schedule
 // What the gardener is looking at.
 pub data Cursor { page: Page = :beds, bed: Size = 0 }
 
-// `status` is a line about where the readings come from.
+// `status` says where the readings come from, or what has gone wrong.
 pub fn show(edit panel: Panel, edit cursor: Cursor, now: Moment, status: Run) {
   ui.column(padding: (1, 0), () => {
     heading(panel, now)
-    ui.column(height: :at_most(2), () => ui.text(status.text, style: status.style))
+    ui.text(status.text, style: status.style)
     countdown_view.show(panel, now)
     dose_view.warning(panel)
     match cursor.page {
