@@ -203,6 +203,16 @@ test "the day's last minute is recorded, and its total is shown the next day" {
   })
 }
 
+test "yesterday's total has the daylight that was logged while the panel slept" {
+  in_shed(() => {
+    app = open("shed")
+    expect_shown(app, "lamps 0.0")
+    write_file("shed/sensor.log", "2027-03-01T12:00:00Z 1000\n")
+    move_clock(24h)
+    expect_shown(app, "yesterday 1.0")
+  })
+}
+
 test "a damaged record is reported and left alone, and is taken up once it's mended" {
   in_shed(() => {
     damaged = each("oops", `{"burnt":{"North":["05:00-05:10"]}}`, `{"burned":{"North":["05:00"]}}`)
