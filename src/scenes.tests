@@ -213,6 +213,25 @@ test "yesterday's total has the daylight that was logged while the panel slept" 
   })
 }
 
+test "yesterday's total has all that's in that day's files, however early the panel last looked" {
+  in_shed(() => {
+    // The sky is enough for this target, so the panel adds no lamp minute of its own.
+    write_file("shed/greenhouse.json", mint.replace(`"target": 30`, `"target": 0`))
+    lines = ["08:00", "13:00", "23:55"].map(stamp => "2027-03-01T{stamp}:00Z 1000\n")
+    write_file("shed/sensor.log", lines[..each(0..=3)].join(""))
+    wakes = each(15h, 38h)
+    waited = each(0h, 14h + 59m)
+    move_clock(waited)
+    app = open("shed")
+    expect_shown(app, "lamps 0.0")
+
+    write_file("shed/sensor.log", lines.join(""))
+    write_file(record, `{"burned":{"North":["18:00-18:10"]}}`)
+    move_clock(wakes - waited)
+    expect_shown(app, "yesterday 3.1")
+  })
+}
+
 test "a damaged record is reported and left alone, and is taken up once it's mended" {
   in_shed(() => {
     damaged = each("oops", `{"burnt":{"North":["05:00-05:10"]}}`, `{"burned":{"North":["05:00"]}}`)
