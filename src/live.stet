@@ -28,10 +28,15 @@ pub fn Live.update(edit self, edit panel: Panel, now: Moment) {
   is_new_day = time.date(now) != panel.day.date
   end: Time = if is_new_day { minutes_in_day } else { clock.minute_of(now) }
   if @is_behind(panel) { panel.skip_to(end) } else { panel.pass_to(end) }
-  if is_new_day { @record_lamps(edit panel) }
+  if is_new_day { @catch_up(edit panel) }
 
   @now = now
   panel.move_to(now)
+  @catch_up(edit panel)
+}
+
+// Takes in whatever the files hold for the panel's day.
+fn Live.catch_up(edit self, edit panel: Panel) {
   @record_lamps(edit panel)
   @read_log(edit panel)
 }
