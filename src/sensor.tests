@@ -10,6 +10,10 @@ test "a line has a time and a brightness" {
   expect Reading.parse(line) == Reading { at: noon, light: 86 }
 }
 
+test "the time can be as `date --rfc-3339=seconds` prints it" {
+  expect light_of("2027-02-20 12:00:00+00:00 86") == 86
+}
+
 test "drift below zero is darkness, and an error code is no reading" {
   expect light_of("2027-02-20T02:00:00Z -0.8") == 0
   value = each("-9999", "5001", "NaN", "inf", "1e300", "", "dark", "1 2")
