@@ -14,6 +14,13 @@ test "the time can be as `date --rfc-3339=seconds` prints it" {
   expect light_of("2027-02-20 12:00:00+00:00 86") == 86
 }
 
+test "every way of writing the time goes with every separator" (light: Light) {
+  noon = time.parse("2027-02-20T12:00:00Z") else panic("that's a time")
+  stamp = "2027-02-20" + each("T", " ") + each("12:00:00Z", "12:00:00.000z", "11:00:00-01:00")
+  line = stamp + each(" ", "  ", ",", " , ") + "{light}" + each("", " ", "\r")
+  expect Reading.parse(line) == Reading { at: noon, light }
+}
+
 test "drift below zero is darkness, and an error code is no reading" {
   expect light_of("2027-02-20T02:00:00Z -0.8") == 0
   value = each("-9999", "5001", "NaN", "inf", "1e300", "", "dark", "1 2")
