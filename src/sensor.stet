@@ -14,7 +14,7 @@ pub data Reading { at: Moment, light: Light }
 
 // Reads a line such as "2027-02-20T12:00:00Z 85.5". A comma can stand for the space.
 pub fn Reading.parse(line: [u8]) -> Reading? {
-  (stamp, rest) = if line.has(',') { line.cut(',') } else { line.trim().cut(' ') }
+  (stamp, rest) = if line.has(',') { line.cut(',') } else { line.trim().cut_last(' ') }
   at = try time.parse(stamp.trim())
   value = try (try rest).trim().to_float()
   light = if lowest_drift <= value < 0.0 { 0 } else { try value.round().to_int() }
