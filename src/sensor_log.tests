@@ -38,6 +38,12 @@ test "other days are left out, and so are their bad lines" {
   expect log.bad_line == 5
 }
 
+test "a line from an earlier day doesn't clear the report of today's bad line" {
+  var log = SensorLog.new(midwinter)
+  expect log.after_writing(first + "ERR\n1970-01-01T00:00:07Z 12\n") == [10]
+  expect log.bad_line == 2
+}
+
 test "a file of many chunks loses no line" {
   var log = SensorLog.new(midwinter)
   expect log.after_writing(first.repeat(5000)) == List.filled(5000, 10) and log.bad_line is none
