@@ -44,6 +44,21 @@ test "a line from an earlier day doesn't clear the report of today's bad line" {
   expect log.bad_line == 2
 }
 
+table Line | text: Str {
+  bad      | "ERR\n"
+  blank    | "\n"
+  earlier  | "2026-12-20T12:00:00Z 1\n"
+  today    | "2026-12-21T12:00:00Z 2\n"
+  later    | "2026-12-22T12:00:00Z 3\n"
+}
+
+test "once the day's readings have begun, the last bad line is reported" (lines: List<Line>) {
+  var log = SensorLog.new(midwinter), text = copy first
+  for line in lines { text.add(line.text) }
+  _ = log.after_writing(text)
+  expect log.bad_line == lines.find_last_where(line => line is :bad).map(at => at + 2)
+}
+
 test "a file of many chunks loses no line" {
   var log = SensorLog.new(midwinter)
   expect log.after_writing(first.repeat(5000)) == List.filled(5000, 10) and log.bad_line is none
