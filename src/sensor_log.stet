@@ -8,6 +8,8 @@ pub type SensorLog {
   pub readonly date: time.Date,
   // The number of the latest line that made no sense, unless that was before this day's.
   pub readonly bad_line: Int? = none,
+  // Whether the file has had a reading for that day yet.
+  has_begun: Bool = false,
   // How much has been read, which is always whole lines, and the last of those.
   offset: Size = 0,
   line_count: Int = 0,
@@ -51,7 +53,10 @@ fn SensorLog.take_line(edit self, line: [u8], edit readings: List<Reading>) {
 
   match Reading.parse(line) {
     none => @bad_line = @line_count
-    some(reading) if reading.at < @date.start_of_day() => @bad_line = none
-    some(reading) => if time.date(reading.at) == @date { readings.push(reading) }
+    some(reading) if time.date(reading.at) == @date => {
+      @has_begun = true
+      readings.push(reading)
+    }
+    some(reading) => if reading.at < @date.start_of_day() and not @has_begun { @bad_line = none }
   }
 }
