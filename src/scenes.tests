@@ -74,6 +74,22 @@ test "the panel follows the sensor's log, and says what it couldn't use" {
   })
 }
 
+test "a reading that's corrected or deleted no longer counts" {
+  in_shed(() => {
+    text = "2027-03-01T08:15:00Z 0\n2027-03-01T08:30:00Z 5000\n2027-03-01T08:45:00Z 0\n"
+    write_file("shed/sensor.log", text)
+    app = open("shed")
+    expect_shown(app, "daylight 4.5")
+    (wrong, right, shown) = each(
+      ("5000", "500", "daylight 0.4"),
+      ("5000", "1000", "daylight 0.9"),
+      ("2027-03-01T08:30:00Z 5000\n", "", "daylight 0.0"),
+    )
+    write_file("shed/sensor.log", text.replace(wrong, right))
+    expect_shown(app, shown)
+  })
+}
+
 test "only daylight for which the sensor was silent is reported as missing" {
   in_shed(() => {
     // The sky starts to glow some time after 08:00. A reading of zero is still a reading.
