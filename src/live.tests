@@ -1,0 +1,66 @@
+import system { FakeDisk, FakeLog }
+import ./samples { at, bed, house_of, midwinter }
+
+with Fs, Disk, FileInfo, FileControl = FakeDisk.new(), Log = FakeLog.new()
+
+const one_pm = 13 * 60
+
+// A panel that has just been started on the folder.
+data Running { live: Live, panel: Panel }
+
+fn start() -> Running {
+  now = at(midwinter, one_pm)
+  var running = Running {
+    live: Live.new("shed", now),
+    panel: Panel.new(house_of([bed("a", 0)], []), now),
+  }
+
+  running.live.update(edit running.panel, now)
+  running
+}
+
+// The log has a reading every 20 seconds from noon, with these lights. None is a missing line.
+fn lines_of(lights: [u8?]) -> List<Text> {
+  var lines = List<Text>()
+  for index, entry in lights {
+    if entry is some(light) { lines.push("{at(midwinter, 720) + 20s * index} {light}\n") }
+  }
+
+  lines
+}
+
+fn write_log(lines: [Text]) {
+  Fs.time += 1_000_000_000
+  Fs.write_file("shed/sensor.log", lines.join(""))
+}
+
+fn Running.see(edit self, lines: [Text]) {
+  write_log(lines)
+  @live.update(edit @panel, at(midwinter, one_pm))
+}
+
+test "after the log is rewritten, the panel has just what a restart would" (
+  before: [u8?; 8],
+  after: [u8?; 8],
+  is_emptied_first: Bool,
+) {
+  run_as_written()
+  var running = start()
+  running.see(lines_of([some(u8(1))] + before))
+  if is_emptied_first { running.see([]) }
+  running.see(lines_of([some(u8(1))] + after))
+  expect running.panel.outlook.daylight == start().panel.outlook.daylight
+}
+
+test "rotating the log, at any line, changes nothing" (lights: [u8?; 8], rotations: [Bool; 8]) {
+  run_as_written()
+  var running = start(), first = 0
+  lines = lines_of(lights)
+  for index in 0..lines.size {
+    if rotations[index] { first = index }
+    running.see(lines[first..index + 1])
+  }
+
+  write_log(lines)
+  expect running.panel.outlook.daylight == start().panel.outlook.daylight
+}
