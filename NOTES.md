@@ -31,6 +31,8 @@
   the beds get no credit, and the panel says how much daylight went unmeasured.
 - A reading from -10 to 0 is darkness. One below that or above 5,000 is skipped and reported, as is
   a line that makes no sense. A line is read only once it has its line break.
+- If sensor.log is rewritten, it replaces the day's readings from the minute of its first one on. If
+  it's rotated, the earlier readings stay until the panel quits.
 - Each day starts by assuming half of a clear sky's light. The forecast then follows the clouds,
   recent ones most, up to 120% of clear.
 - Among minutes at one price, a burning lamp carries on. Otherwise it waits as long as it can, but

@@ -45,6 +45,10 @@ pub fn Day.add_reading(edit self, reading: Reading) {
   if time.date(reading.at) == @date { @readings.add(clock.minute_of(reading.at), reading.light) }
 }
 
+pub fn Day.forget_readings(edit self, from: Moment) {
+  if time.date(from) == @date { @readings.forget(clock.minute_of(from)) }
+}
+
 // Records that a lamp burned in this minute, which is therefore over.
 pub fn Day.add_burn(edit self, lamp: Size, minute: Minute) {
   claim @now == max(old @now, minute + 1)

@@ -61,13 +61,14 @@ fn Live.record_lamps(edit self, edit panel: Panel) {
 
 fn Live.read_log(edit self, edit panel: Panel) {
   if @log.date != panel.day.date { @log = SensorLog.new(panel.day.date) }
-  readings = @log.read_new("{@folder}/sensor.log") catch e {
+  news = @log.read_new("{@folder}/sensor.log") catch e {
     @log_problem = "Can't read the sensor: {e}."
     return
   }
 
   @log_problem = none
-  panel.add_readings(readings)
+  if news.replaces_from is some(from) { panel.forget_readings(from) }
+  panel.add_readings(news.readings)
 }
 
 // Whatever makes the numbers on the screen less trustworthy.

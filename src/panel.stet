@@ -158,6 +158,15 @@ pub fn Panel.add_readings(edit self, readings: [Reading]) {
   @outlook = Outlook.of(@house, @day)
 }
 
+// Forgets the readings from the minute of this time on.
+pub fn Panel.forget_readings(edit self, from: Moment) {
+  claim @day.date == (old @day).date and @day.now == (old @day).now
+  claim @day.burned == (old @day).burned
+
+  @day.forget_readings(from)
+  @outlook = Outlook.of(@house, @day)
+}
+
 // A target stops at the ends of its range.
 pub fn Panel.adjust_target(edit self, bed: Size, change: Moles) {
   claim identical(@day, old @day)

@@ -34,6 +34,10 @@ pub fn Readings.add(edit self, minute: Minute, light: Light) {
   @tallies[minute] = Tally { total: total + light, count: count + 1 }
 }
 
+pub fn Readings.forget(edit self, from: Minute) {
+  for edit tally in @tallies[from..] { tally = Tally {} }
+}
+
 // The light in a minute, or none if the sensor was silent.
 pub fn Readings.light_in(self, minute: Minute) -> Light? {
   recent = @tallies[max(minute + 1 - minutes_held, 0)..minute + 1]

@@ -10,6 +10,10 @@ pub type SensorLog {
   pub readonly bad_line: Int? = none,
   // Whether the file has had a reading for that day yet.
   has_begun: Bool = false,
+  // The time of the latest reading that was returned, from this file or one that it replaced.
+  latest: Moment? = none,
+  // The file as it was last seen.
+  seen: io.Stat? = none,
   // How much has been read, which is always whole lines, and the last of those.
   offset: Size = 0,
   line_count: Int = 0,
@@ -18,17 +22,24 @@ pub type SensorLog {
 
 pub fn SensorLog.new(date: time.Date) -> SensorLog { SensorLog { date } }
 
+// If the file has been rewritten, these readings take the place of all those from `replaces_from`
+// on. A rotated file starts after the readings that came before it, so it replaces none.
+pub data News { readings: List<Reading>, replaces_from: Moment? }
+
 // Returns the day's readings that have been added since the last call. After a failure, the next
 // call starts from the same place.
-pub fn SensorLog.read_new(edit self, path: Path) -> List<Reading> {
+pub fn SensorLog.read_new(edit self, path: Path) -> News {
   file = io.open(path)
+  stat = file.stat()
 
   // Reading a pipe or a device could freeze the screen.
-  if file.stat().kind is not :file { fail file.error(:not_file) }
+  if stat.kind is not :file { fail file.error(:not_file) }
 
-  // If the last line isn't where it was, the file has been rotated or rewritten.
-  is_same = file.read_exact(@offset - @last_line.size, @last_line.size) == @last_line
-  var log = if is_same { copy self } else { SensorLog.new(@date) }
+  // If the last line has moved, or the file changed without growing, it was rotated or rewritten.
+  has_moved = file.read_exact(@offset - @last_line.size, @last_line.size) != @last_line
+  is_edited = @seen is some(seen) and stat.size == seen.size and stat.modified != seen.modified
+  var log = if has_moved or is_edited { @restarted() } else { copy self }
+  had_begun = log.has_begun
 
   // What follows the last line break is left for later, since "1" may be the start of "150".
   var readings = List<Reading>(), unread = List<u8>()
@@ -39,9 +50,16 @@ pub fn SensorLog.read_new(edit self, path: Path) -> List<Reading> {
     unread = copy chunk[end + 1..]
   })
 
-  self = log
-  readings
+  replaces_from = match (readings.first()?.at, @latest) {
+    (some(first), some(latest)) if not had_begun and first <= latest => some(first)
+    else => none
+  }
+
+  self = SensorLog { ..log, seen: stat }
+  News { readings, replaces_from }
 }
+
+fn SensorLog.restarted(self) -> SensorLog { SensorLog { date: @date, latest: @latest } }
 
 fn SensorLog.take_line(edit self, line: [u8], edit readings: List<Reading>) {
   @offset += line.size + 1
@@ -55,6 +73,7 @@ fn SensorLog.take_line(edit self, line: [u8], edit readings: List<Reading>) {
     none => @bad_line = @line_count
     some(reading) if time.date(reading.at) == @date => {
       @has_begun = true
+      @latest = max(@latest else reading.at, reading.at)
       readings.push(reading)
     }
     some(reading) => if reading.at < @date.start_of_day() and not @has_begun { @bad_line = none }

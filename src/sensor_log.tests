@@ -7,7 +7,7 @@ with Fs, Disk, FileInfo, FileControl = FakeDisk.new()
 // Writes the whole file, and returns the brightness of the readings that are new.
 fn SensorLog.after_writing(edit self, text: Str) -> List<Light> {
   Fs.write_file("log", text)
-  @read_new("log").map(reading => reading.light)
+  @read_new("log").readings.map(reading => reading.light)
 }
 
 const first = "2026-12-21T12:00:00Z 10\n"
@@ -17,7 +17,7 @@ test "each line is read once, and only when it's whole" {
   var log = SensorLog.new(midwinter)
   expect log.after_writing(first + "2026-12-21T12:01:00Z 1") == [10]
   expect log.after_writing(first + second) == [150]
-  expect log.after_writing(first + second).is_empty() and log.bad_line is none
+  expect log.read_new("log").readings.is_empty() and log.bad_line is none
 }
 
 test "a file that's been replaced is read from its start, whatever its size" {
@@ -69,7 +69,7 @@ test "a line that's longer than a chunk is skipped whole, and nothing is read tw
   var log = SensorLog.new(midwinter)
   text = first + "x".repeat(300_000) + "\n" + second
   expect log.after_writing(text) == [10, 150] and log.bad_line == 2
-  expect log.after_writing(text).is_empty()
+  expect log.read_new("log").readings.is_empty()
 }
 
 test "a device isn't read" {
@@ -81,5 +81,5 @@ test "a device isn't read" {
 test "any bytes can be read past" (junk: List<u8>) {
   var log = SensorLog.new(midwinter)
   Fs.write_file("log", concat([junk, "\n", second]))
-  expect log.read_new("log").last()?.light == 150
+  expect log.read_new("log").readings.last()?.light == 150
 }
