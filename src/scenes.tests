@@ -124,6 +124,18 @@ test "a clock that goes back is reported, and no lamp is shown as on meanwhile" 
   })
 }
 
+test "the sensor isn't called silent just because it's past midnight" {
+  in_shed(() => {
+    write_file("shed/sensor.log", "2027-03-01T23:55:00Z 3\n")
+    move_clock(14h + 59m)
+    app = open("shed")
+    expect_shown(app, "Sensor 3 ")
+    pass_minutes(1)
+    expect_shown(app, "2 March 2027 00:00")
+    expect_shown(app, "Sensor 3 ")
+  })
+}
+
 test "a new day takes up the readings that are already in the log" {
   in_shed(() => {
     write_file("shed/sensor.log", "2027-03-02T08:50:00Z 1000\n")
