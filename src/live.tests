@@ -1,15 +1,15 @@
 import system { FakeDisk, FakeLog }
+import ./greenhouse
 import ./samples { at, bed, house_of, midwinter }
 
 with Fs, Disk, FileInfo, FileControl = FakeDisk.new(), Log = FakeLog.new()
 
-const one_pm = 13 * 60
+const one_pm = at(midwinter, 13 * 60)
 
 // A panel that has just been started on the folder.
 data Running { live: Live, panel: Panel }
 
-fn start() -> Running {
-  now = at(midwinter, one_pm)
+fn start(now: Moment = one_pm) -> Running {
   var running = Running {
     live: Live.new("shed", now),
     panel: Panel.new(house_of([bed("a", 0)], []), now),
@@ -36,7 +36,7 @@ fn write_log(lines: [Text]) {
 
 fn Running.see(edit self, lines: [Text]) {
   write_log(lines)
-  @live.update(edit @panel, at(midwinter, one_pm))
+  @live.update(edit @panel, one_pm)
 }
 
 test "after the log is rewritten, the panel has just what a restart would" (
@@ -63,4 +63,19 @@ test "rotating the log, at any line, changes nothing" (lights: [u8?; 8], rotatio
 
   write_log(lines)
   expect running.panel.outlook.daylight == start().panel.outlook.daylight
+}
+
+type NearMidnight = Int where -20 <= it < 20
+
+test "a reading stands for 15 minutes, on either side of midnight" (taken: NearMidnight) {
+  run_as_written()
+  write_log(["{at(midwinter, taken)} 7\n"])
+  var running = start(at(midwinter, each(-30, -1, 0, 40)))
+  running.live.update(edit running.panel, at(midwinter, 40))
+  expect running.panel.outlook.daylight.measured
+    == List.filled_by(40, minute => if taken <= minute < taken + 15 {
+      greenhouse.Light.of(7)
+    } else {
+      none
+    })
 }
