@@ -4,7 +4,7 @@ import time
 import ./burn { Burn, has_gained, is_for }
 import ./clock { Minute, Time }
 import ./greenhouse { Greenhouse }
-import ./sensor { Reading, Readings }
+import ./sensor { Reading, Readings, slot_of }
 import ./sky { ClearSky }
 
 pub type Day {
@@ -40,13 +40,13 @@ pub fn Day.pass_to(edit self, now: Time) {
   @now = max(@now, now)
 }
 
-// A reading from another day is left out.
+// A reading that stands for none of this day is left out.
 pub fn Day.add_reading(edit self, reading: Reading) {
-  if time.date(reading.at) == @date { @readings.add(clock.minute_of(reading.at), reading.light) }
+  if slot_of(reading.at, @date) is some(slot) { @readings.add(slot, reading.light) }
 }
 
 pub fn Day.forget_readings(edit self, from: Moment) {
-  if time.date(from) == @date { @readings.forget(clock.minute_of(from)) }
+  if slot_of(from, @date) is some(slot) { @readings.forget(slot) }
 }
 
 // Records that a lamp burned in this minute, which is therefore over.

@@ -21,26 +21,36 @@ pub fn Reading.parse(line: [u8]) -> Reading? {
   Reading { at, light: try Light.of(light) }
 }
 
+// The minute of a reading that bears on a day. Those below zero are from just before midnight.
+pub type Slot = Int where -lead_in <= it < minutes_in_day
+const lead_in = minutes_held - 1
+
+pub fn slot_of(moment: Moment, date: time.Date) -> Slot? {
+  Slot.of((moment - date.start_of_day()).micros().floor_div(1m.micros()))
+}
+
 data Tally { total: Int = 0, count: Int = 0 }
 
 // One day's readings. A minute has the mean of its readings, so they may come late, out of order or
 // twice, and no minute is counted more than once.
-pub type Readings { tallies: List<Tally> } where tallies.size == minutes_in_day
+pub type Readings { tallies: List<Tally> } where tallies.size == lead_in + minutes_in_day
 
-pub fn Readings.new() -> Readings { Readings { tallies: List.filled(minutes_in_day, Tally {}) } }
-
-pub fn Readings.add(edit self, minute: Minute, light: Light) {
-  Tally { total, count } = @tallies[minute]
-  @tallies[minute] = Tally { total: total + light, count: count + 1 }
+pub fn Readings.new() -> Readings {
+  Readings { tallies: List.filled(lead_in + minutes_in_day, Tally {}) }
 }
 
-pub fn Readings.forget(edit self, from: Minute) {
-  for edit tally in @tallies[from..] { tally = Tally {} }
+pub fn Readings.add(edit self, slot: Slot, light: Light) {
+  Tally { total, count } = @tallies[lead_in + slot]
+  @tallies[lead_in + slot] = Tally { total: total + light, count: count + 1 }
+}
+
+pub fn Readings.forget(edit self, from: Slot) {
+  for edit tally in @tallies[lead_in + from..] { tally = Tally {} }
 }
 
 // The light in a minute, or none if the sensor was silent.
 pub fn Readings.light_in(self, minute: Minute) -> Light? {
-  recent = @tallies[max(minute + 1 - minutes_held, 0)..minute + 1]
+  recent = @tallies[minute..lead_in + minute + 1]
   latest = try recent.last_where(tally => tally.count > 0)
   latest.total / latest.count
 }

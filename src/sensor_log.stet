@@ -1,7 +1,7 @@
 // Follows the file to which the sensor's logger adds a line for each reading.
 import io
 import time
-import ./sensor { Reading }
+import ./sensor { Reading, slot_of }
 
 pub type SensorLog {
   // The day whose readings are wanted.
@@ -71,7 +71,7 @@ fn SensorLog.take_line(edit self, line: [u8], edit readings: List<Reading>) {
 
   match Reading.parse(line) {
     none => @bad_line = @line_count
-    some(reading) if time.date(reading.at) == @date => {
+    some(reading) if slot_of(reading.at, @date) is not none => {
       @has_begun = true
       @latest = max(@latest else reading.at, reading.at)
       readings.push(reading)
