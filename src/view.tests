@@ -50,6 +50,11 @@ test "a bed that's scrolled out of sight is still named, and can be reached" {
   expect screen(house, 1200, down.repeat(39)).contains("short 2.0")
 }
 
+test "beds whose names differ only at the end can be told apart" {
+  shown = screen(house_of([bed("Strawberries 1", 0), bed("Strawberries 2", 0)], []), 1200)
+  expect shown.count("Strawberries 1 ") == 2 and shown.count("Strawberries 2 ") == 2
+}
+
 // The lamp has to burn for an hour, and electricity is cheapest from 22:00 to 23:00.
 fn one_hour_of_lamp() -> Greenhouse {
   var prices = samples.flat_prices
