@@ -55,6 +55,20 @@ test "beds whose names differ only at the end can be told apart" {
   expect shown.count("Strawberries 1 ") == 2 and shown.count("Strawberries 2 ") == 2
 }
 
+type NameWidth = Int where 1 <= it <= 30
+
+test "a name of up to 30 columns is shown in full, and nothing on the screen is cut short" (
+  width: NameWidth,
+  extra_columns: u8,
+) {
+  name = each("x".repeat(width), "ð".repeat(width), "菜".repeat(width.ceil_div(2)))
+  house = house_of([bed("Mint", 0), bed(name, 0.6)], [lamp("North", 1000, [0, 167])])
+  shown = screen(house, 0, size: (80 + Int(extra_columns), 24))
+  rows = shown.lines().filter(line => line.starts_with("   {name} "))
+  expect rows.size == 2 and rows[0].ends_with("on course") and rows[1].contains(" on in ")
+  expect not shown.contains("…")
+}
+
 // The lamp has to burn for an hour, and electricity is cheapest from 22:00 to 23:00.
 fn one_hour_of_lamp() -> Greenhouse {
   var prices = samples.flat_prices
