@@ -11,8 +11,11 @@ import ./schedule_view
 import ./styles { muted, plain, run, strong }
 import ./timeline
 
-const name_width = 15
+const min_name_width = 15
 const countdown_width = 15
+
+// However long the names are, they leave this much for the rest of each row.
+const min_rest_width = 45
 
 // The rows that don't belong to a bed: the details, the smallest charts, the hours and the key.
 const fixed_rows = 6
@@ -67,6 +70,8 @@ fn heading(panel: Panel, now: Moment) {
 }
 
 fn beds_page(panel: Panel, selected: Size, now: Moment, columns: Size, rows: Size) {
+  name_width = width_of_names(panel, columns)
+
   // Each bed takes a row for its dose, and another in the timeline if there's room for one. If the
   // beds don't all fit, this shows the screenful that has the selected one.
   has_timeline = rows >= fixed_rows + 2 and columns >= name_width + 24 + countdown_width
@@ -77,48 +82,55 @@ fn beds_page(panel: Panel, selected: Size, now: Moment, columns: Size, rows: Siz
   bar_width = max(columns - name_width - dose_view.numbers_width, 0)
   for bed in first..end {
     dose = panel.outlook.doses[bed]
-    bed_row(panel, bed, selected, dose_view.bar(dose, bar_width) + dose_view.numbers(dose))
+    runs = dose_view.bar(dose, bar_width) + dose_view.numbers(dose)
+    bed_row(panel, bed, selected, name_width, runs)
   }
 
   dose_view.details(panel, selected)
   if not has_timeline { return }
 
   scale = min((columns - name_width - countdown_width) / 24, 6)
-  charts(panel, now, scale, rows - fixed_rows - 2 * min(room, panel.house.beds.size))
+  charts(panel, now, name_width, scale, rows - fixed_rows - 2 * min(room, panel.house.beds.size))
   for bed in first..end {
     next = countdown_view.for_bed(panel, bed, now)
-    bed_row(panel, bed, selected, timeline.bed(panel, bed, scale) + [run(" "), next])
+    bed_row(panel, bed, selected, name_width, timeline.bed(panel, bed, scale) + [run(" "), next])
   }
 
-  titled_row("", plain, timeline.key())
+  titled_row("", plain, name_width, timeline.key())
+}
+
+// The column of names has the longest one, with the marker before it and a gap after it.
+fn width_of_names(panel: Panel, columns: Size) -> Size {
+  longest = panel.house.beds.map(bed => tui.display_width(bed.name)).max() else 0
+  max(min(longest + 3, columns - min_rest_width), min_name_width)
 }
 
 // The charts grow into the rows that the beds leave spare.
-fn charts(panel: Panel, now: Moment, scale: timeline.Scale, spare_rows: Size) {
+fn charts(panel: Panel, now: Moment, name_width: Size, scale: timeline.Scale, spare_rows: Size) {
   price = panel.house.prices[clock.minute_of(now) / 60]
   daylight = timeline.daylight(panel, scale, 2 + min(spare_rows - spare_rows / 3, 6))
   prices = timeline.prices(panel, scale, 1 + min(spare_rows / 3, 2))
-  chart("Daylight", daylight, "")
-  chart("Price", prices, "{price} kr/kWh")
-  titled_row("", plain, timeline.hours(clock.minute_of(now), scale))
+  chart("Daylight", name_width, daylight, "")
+  chart("Price", name_width, prices, "{price} kr/kWh")
+  titled_row("", plain, name_width, timeline.hours(clock.minute_of(now), scale))
 }
 
-fn chart(title: Str, rows: [List<Run>], note: Str) {
+fn chart(title: Str, name_width: Size, rows: [List<Run>], note: Str) {
   for at, row in rows {
     if at < rows.size - 1 {
-      titled_row("", plain, row)
+      titled_row("", plain, name_width, row)
     } else {
-      titled_row("  {title}", muted, row + [run(" {note}", muted)])
+      titled_row("  {title}", muted, name_width, row + [run(" {note}", muted)])
     }
   }
 }
 
-fn bed_row(panel: Panel, bed: Size, selected: Size, take runs: List<Run>) {
+fn bed_row(panel: Panel, bed: Size, selected: Size, name_width: Size, take runs: List<Run>) {
   (marker, style) = if bed == selected { ("▸", strong) } else { (" ", plain) }
-  titled_row("{marker} {panel.house.beds[bed].name}", style, runs)
+  titled_row("{marker} {panel.house.beds[bed].name}", style, name_width, runs)
 }
 
-fn titled_row(title: Str, style: Style, take runs: List<Run>) {
+fn titled_row(title: Str, style: Style, name_width: Size, take runs: List<Run>) {
   ui.row(gap: 1, () => {
     ui.label(title, style: style, width: :fixed(name_width - 1))
     ui.styled_text(runs, wraps: false, width: :fill)
