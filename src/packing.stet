@@ -22,8 +22,10 @@ type Tableau {
   limits: List<F64>,
 }
 
-// Returns how much of each item to take. No resource may start below zero.
+// Returns how much of each item to take.
 pub fn best_amounts(items: [Item], resources: [F64]) -> List<F64> {
+  require resources.all(amount => amount >= 0.0)
+
   var tableau = Tableau.new(items, resources)
 
   // The method can cycle on rare inputs. Every step's amounts fit, so it's safe to stop at any.

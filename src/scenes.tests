@@ -1,5 +1,6 @@
 // These tests run the real main on a simulated machine, whose clock starts at 09:00 on 1 March
 // 2027.
+import sim
 import extra/tui
 import server/scenarios {
   CommandResult, HostProcess, becomes_true, move_clock, power_loss, read_file, run_command,
@@ -173,6 +174,15 @@ test "lamp light outlasts a kill or a power cut, and none is counted for the tim
   })
 }
 
+test "a restart never shows a plan that was made before the files were read" {
+  in_shed(() => {
+    write_file(record, `{"burned":{"North":["04:00-09:00"]}}`)
+    app = open("shed")
+    expect_shown(app, "Enough light for today")
+    expect not app.terminal_output().contains("on until")
+  })
+}
+
 test "two panels on one folder count each minute once" {
   in_shed(() => {
     panels = [open("shed"), open("shed")]
@@ -180,6 +190,21 @@ test "two panels on one folder count each minute once" {
     pass_minutes(3)
     for app in panels { expect_shown(app, "lamps 0.3") }
     expect read_file(record) == `{"burned":{"North":["09:00-09:03"]}}` + "\n"
+  })
+}
+
+test "a panel that's stuck at any point of a save doesn't freeze another" {
+  in_shed(() => {
+    (_, second) = sim.pause_at_file_operation(
+      each(1..=25),
+      1m,
+      () => {
+        _ = open("shed")
+        wait(2s)
+      },
+      _ => expect_shown(open("shed"), "on until 10:00"),
+    )
+    expect second is not none
   })
 }
 
