@@ -29,6 +29,12 @@ test "a file that's been replaced is read from its start, whatever its size" {
   expect log.after_writing(first) == [10]
 }
 
+test "an edit that keeps a line's length is noticed, even if the file has grown too" {
+  var log = SensorLog.new(midwinter)
+  expect log.after_writing(first + second) == [10, 150]
+  expect log.after_writing(first.replace(" 10", " 20") + second + second) == [20, 150, 150]
+}
+
 test "other days are left out, and so are their bad lines" {
   var log = SensorLog.new(midwinter)
   earlier = "time,light\n2026-12-20T12:00:00Z 99\n\n"
