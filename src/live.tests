@@ -29,10 +29,7 @@ fn lines_of(lights: [u8?]) -> List<Text> {
   lines
 }
 
-fn write_log(lines: [Text]) {
-  Fs.time += 1_000_000_000
-  Fs.write_file("shed/sensor.log", lines.join(""))
-}
+fn write_log(lines: [Text]) { Fs.write_file("shed/sensor.log", lines.join("")) }
 
 fn Running.see(edit self, lines: [Text]) {
   write_log(lines)

@@ -1,4 +1,5 @@
 // Follows the file to which the sensor's logger adds a line for each reading.
+import crc { crc32 }
 import io
 import time
 import ./sensor { Reading, slot_of }
@@ -12,12 +13,12 @@ pub type SensorLog {
   has_begun: Bool = false,
   // The time of the latest reading that was returned, from this file or one that it replaced.
   latest: Moment? = none,
-  // The file as it was last seen.
-  seen: io.Stat? = none,
-  // How much has been read, which is always whole lines, and the last of those.
+  // How much has been read, which is always whole lines.
   offset: Size = 0,
   line_count: Int = 0,
-  last_line: List<u8> = [],
+  // A checksum of what has been read, from the last reading before the day's first one.
+  checked_from: Size = 0,
+  checksum: u32 = 0,
 }
 
 pub fn SensorLog.new(date: time.Date) -> SensorLog { SensorLog { date } }
@@ -30,15 +31,11 @@ pub data News { readings: List<Reading>, replaces_from: Moment? }
 // call starts from the same place.
 pub fn SensorLog.read_new(edit self, path: Path) -> News {
   file = io.open(path)
-  stat = file.stat()
 
   // Reading a pipe or a device could freeze the screen.
-  if stat.kind is not :file { fail file.error(:not_file) }
+  if file.stat().kind is not :file { fail file.error(:not_file) }
 
-  // If the last line has moved, or the file changed without growing, it was rotated or rewritten.
-  has_moved = file.read_exact(@offset - @last_line.size, @last_line.size) != @last_line
-  is_edited = @seen is some(seen) and stat.size == seen.size and stat.modified != seen.modified
-  var log = if has_moved or is_edited { @restarted() } else { copy self }
+  var log = if @is_still_in(file) { copy self } else { SensorLog { date: @date, latest: @latest } }
   had_begun = log.has_begun
 
   // What follows the last line break is left for later, since "1" may be the start of "150".
@@ -55,27 +52,36 @@ pub fn SensorLog.read_new(edit self, path: Path) -> News {
     else => none
   }
 
-  self = SensorLog { ..log, seen: stat }
+  self = log
   News { readings, replaces_from }
 }
 
-fn SensorLog.restarted(self) -> SensorLog { SensorLog { date: @date, latest: @latest } }
+// Whether the day's lines are as they were read. If not, the file has been rotated or rewritten.
+fn SensorLog.is_still_in(self, file: io.File) -> Bool {
+  var checksum: u32 = 0
+  file.read_with(at: @checked_from, max_bytes: @offset - @checked_from, chunk => {
+    checksum = crc32(checksum, chunk)
+  })
+
+  file.size() >= @offset and checksum == @checksum
+}
 
 fn SensorLog.take_line(edit self, line: [u8], edit readings: List<Reading>) {
-  @offset += line.size + 1
   @line_count += 1
-  @last_line.clear()
-  @last_line.extend(line)
-  @last_line.push('\n')
-  if line.trim().is_empty() { return }
-
   match Reading.parse(line) {
-    none => @bad_line = @line_count
+    none => if not line.trim().is_empty() { @bad_line = @line_count }
     some(reading) if slot_of(reading.at, @date) is not none => {
       @has_begun = true
       @latest = max(@latest else reading.at, reading.at)
       readings.push(reading)
     }
-    some(reading) => if reading.at < @date.start_of_day() and not @has_begun { @bad_line = none }
+    some(reading) if reading.at < @date.start_of_day() and not @has_begun => {
+      @bad_line = none
+      (@checked_from, @checksum) = (@offset, 0)
+    }
+    some(_) => {}
   }
+
+  @offset += line.size + 1
+  @checksum = crc32(crc32(@checksum, line), "\n")
 }

@@ -17,7 +17,7 @@ test "each line is read once, and only when it's whole" {
   var log = SensorLog.new(midwinter)
   expect log.after_writing(first + "2026-12-21T12:01:00Z 1") == [10]
   expect log.after_writing(first + second) == [150]
-  expect log.read_new("log").readings.is_empty() and log.bad_line is none
+  expect log.after_writing(first + second).is_empty() and log.bad_line is none
 }
 
 test "a file that's been replaced is read from its start, whatever its size" {
@@ -75,7 +75,7 @@ test "a line that's longer than a chunk is skipped whole, and nothing is read tw
   var log = SensorLog.new(midwinter)
   text = first + "x".repeat(300_000) + "\n" + second
   expect log.after_writing(text) == [10, 150] and log.bad_line == 2
-  expect log.read_new("log").readings.is_empty()
+  expect log.after_writing(text).is_empty()
 }
 
 test "a device isn't read" {
