@@ -12,9 +12,23 @@
   a number of hours that the panel may place. Daylight in those hours still counts.
 - **How much is a bed that will fall short worth?** Plants come before price. It gets every lamp that
   reaches it, whenever that lamp may burn, even a neighbor's that only spills a little onto it.
+  That can be dear: a spill of 1 µmol/m²/s on a short bed took one lamp from 62 to 298 kr a day, and
+  gave its own bed three times its target, to gain 0.06 mol/m². Should there be a limit?
 - **Should the schedule hedge against its forecast?** It buys for the light that it expects. So cheap
   hours before dawn can prove needless on a bright day, and dear ones that it passed over can prove
-  to have been needed on a dull one.
+  to have been needed on a dull one. On demo days in January and February no bed lost by that. In
+  late March one bed in 11 did, by up to 1.5 mol/m².
+- **Should a lamp have a shortest burn?** By rule 5 it has none, so it may be switched on for one
+  minute, and as often as ten times on a spring day. A minimum would buy a little needless light.
+- **Which clock is right, when it goes back?** The later one is believed, so that no light is counted
+  twice. So a clock that was hours fast for a moment stops the lamps for those hours, and one that
+  strayed to tomorrow stops them tomorrow morning. The panel says so. To clear it, quit, take the
+  false minutes out of that day's file in lamps/, and start again.
+- **Should the panel keep the day's readings itself?** It has only sensor.log. After a rotation and a
+  restart, the earlier daylight is reported as unmeasured, and the lamps buy it again.
+- **Should every lamp's end be in sight?** The large countdown runs to the next start, even if a lamp
+  has to go off before that. At 80 by 24 only five beds have their rows on the screen, and nothing
+  says that there are more. So a larger greenhouse has to be switched from the schedule's page.
 
 ## Rules that must always hold
 1. No lamp is scheduled in the dark hours of any bed that it reaches, even if it only spills there.
@@ -31,8 +45,9 @@
   the beds get no credit, and the panel says how much daylight went unmeasured.
 - A reading from -10 to 0 is darkness. One below that or above 5,000 is skipped and reported, as is
   a line that makes no sense. A line is read only once it has its line break.
-- If sensor.log is rewritten, it replaces the day's readings from the minute of its first one on. If
-  it's rotated, the earlier readings stay until the panel quits.
+- If sensor.log is changed or replaced, and its first reading of the day is later than all that the
+  panel has had, it was rotated, and the earlier readings stay. Otherwise it was corrected, and it
+  replaces all the readings from that minute on.
 - Each day starts by assuming half of a clear sky's light. The forecast then follows the clouds,
   recent ones most, up to 120% of clear.
 - Among minutes at one price, a burning lamp carries on. Otherwise it waits as long as it can, but

@@ -105,11 +105,14 @@ Those three stop at the lists and times. Turning them into text is only tested.
 - That the lamps' shares are nearly the cheapest: leave out each lamp's dearest minute, and the plan
   costs no more than the best one. That's tried on whole days with hourly prices, dark hours and
   beds that fall short, against a full search for four lamps, and against plans that are known to be
-  the cheapest for up to 31 beds.
+  the cheapest for up to 31 beds. It's about one plan, and not a whole day of revised ones.
+- That the schedule is steady: while nothing new is learned the lamps do as it said, and under a
+  changing sky they don't blink. Both are tried on a fixed set of days. NOTES.md has the exceptions.
 - The sun's position and the cloud forecast. They're checked against the time of noon and rough
   seasonal totals, and not against a real sensor.
 - Reading the files, turning readings into minutes, and following the clock. Each bed's daylight is
-  compared with a plain model, on readings that come late, early or from another day.
+  compared with a plain model, on readings that come late, early or from another day. After
+  sensor.log is corrected, the panel is compared with one that has just started.
 - Keeping the lamp record through a kill, a power cut or a failing disk, even during a save, and
   with several panels saving at once.
 - The costs and all that's drawn. One test writes a greenhouse.json, switches the lamps by the
