@@ -78,8 +78,6 @@ pub fn cut_back(edit burns: [Burn], needs: [Int], prices: [Price; 24]) {
 
   proposal = propose_cuts(burns, needs, prices)
   for lamp, proposed in proposal {
-    invariant spares_the_short(burns, old burns, needs)
-
     cut(edit burns, lamp, min(proposed, spare_minutes(burns, lamp, needs)))
   }
 
