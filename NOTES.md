@@ -1,31 +1,10 @@
 # Notes
 
 ## Open questions about the spec
-- **Does the panel switch the lamps?** The spec only has it schedule them, so it drives no hardware.
-  It takes the lamps to follow the schedule while it's running, and to be off while it isn't.
-- **Can a bed have several lamps?** It can, but its row has room for one countdown, which names no
-  lamp. "On until" is when the first of its burning lamps goes off, and "on in" is when the first
-  goes on. So switch such lamps by the schedule's page, which names each one.
-- **What is the sensor?** The spec doesn't say. It's taken to be one PAR sensor that the lamps don't
-  reach, whose logger adds lines to a file. Each bed gets a fixed share of what it measures.
-- **Are dark hours set by the clock?** They're taken to be times of day, such as 22:00-06:00, and not
-  a number of hours that the panel may place. Daylight in those hours still counts.
 - **How much is a bed that will fall short worth?** Plants come before price. It gets every lamp that
   reaches it, whenever that lamp may burn, even a neighbor's that only spills a little onto it.
   That can be dear: a spill of 1 µmol/m²/s on a short bed took one lamp from 62 to 298 kr a day, and
   gave its own bed three times its target, to gain 0.06 mol/m². Should there be a limit?
-- **Should the schedule hedge against its forecast?** It buys for the light that it expects. So cheap
-  hours before dawn can prove needless on a bright day, and dear ones that it passed over can prove
-  to have been needed on a dull one. On demo days in January and February no bed lost by that. In
-  late March one bed in 11 did, by up to 1.5 mol/m².
-- **Should a lamp have a shortest burn?** By rule 5 it has none, so it may be switched on for one
-  minute, and as often as ten times on a spring day. A minimum would buy a little needless light.
-- **Which clock is right, when it goes back?** The later one is believed, so that no light is counted
-  twice. So a clock that was hours fast for a moment stops the lamps for those hours, and one that
-  strayed to tomorrow stops them tomorrow morning. The panel says so. To clear it, quit, take the
-  false minutes out of that day's file in lamps/, and start again.
-- **Should the panel keep the day's readings itself?** It has only sensor.log. After a rotation and a
-  restart, the earlier daylight is reported as unmeasured, and the lamps buy it again.
 - **Should every lamp's end be in sight?** The large countdown runs to the next start, even if a lamp
   has to go off before that. At 80 by 24 only five beds have their rows on the screen, and nothing
   says that there are more. So a larger greenhouse has to be switched from the schedule's page.
@@ -39,6 +18,15 @@
 6. A lamp never burns in a dear minute while it leaves a cheaper one unused.
 
 ## Other rules
+- The panel switches no hardware. It takes the lamps to follow the schedule while it's running, and
+  to be off while it isn't.
+- A lamp has no shortest burn, so it may be scheduled for a single minute.
+- A bed with several lamps has one countdown, which names no lamp. "On until" is when the first of
+  its burning lamps goes off, and "on in" is when the first goes on.
+- There's one sensor, out of the lamps' reach. Each bed gets a fixed share of what it measures.
+- Dark hours go by the clock, as in 22:00-06:00. Daylight in those hours still counts.
+- The schedule doesn't hedge. It buys for the light that it expects, so a day that turns out duller
+  can leave a bed short, and a brighter one can make earlier lamp light needless.
 - A day runs from midnight to midnight. Neither a shortfall nor a surplus is carried over.
 - Light is counted in whole minutes, and the minute that's under way is still to come.
 - A minute's daylight is the mean of its readings. A reading stands for up to 15 minutes. After that
@@ -60,8 +48,11 @@
   key or a late reading changed the schedule partway through.
 - The warning counts every short bed, but names only as many as fit in two rows, the worst first.
   Each bed's own row has its shortfall too.
-- If the clock jumps forward, lamps get credit only for the minute that was on the screen. If it
-  goes back within a day, no lamp is scheduled or credited until it has caught up.
+- If the clock jumps forward, lamps get credit only for the minute that was on the screen.
+- When the clock goes back, the later time is believed, so no lamp is scheduled or credited until it
+  has caught up. One that strayed to tomorrow stops the lamps tomorrow morning. The panel says so. To
+  clear it, quit, take the false minutes out of that day's file in lamps/, and start again.
+- The panel keeps no readings of its own. After a restart it has only those in sensor.log.
 - If sensor.log or the lamp record can't be used, the panel carries on and says so. It never saves
   over a damaged record.
 - The lamp record goes by a lamp's name, so renaming a lamp drops its light from that day's doses.

@@ -52,7 +52,9 @@ For a real greenhouse, give it a folder:
     tmp/main shed
 
 - **sensor.log** gets a line from your logger for each reading: an RFC 3339 time, a space or a comma,
-  and the daylight in µmol/m²/s. Put the sensor where the lamps don't reach it.
+  and the daylight in µmol/m²/s. Put the sensor where the lamps don't reach it. Rotate the log
+  before dawn, because the panel keeps no readings of its own. If it's restarted after a later
+  rotation, the daylight that was in the old log counts as dark, and the lamps buy it again.
 - **greenhouse.json** is read at the start. Its times are Iceland's, which is UTC.
   - `latitude` and `longitude` are degrees north and east.
   - `prices` are kr/kWh for each hour from midnight, and can't be negative.
