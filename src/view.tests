@@ -182,3 +182,45 @@ test "a greenhouse at the limits of every number can be drawn" {
 test "a screen of any size can be drawn" (columns: u8, rows: u8, minute: clock.Minute) {
   _ = screen(Greenhouse.example(), minute, each(down, "s"), (Int(columns), Int(rows)))
 }
+
+// No daylight reaches these beds, and they're dark in the hours given, such as "12:00-00:00".
+fn indoor(name: Str, target: Moles, dark: [Str] = []) -> greenhouse.Bed {
+  spans = dark.map(text => clock.Span.read(text) else panic("that's a span"))
+  greenhouse.Bed { ..bed(name, target, spans), daylight_percent: 0 }
+}
+
+// Lamp A is over Basil and spills on Cress, and lamp B is over Cress.
+fn basil_and(take cress: greenhouse.Bed, spill: greenhouse.Light) -> Panel {
+  lamps = [lamp("A", 1000, [200, spill]), lamp("B", 500, [0, 100])]
+  Panel.new(house_of([indoor("Basil", 3.6), cress], lamps), at(midwinter, 0))
+}
+
+fn minutes_of(panel: Panel) -> List<Size> { panel.outlook.schedule.map(burn => burn.minutes.size) }
+
+test "a bed that will fall short anyway gets a neighbor's lamp only if the spill isn't faint" {
+  (spill, minutes, price, short) =
+    each((1, 300, 170, "11.4"), (19, 300, 170, "11.1"), (20, 1440, 360, "9.7"))
+  var panel = basil_and(indoor("Cress", 20), spill)
+  shown = screen_of(edit panel)
+  expect minutes_of(panel) == [minutes, 1440] and shown.contains(", {price} kr to come")
+  expect shown.contains("short {short}") and shown.contains("fall short: Cress by {short} mol")
+}
+
+test "faint spill is bought for just as long as it would bring a bed to its target" {
+  var panel = basil_and(indoor("Cress", 8.7), 1)
+  within_reach = screen_of(edit panel)
+  expect minutes_of(panel) == [1000, 1440] and within_reach.contains(", 287 kr to come")
+  expect within_reach.contains("Every bed will reach its target.")
+
+  raised = screen_of(edit panel, "{down}+")
+  expect minutes_of(panel) == [300, 1440] and raised.contains(", 170 kr to come")
+  expect raised.contains("of  9.2  short 0.6") and raised.contains("Cress by 0.6 mol")
+}
+
+test "a bed's dark hours bind a lamp whose spill on it is faint" {
+  var panel = basil_and(indoor("Cress", 20, ["12:00-00:00"]), 1)
+  shown = screen_of(edit panel)
+  expect minutes_of(panel) == [300, 720] and shown.contains(", 110 kr to come")
+  expect panel.outlook.schedule[0].minutes.all(minute => minute < 12 * 60)
+  expect shown.contains("short 15.7")
+}
