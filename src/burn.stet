@@ -30,6 +30,11 @@ pub fn cost(burns: [Burn], prices: [Price; 24]) -> Kronur {
 
 pub spec fn light_on(lamp: Lamp, bed: Int) -> Int { lamp.light.get(bed) else 0 }
 
+// The lamp gives this bed less than a tenth of what it gives its own.
+pub spec fn is_faint(lamp: Lamp, bed: Int) -> Bool {
+  10 * light_on(lamp, bed) < light_on(lamp, lamp.over)
+}
+
 pub spec fn exact_dose(burns: [Burn], bed: Int) -> Int {
   burns.sum(burn => 60 * light_on(burn.lamp, bed) * burn.minutes.size)
 }

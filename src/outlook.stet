@@ -1,5 +1,5 @@
 // Puts the day so far together with the forecast, to give a schedule and each bed's dose.
-import ./burn { Burn, dose, exact_dose, light_on }
+import ./burn { Burn, dose, exact_dose, is_faint, light_on }
 import ./clock { minutes_in_day }
 import ./day { Day }
 import ./greenhouse { Bed, Greenhouse }
@@ -83,10 +83,13 @@ pub fn Outlook.of(house: Greenhouse, day: Day) -> Outlook {
     }
   }
 
-  // Each lamp that's scheduled reaches a bed that would be short with a minute less of it.
+  // Each lamp that's scheduled reaches a bed that would be short with a minute less of it. Faint
+  // spill on a bed that's short anyway isn't reason enough.
   claim every burn in result.schedule {
     burn.minutes.size == 0 or any bed, given in result.doses {
-      light_on(burn.lamp, bed) > 0 and total(given) - 60 * light_on(burn.lamp, bed) < given.target
+      light_on(burn.lamp, bed) > 0
+        and total(given) - 60 * light_on(burn.lamp, bed) < given.target
+        and (total(given) >= given.target or not is_faint(burn.lamp, bed))
     }
   }
 

@@ -1,6 +1,6 @@
 import time
 import ./clock { Span, Time }
-import ./samples { at, bed, house_of, lamp, midwinter }
+import ./samples { Sketch, at, bed, house_of, lamp, midwinter }
 import ./sensor { Reading }
 
 // The lamp gives 0.36 mol/m² an hour, and may burn until 18:00.
@@ -42,4 +42,28 @@ test "at the end of the day nothing is still to come" {
   house = one_bed(10)
   only = Outlook.of(house, Day.new(house, midwinter, 1440)).doses[0]
   expect only == Dose { target: 10_000_000, daylight: 0, lamplight: 0, forecast: 0, planned: 0 }
+}
+
+// The last bed has a lamp of its own. The others give it nothing, and then anything that's faint.
+test "faint spill on a bed that's out of reach changes no lamp's minutes" (
+  sketch: Sketch,
+  shares: [u8; 3],
+  now: Time,
+) {
+  three = sketch.house()
+  lamps = three.lamps.map(other => greenhouse.Lamp { ..other, light: other.light + [0] })
+  own = lamp("Own", 100, [0, 0, 0, 100])
+  var house = house_of(three.beds + [bed("last", 432)], lamps + [own], three.prices)
+  unspilled = scheduled_minutes(house, now)
+
+  for index, other in lamps {
+    most = max(other.light[other.over] - 1, 0) / 10
+    house.lamps[index].light[3] = most - shares[index] % (most + 1)
+  }
+
+  expect scheduled_minutes(house, now) == unspilled and unspilled[3].size == 1440 - now
+}
+
+fn scheduled_minutes(house: Greenhouse, now: Time) -> List<List<clock.Minute>> {
+  Outlook.of(house, Day.new(house, midwinter, now)).schedule.map(burn => burn.minutes)
 }
