@@ -1,10 +1,6 @@
 # Notes
 
 ## Open questions about the spec
-- **How much is a bed that will fall short worth?** Plants come before price. It gets every lamp that
-  reaches it, whenever that lamp may burn, even a neighbor's that only spills a little onto it.
-  That can be dear: a spill of 1 µmol/m²/s on a short bed took one lamp from 62 to 298 kr a day, and
-  gave its own bed three times its target, to gain 0.06 mol/m². Should there be a limit?
 - **Should every lamp's end be in sight?** The large countdown runs to the next start, even if a lamp
   has to go off before that. At 80 by 24 only five beds have their rows on the screen, and nothing
   says that there are more. So a larger greenhouse has to be switched from the schedule's page.
@@ -16,8 +12,14 @@
 4. If by the estimate a bed can still reach its target, the schedule gets it there.
 5. I buy only what the sky fails to supply: no lamp burns a minute that every bed could do without.
 6. A lamp never burns in a dear minute while it leaves a cheaper one unused.
+7. No lamp burns a minute whose only use is faint spill on a bed that will fall short anyway.
 
 ## Other rules
+- A spill is faint if it's less than a tenth of the light that the lamp gives its own bed. It counts
+  in a bed's dose, and that bed's dark hours bind the lamp. If it would bring the bed to its target,
+  it's bought, whatever it costs.
+- A bed that can't reach its target even with every lamp gets every allowed minute of the lamps over
+  it, and of those whose spill on it isn't faint. Its shortfall is what the schedule really leaves.
 - The panel switches no hardware. It takes the lamps to follow the schedule while it's running, and
   to be off while it isn't.
 - A lamp has no shortest burn, so it may be scheduled for a single minute.

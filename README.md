@@ -75,10 +75,11 @@ These hold for every greenhouse and every state of the day.
   if it has no bed, repeats a name, names a missing bed, or has a lamp spill on its own bed. This
   starts from the decoded JSON: reading its text, such as "22:00-03:00", is only tested.
 - No lamp is scheduled in the dark hours of a bed that it reaches, even by spill.
-- By the estimate, each bed reaches its target, or else each lamp that reaches it is scheduled for
-  every minute left in which that lamp may burn.
-- No lamp could burn a minute less without leaving a bed short, and none passes over a cheaper
-  minute in which it may burn.
+- By the estimate, each bed reaches its target if it could with every lamp on. Otherwise each lamp
+  that reaches it is scheduled for every minute left in which that lamp may burn, unless it gives
+  only faint spill: less than a tenth of what it gives its own bed.
+- No lamp could burn a minute less without leaving a bed short, or taking more than faint spill from
+  one that's short already. None passes over a cheaper minute in which it may burn.
 - The schedule and the doses are never out of date with the readings, the minute and the targets
   that the panel holds.
 

@@ -11,6 +11,12 @@ pub fn Burn.dose_per_minute(self, bed: Size) -> Int {
   60 * @lamp.light[bed]
 }
 
+pub fn Burn.is_faint_on(self, bed: Size) -> Bool {
+  claim result == is_faint(@lamp, bed)
+
+  10 * @lamp.light[bed] < @lamp.light[@lamp.over]
+}
+
 // What all of these lamps give one bed.
 pub fn dose(burns: [Burn], bed: Size) -> Int {
   claim result == exact_dose(burns, bed)

@@ -38,11 +38,29 @@ fn dose_from(lamps: [Lamp], counts: [Int], on: Size) -> Int {
   List.filled_by(lamps.size, at => 60 * lamps[at].light[on] * counts[at]).sum()
 }
 
-// Costs here are in units that need no rounding. The plan has to give each bed as much as the
-// cheapest does, and to cost no more once each lamp's dearest minute is left out.
-fn expect_nearly_cheapest(plan: [Burn], house: Greenhouse, owed: [Int], cheapest: Int) {
+// Whether a bed that's out of reach gets all of this lamp's minutes, as it does unless that's
+// faint.
+fn is_claimed(lamp: Lamp, is_short: [Bool]) -> Bool {
+  for on, light in lamp.light {
+    if is_short[on] and light > 0 and 10 * light >= lamp.light[lamp.over] { return true }
+  }
+
+  false
+}
+
+// Costs here are in units that need no rounding. The plan has to give each bed what it's `owed` and
+// each lamp its `least` minutes, and to cost no more than the cheapest that does once each lamp's
+// dearest minute is left out.
+fn expect_nearly_cheapest(
+  plan: [Burn],
+  house: Greenhouse,
+  owed: [Int],
+  least: [Int],
+  cheapest: Int,
+) {
   counts = plan.map(burn => Int(burn.minutes.size))
   for on, amount in owed { expect dose_from(house.lamps, counts, on) >= amount }
+  for at, count in least { expect counts[at] >= count }
 
   var whole = 0, dearest = 0
   for burn in plan {
@@ -77,17 +95,17 @@ fn four_beds(edit rng: Rng) -> Greenhouse {
 
 // Tries every number of minutes for two lamps, and the fewest that will do for the third. The
 // fourth has to burn whenever it may.
-fn search(lamps: [Lamp], open: [List<Int>], owed: [Int]) -> Int {
+fn search(lamps: [Lamp], open: [List<Int>], owed: [Int], least: [Int]) -> Int {
   costs = List.filled_by(4, at => {
     List.filled_by(open[at].size + 1, count => open[at][..count].sum() * lamps[at].watts)
   })
 
   var cheapest = Int.max_value()
-  for first in 0..=open[0].size {
+  for first in least[0]..=open[0].size {
     left = List.filled_by(3, on => owed[on] - dose_from(lamps, [first, 0, 0, open[3].size], on))
     var third = open[2].size + 1
-    for second in 0..=open[1].size {
-      while third > 0 and is_enough(lamps, second, third - 1, left) { third -= 1 }
+    for second in least[1]..=open[1].size {
+      while third > least[2] and is_enough(lamps, second, third - 1, left) { third -= 1 }
       if third <= open[2].size {
         cheapest = min(cheapest, costs[0][first] + costs[1][second] + costs[2][third])
       }
@@ -114,14 +132,16 @@ test "a day with dark hours and a short bed is within a minute a lamp of a full 
   outlook = Outlook.of(house, Day.new(house, midwinter, now))
   expect outlook.doses[3].shortfall() > 0
 
-  // A bed is owed what the sky won't supply, or else all that the lamps can give it.
+  // A bed is owed what the sky won't supply, or else the lamps that give it more than faint spill.
   open = house.lamps.map(lamp => open_prices(house, lamp, now))
-  owed = List.filled_by(4, on => {
-    need = house.beds[on].target.units * 100_000 - outlook.doses[on].forecast
-    min(need, dose_from(house.lamps, open.map(prices => Int(prices.size)), on))
-  })
-
-  expect_nearly_cheapest(outlook.schedule, house, owed, search(house.lamps, open, owed))
+  most = open.map(prices => Int(prices.size))
+  needs =
+    List.filled_by(4, on => house.beds[on].target.units * 100_000 - outlook.doses[on].forecast)
+  is_short = List.filled_by(4, on => dose_from(house.lamps, most, on) < needs[on])
+  owed = List.filled_by(4, on => if is_short[on] { 0 } else { needs[on] })
+  least = List.filled_by(4, at => if is_claimed(house.lamps[at], is_short) { most[at] } else { 0 })
+  cheapest = search(house.lamps, open, owed, least)
+  expect_nearly_cheapest(outlook.schedule, house, owed, least, cheapest)
 }
 
 // Each of these divides 2,520.
@@ -140,10 +160,10 @@ test "a large greenhouse is within a minute a lamp of a plan that can't be beate
   }
 
   beds = List.filled_by(size, at => bed("{at}", 0, any_dark(edit rng)))
-  worth = List.filled_by(size, _ => rng.below(4))
   is_short = List.filled_by(size, at => at == 0 or rng.below(20) == 0)
+  worth = is_short.map(short => if short { 0 } else { rng.below(4) })
 
-  var house = house_of(beds, [], prices), best = List<Int>(), cheapest = 0
+  var house = house_of(beds, [], prices), best = List<Int>(), least = List<Int>(), cheapest = 0
   for at in 0..size + rng.below(size) {
     var light: List<Light> = List.filled(size, 0)
     for _ in 0..rng.below(5) { light[rng.below(size)] = rng.below(100) }
@@ -152,10 +172,9 @@ test "a large greenhouse is within a minute a lamp of a plan that can't be beate
 
     open = open_prices(house, lamp, 0)
     lamp_worth = List.filled_by(size, on => 2520 * scale * worth[on] * light[on]).sum()
-    var count = 0
-    if List.filled_by(size, on => is_short[on] and light[on] > 0).has(true) {
-      count = open.size
-    } else if lamp_worth > 0 {
+    var count = if is_claimed(lamp, is_short) { open.size } else { 0 }
+    least.push(count)
+    if count == 0 and lamp_worth > 0 {
       count = rng.below(open.size + 1)
       lamp.watts = lamp_worth / open[max(count - 1, 0)]
     }
@@ -167,12 +186,20 @@ test "a large greenhouse is within a minute a lamp of a plan that can't be beate
 
   // A bed whose light is worth nothing may get more than it needs.
   owed = List.filled_by(size, on => {
+    if is_short[on] { return 0 }
     given = dose_from(house.lamps, best, on)
-    if worth[on] == 0 and not is_short[on] { rng.below(given + 1) } else { given }
+    if worth[on] == 0 { rng.below(given + 1) } else { given }
   })
 
-  needs = List.filled_by(size, on => owed[on] + if is_short[on] { 1_000_000 } else { 0 })
+  // A short bed is only just out of reach.
+  most = house.lamps.map(lamp => Int(open_prices(house, lamp, 0).size))
+  needs = List.filled_by(size, on => if is_short[on] {
+    dose_from(house.lamps, most, on) + 1
+  } else {
+    owed[on]
+  })
+
   var plan = schedule.all_available(house, 0, List.filled(house.lamps.size, none))
   schedule.cut_back(edit plan, needs, prices)
-  expect_nearly_cheapest(plan, house, owed, cheapest)
+  expect_nearly_cheapest(plan, house, owed, least, cheapest)
 }

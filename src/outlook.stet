@@ -68,16 +68,17 @@ pub fn Outlook.of(house: Greenhouse, day: Day) -> Outlook {
       and given.planned == exact_dose(result.schedule, bed)
   }
 
-  // A bed falls short only if the lamps can't give it any more.
+  // A bed falls short only if it would with every lamp on, faint spill and all.
   claim every bed, given in result.doses {
-    total(given) >= given.target
-      or given.planned >= exact_dose(schedule.all_available(house, day.now, day.last_burned()), bed)
+    most = exact_dose(schedule.all_available(house, day.now, day.last_burned()), bed)
+    total(given) >= given.target or total(given) - given.planned + most < given.target
   }
 
-  // That is, each lamp that reaches it is on in every minute left that isn't some bed's dark.
+  // Each lamp that gives it more than faint spill is then on in every minute left that isn't some
+  // bed's dark.
   claim every bed, given in result.doses {
     total(given) >= given.target or every burn in result.schedule {
-      light_on(burn.lamp, bed) == 0 or every minute: clock.Minute {
+      light_on(burn.lamp, bed) == 0 or is_faint(burn.lamp, bed) or every minute: clock.Minute {
         burn.minutes.has(minute) or minute < day.now or intrudes(burn.lamp, house.beds, minute)
       }
     }

@@ -1,8 +1,9 @@
 // Decides when each lamp burns for the rest of the day.
 //
 // It starts with every lamp on whenever it may be, and then takes away the dearest minutes that the
-// beds can spare. So no step can reach into the dark hours, or leave a bed shorter than it must be.
-import ./burn { Burn, dose, exact_dose, light_on }
+// beds can spare. So no step can reach into the dark hours, or put a bed's target out of reach. A
+// bed whose target is out of reach already can spare faint spill, and nothing else.
+import ./burn { Burn, dose, exact_dose, is_faint, light_on }
 import ./clock { Minute, Time, minutes_in_day }
 import ./greenhouse { Greenhouse, Price }
 import ./hours { by_preference, intrudes, is_cheapest_first, open_minutes }
@@ -26,28 +27,36 @@ pub spec fn is_cut_from(burns: [Burn], available: [Burn]) -> Bool {
   }
 }
 
-// Each bed gets what it needs, or else all that's available.
+// Each bed gets what it needs, if that's available.
 pub spec fn gives_enough(burns: [Burn], available: [Burn], needs: [Int]) -> Bool {
   every bed in 0..needs.size {
-    exact_dose(burns, bed) >= min(needs[bed], exact_dose(available, bed))
+    exact_dose(burns, bed) >= needs[bed] or exact_dose(available, bed) < needs[bed]
   }
 }
 
-// No minute has been taken from a lamp that reaches a bed that's short.
+// No minute has been taken from a lamp that gives a short bed more than faint spill.
 pub spec fn spares_the_short(burns: [Burn], available: [Burn], needs: [Int]) -> Bool {
   burns.size == available.size and every bed in 0..needs.size {
     exact_dose(burns, bed) >= needs[bed] or every lamp in 0..burns.size {
       light_on(burns[lamp].lamp, bed) == 0
+        or is_faint(burns[lamp].lamp, bed)
         or burns[lamp].minutes.size == available[lamp].minutes.size
     }
   }
 }
 
-// The lamp is off, or else one minute less of it would leave a bed that it reaches short.
+// The lamp's light on this bed is faint, and the bed falls short even so.
+pub spec fn is_in_vain(burn: Burn, burns: [Burn], needs: [Int], bed: Int) -> Bool {
+  0 <= bed < needs.size and is_faint(burn.lamp, bed) and exact_dose(burns, bed) < needs[bed]
+}
+
+// The lamp is off, or else one minute less of it would leave a bed short that it doesn't light in
+// vain.
 pub spec fn wastes_nothing(burn: Burn, burns: [Burn], needs: [Int]) -> Bool {
   burn.minutes.size == 0 or any bed in 0..needs.size {
     light_on(burn.lamp, bed) > 0
       and exact_dose(burns, bed) - 60 * light_on(burn.lamp, bed) < needs[bed]
+      and not is_in_vain(burn, burns, needs, bed)
   }
 }
 
@@ -122,40 +131,54 @@ fn spare_minutes(burns: [Burn], lamp: Size, needs: [Int]) -> Size {
   claim result <= burns[lamp].minutes.size
   claim every bed in 0..needs.size {
     60 * light_on(burns[lamp].lamp, bed) * result <= max(exact_dose(burns, bed) - needs[bed], 0)
+      or is_in_vain(burns[lamp], burns, needs, bed)
   }
 
   claim result == burns[lamp].minutes.size or any bed in 0..needs.size {
     light_on(burns[lamp].lamp, bed) > 0
       and 60 * light_on(burns[lamp].lamp, bed) * (result + 1) > exact_dose(burns, bed) - needs[bed]
+      and not is_in_vain(burns[lamp], burns, needs, bed)
   }
 
   var spare = burns[lamp].minutes.size
   for bed, need in needs {
     step = burns[lamp].dose_per_minute(bed)
-    if step > 0 { spare = min(spare, max(dose(burns, bed) - need, 0) / step) }
+    if step == 0 { continue }
+    surplus = dose(burns, bed) - need
+    if is_of_use(burns[lamp], bed, surplus) { spare = min(spare, max(surplus, 0) / step) }
   }
 
   spare
 }
 
+// Whether a bed has a use for this lamp's light. `surplus` is negative if the bed will fall short.
+fn is_of_use(burn: Burn, bed: Size, surplus: Int) -> Bool {
+  surplus >= 0 or not burn.is_faint_on(bed)
+}
+
 // How many minutes to take from each lamp, to save the most. Spill makes that a linear program, in
 // which each lamp's minutes at one price are an item, and each bed's spare light is a resource.
 fn propose_cuts(available: [Burn], needs: [Int], prices: [Price; 24]) -> List<Size> {
+  surplus = List.filled_by(needs.size, bed => dose(available, bed) - needs[bed])
   var items = List<packing.Item>(), owners = List<Size>()
   for lamp, burn in available {
+    usage = List.filled_by(needs.size, bed => {
+      if is_of_use(burn, bed, surplus[bed]) { F64(burn.lamp.light[bed]) } else { 0.0 }
+    })
+
     // Earlier lamps count as a shade dearer, so that every revision settles a tie the same way.
     bias = 1.0 + 1e-9 * F64(available.size - lamp)
     for minutes in burn.minutes.chunks_by(minute => prices[minute / 60]) {
       owners.push(lamp)
       items.push(packing.Item {
         gain: bias * F64(burn.lamp.watts * prices[minutes[0] / 60].units),
-        usage: burn.lamp.light.map(light => F64(light)),
+        usage,
         limit: F64(minutes.size),
       })
     }
   }
 
-  spare = List.filled_by(needs.size, bed => F64(max(dose(available, bed) - needs[bed], 0)) / 60.0)
+  spare = surplus.map(amount => F64(max(amount, 0)) / 60.0)
   var cuts = List.filled(available.size, 0.0)
   for item, amount in packing.best_amounts(items, spare) { cuts[owners[item]] += amount }
 

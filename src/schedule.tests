@@ -38,7 +38,7 @@ test "a bed that will fall short still doesn't get a lamp in its neighbor's nigh
 test "minute by minute, a plan keeps the dark and gives what it can" (sketch: Sketch, now: Time) {
   house = sketch.house()
   needs = house.beds.map(bed => bed.target.units * 100_000)
-  var given = [0; 3], possible = [0; 3]
+  var given = [0; 3], possible = [0; 3], withheld = [0; 3]
   for burn in plan(house, now, needs) {
     for minute in 0..1440 {
       is_allowed = minute >= now
@@ -48,11 +48,17 @@ test "minute by minute, a plan keeps the dark and gives what it can" (sketch: Sk
       for at, light in burn.lamp.light {
         if is_lit { given[at] += 60 * light }
         if is_allowed { possible[at] += 60 * light }
+        if is_allowed and not is_lit and 10 * light >= burn.lamp.light[burn.lamp.over] {
+          withheld[at] += 60 * light
+        }
       }
     }
   }
 
-  for at, need in needs { expect given[at] >= min(need, possible[at]) }
+  // A bed that's out of reach goes without nothing but faint spill.
+  for at, need in needs {
+    expect if possible[at] >= need { given[at] >= need } else { withheld[at] == 0 }
+  }
 }
 
 test "a kilowatt for an hour costs that hour's price" {

@@ -172,7 +172,11 @@ test "yesterday's total is the chosen bed's" {
 }
 
 test "a greenhouse at the limits of every number can be drawn" {
-  lamps = List.filled_by(70, index => lamp("L{index}", 1_000_000, [1, 5000]))
+  lamps = List.filled_by(70, index => greenhouse.Lamp {
+    ..lamp("L{index}", 1_000_000, [1, 5000]),
+    over: 0,
+  })
+
   house = house_of([bed("Dim", 432), bed("Bright", 432)], lamps, [1_000_000; 24])
 
   // That's 70 MW for 24 hours, at a million kr for each kWh.
