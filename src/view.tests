@@ -228,3 +228,56 @@ test "a bed's dark hours bind a lamp whose spill on it is faint" {
   expect panel.outlook.schedule[0].minutes.all(minute => minute < 12 * 60)
   expect shown.contains("short 15.7")
 }
+
+table large_hours(hours: Int) -> [Str; 3] {
+  5    => ["┏━╸", "┗━┓", "┗━┛"]
+  11   => ["╺┓  ╺┓ ", " ┃   ┃ ", "╺┻╸ ╺┻╸"]
+  16   => ["╺┓  ┏━╸", " ┃  ┣━┓", "╺┻╸ ┗━┛"]
+  else => panic("no test has that many")
+}
+
+// On both pages, the large countdown shows these whole hours, and just this caption.
+fn expect_countdown(edit panel: Panel, hours: Int, caption: Str) {
+  rows = screen_of(edit panel, each("", "s")).lines().map(line => "{line}")
+  rest = ["▄ ┏━┓ ┏━┓ ▄ ┏━┓ ┏━┓", "  ┃ ┃ ┃ ┃   ┃ ┃ ┃ ┃", "▀ ┗━┛ ┗━┛ ▀ ┗━┛ ┗━┛"]
+  for row, start in large_hours(hours) { expect rows[2 + row].starts_with(" {start} {rest[row]} ") }
+  expect rows[2].ends_with("  {caption}")
+}
+
+test "the large countdown stops for a lamp that has to go off" {
+  beds = [indoor("Basil", 3.6, ["05:00-00:00"]), indoor("Cress", 1.8)]
+  house = house_of(beds, [lamp("A", 1000, [200, 0]), lamp("B", 500, [0, 100])])
+  (hour, hours_left, caption) = each(
+    (0, 5, "until lamp A goes off, at 05:00"),
+    (5, 11, "until lamp B is needed, at 16:00"),
+    (16, 5, "until lamp B goes off, at 21:00"),
+  )
+  var panel = Panel.new(house, at(midwinter, 0))
+  for minute in 1..=60 * hour { panel.move_to(at(midwinter, minute)) }
+  expect_countdown(edit panel, hours_left, caption)
+}
+
+test "a lamp that goes off is named before one that goes on in the same minute" {
+  beds = [indoor("Basil", 3.6, ["05:00-00:00"]), indoor("Cress", 1.8, ["10:00-05:00"])]
+  house = house_of(beds, [lamp("B", 500, [0, 100]), lamp("A", 1000, [200, 0])])
+  var panel = Panel.new(house, at(midwinter, 0))
+  expect_countdown(edit panel, 5, "until lamp A goes off, at 05:00; 1 more switches")
+}
+
+// Each bed has a lamp of its own, which is needed from 16:00 to 21:00.
+fn like_beds(count: Size) -> Greenhouse {
+  lamps = List.filled_by(count, over => {
+    lamp(
+      "L{over + 1}",
+      500,
+      List.filled_by(count, on => greenhouse.Light(if on == over { 200 } else { 0 })),
+    )
+  })
+
+  house_of(List.filled_by(count, index => indoor("B{index + 1}", 3.6)), lamps)
+}
+
+test "of lamps that are due together, the first is named and the rest are counted" {
+  var panel = Panel.new(like_beds(8), at(midwinter, 0))
+  expect_countdown(edit panel, 16, "until lamp L1 is needed, at 16:00; 7 more switch")
+}
