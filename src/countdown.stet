@@ -76,6 +76,16 @@ pub spec fn is_off_until(burn: Burn, now: Int, end: Int) -> Bool {
   every minute in burn.minutes { minute < now or minute >= end }
 }
 
+// The lamp is on in just one of the minutes on either side of this time.
+pub spec fn switches_at(burn: Burn, at: Int) -> Bool {
+  (any minute in burn.minutes { minute == at }) != (any minute in burn.minutes { minute + 1 == at })
+}
+
+// The lamp goes neither on nor off after `now` and before `end`.
+pub spec fn stays_until(burn: Burn, now: Int, end: Int) -> Bool {
+  every at in now + 1..end { not switches_at(burn, at) }
+}
+
 // The large countdown runs to when any lamp next goes on, and then to when the last goes off.
 pub fn overall(burns: [Burn], now: Minute) -> Countdown {
   claim match result {
@@ -88,6 +98,15 @@ pub fn overall(burns: [Burn], now: Minute) -> Countdown {
         waits_until(burn, now, minutes_in_day) and is_off_until(burn, last.span.to, minutes_in_day)
       }
     :idle => every burn in burns { is_off_until(burn, now, minutes_in_day) }
+  }
+
+  // A gardener who leaves every lamp alone until it runs out misses nothing.
+  claim every burn in burns {
+    stays_until(burn, now, match result {
+      :to_start(next) => next.span.from
+      :to_end(last) => last.span.to
+      :idle => minutes_in_day + 1
+    })
   }
 
   all = stints(burns)

@@ -88,6 +88,20 @@ fn countdown_for(rows: [Row], minute: Int) -> Text {
   "on in {wait / 60}:{(wait % 60).zero_pad(2)}:00"
 }
 
+// What the large countdown's caption has to say, given all the rows.
+fn caption_for(rows: [Row], minute: Int) -> Text? {
+  for when in minute + 1..=1440 {
+    off = rows.filter(row => row.to == when).map(row => (row.lamp, "goes off")).sorted()
+    on = rows.filter(row => row.from == when).map(row => (row.lamp, "is needed")).sorted()
+    due = off + on
+    (lamp, action) = due.first() else continue
+    more = ["", "; 1 more switches", "; 2 more switch"][due.size - 1]
+    return "L{lamp} {action}, at {clock_text(when)}{more}"
+  }
+
+  none
+}
+
 test "following the screen keeps the dark, and gives each bed the light that's counted" (
   seed: u32,
 ) {
@@ -97,7 +111,8 @@ test "following the screen keeps the dark, and gives each bed the light that's c
   house = Greenhouse.parse(file_for(plots, List.filled_by(24, _ => rng.below(4))))
   var panel = Panel.new(house, at(date, start))
   for minute in start..start + 20 {
-    rows = rows_on(screen(edit panel, :schedule, minute))
+    schedule_page = screen(edit panel, :schedule, minute)
+    rows = rows_on(schedule_page)
     beds_page = screen(edit panel, :beds, minute)
     for lamp, plot in plots {
       own = rows.filter(row => row.lamp == lamp)
@@ -112,11 +127,13 @@ test "following the screen keeps the dark, and gives each bed the light that's c
       expect (timeline_row else "").trim().ends_with(countdown_for(own, minute))
     }
 
-    if rows.first_where(row => row.from > minute) is some(next) {
-      expect beds_page.contains("until lamp L{next.lamp} is needed")
-      expect beds_page.contains(", at {clock_text(next.from)}")
-    } else if rows.map(row => row.to).max() is some(end) {
-      expect beds_page.contains("until the last lamp goes off, at {clock_text(end)}")
+    for page in [beds_page, schedule_page] {
+      headline = page.lines()[2]
+      if caption_for(rows, minute) is some(caption) {
+        expect headline.ends_with(" {caption}")
+      } else {
+        expect headline.ends_with("Enough light for today") or headline.ends_with("no more today")
+      }
     }
 
     panel.add_readings([Reading { at: at(date, minute), light: rng.below(400) }])

@@ -281,3 +281,15 @@ test "of lamps that are due together, the first is named and the rest are counte
   var panel = Panel.new(like_beds(8), at(midwinter, 0))
   expect_countdown(edit panel, 16, "until lamp L1 is needed, at 16:00; 7 more switch")
 }
+
+test "a long name is shortened to leave room for the rest of the caption" (length: u8) {
+  name = each("x", "ð", "菜", "x\t", "x\x07").repeat(1 + Int(length) % 60)
+  (count, more) = each((1, ""), (2, "; 1 more switches"), (12, "; 11 more switch"))
+  (hour, rest) = each((0, " is needed, at 16:00"), (20, " goes off, at 24:00"))
+  var house = like_beds(count)
+  house.lamps[0].name = name
+  shown = screen(house, 60 * hour)
+  headline = shown.lines()[2]
+  expect headline.ends_with(rest + more) and headline.contains("{name.char_list()[0]}")
+  if not name.contains("\t") and name.size <= 12 { expect not headline.contains("…") }
+}
