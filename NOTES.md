@@ -1,9 +1,9 @@
 # Notes
 
 ## Open questions about the spec
-- **Should every lamp's end be in sight?** The large countdown runs to the next start, even if a lamp
-  has to go off before that. At 80 by 24 only five beds have their rows on the screen, and nothing
-  says that there are more. So a larger greenhouse has to be switched from the schedule's page.
+- **Does a lamp that burns until midnight go off then?** It's taken to, since the schedule ends there
+  and dark hours may begin. So the large countdown runs to "goes off, at 24:00", even if the next
+  day's schedule then has that lamp on from 00:00.
 
 ## Rules that must always hold
 1. No lamp is scheduled in the dark hours of any bed that it reaches, even if it only spills there.
@@ -13,6 +13,7 @@
 5. I buy only what the sky fails to supply: no lamp burns a minute that every bed could do without.
 6. A lamp never burns in a dear minute while it leaves a cheaper one unused.
 7. No lamp burns a minute whose only use is faint spill on a bed that will fall short anyway.
+8. By the schedule, no lamp goes on or off before the large countdown runs out.
 
 ## Other rules
 - A spill is faint if it's less than a tenth of the light that the lamp gives its own bed. It counts
@@ -23,6 +24,9 @@
 - The panel switches no hardware. It takes the lamps to follow the schedule while it's running, and
   to be off while it isn't.
 - A lamp has no shortest burn, so it may be scheduled for a single minute.
+- The large countdown's caption names one lamp, says whether it goes off or is needed and when, and
+  counts the others that switch in that minute. A lamp going off is named before one going on, and
+  then the one that's listed first. At 80 columns a long name is shortened, and the rest all shows.
 - A bed with several lamps has one countdown, which names no lamp. "On until" is when the first of
   its burning lamps goes off, and "on in" is when the first goes on.
 - There's one sensor, out of the lamps' reach. Each bed gets a fixed share of what it measures.

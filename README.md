@@ -2,8 +2,8 @@
 
 A greenhouse panel for the terminal. It follows a light sensor, adds up each bed's daily dose,
 forecasts the rest of the daylight, and keeps revising a cheap lamp schedule for what the sky won't
-supply. It counts down to the next lamp, and names the beds that will still fall short. It doesn't
-switch the lamps: it takes them to follow its schedule.
+supply. It counts down to the next time that a lamp goes on or off, and names the beds that will
+still fall short. It doesn't switch the lamps: it takes them to follow its schedule.
 
 ```
  Enough Light for Today  Hveragerði                     24 February 2027  16:34
@@ -96,13 +96,15 @@ These hold for every greenhouse and every state of the day.
 **What the screen is given to show**
 - The stints on the schedule's page cover just the scheduled minutes, in order. So none is in the
   dark hours of a bed that its lamp reaches, or in a minute that's already been credited.
-- The large countdown runs to when a lamp next goes on, or if none will, to when the last goes off.
-  A bed's says "on until" just when a lamp over it is on, and no such lamp has to stop sooner.
-  Otherwise it runs to when the first of them goes on, or says "off" if none will.
+- The large countdown runs to the next time that any lamp goes on or off, and stops only when no
+  lamp is left to burn. Of the lamps that switch then, it names the first listed that goes off, or
+  else the first that goes on, and counts the rest.
+- A bed's countdown says "on until" just when a lamp over it is on, and no such lamp has to stop
+  sooner. Otherwise it runs to when the first of them goes on, or says "off" if none will.
 - The warning's list has each bed whose estimate is below its target, once, and nothing else. The
   worst is first, and each shortfall is rounded up to 0.1 mol/m².
 
-Those three stop at the lists and times. Turning them into text is only tested.
+Those four stop at the lists and times. Turning them into text is only tested.
 
 ## What's only tested
 - That the lamps' shares are nearly the cheapest: leave out each lamp's dearest minute, and the plan

@@ -1,7 +1,7 @@
 // Works out what the lamps do next.
 import time
 import ./burn { Burn }
-import ./clock { Minute, Span, is_whole_run, minutes_in_day }
+import ./clock { Minute, Span, Time, is_whole_run, minutes_in_day }
 import ./greenhouse { Lamp }
 import ./hours { intrudes }
 import ./panel { Panel }
@@ -61,58 +61,91 @@ pub proof fn stints_are_safe_to_follow(panel: Panel) {
   }
 }
 
-// What a countdown runs to. It's idle if there's nothing left to run to today.
-pub type Countdown = to_start(Stint) | to_end(Stint) | idle
-
-// The lamp doesn't go on after `now` and before `end`, though it may be on already.
-pub spec fn waits_until(burn: Burn, now: Minute, end: Int) -> Bool {
-  every minute in burn.minutes {
-    if now < minute < end { burn.minutes.has(minute - 1) }
-  }
-}
-
 // The lamp burns in no minute from `now` up to `end`.
 pub spec fn is_off_until(burn: Burn, now: Int, end: Int) -> Bool {
   every minute in burn.minutes { minute < now or minute >= end }
 }
 
-// The lamp is on in just one of the minutes on either side of this time.
-pub spec fn switches_at(burn: Burn, at: Int) -> Bool {
-  (any minute in burn.minutes { minute == at }) != (any minute in burn.minutes { minute + 1 == at })
+pub spec fn is_on(burn: Burn, minute: Int) -> Bool {
+  any lit in burn.minutes { lit == minute }
 }
+
+// The lamp is on in just one of the minutes on either side of this time.
+pub spec fn switches_at(burn: Burn, at: Int) -> Bool { is_on(burn, at - 1) != is_on(burn, at) }
 
 // The lamp goes neither on nor off after `now` and before `end`.
 pub spec fn stays_until(burn: Burn, now: Int, end: Int) -> Bool {
   every at in now + 1..end { not switches_at(burn, at) }
 }
 
-// The large countdown runs to when any lamp next goes on, and then to when the last goes off.
-pub fn overall(burns: [Burn], now: Minute) -> Countdown {
-  claim match result {
-    :to_start(next) => is_stint_of(next, burns)
-      and now < next.span.from
-      and every burn in burns { waits_until(burn, now, next.span.from) }
-    :to_end(last) => is_stint_of(last, burns)
-      and last.span.from <= now < last.span.to
-      and every burn in burns {
-        waits_until(burn, now, minutes_in_day) and is_off_until(burn, last.span.to, minutes_in_day)
-      }
-    :idle => every burn in burns { is_off_until(burn, now, minutes_in_day) }
-  }
+// The lamp at this position goes off or on at this time, and so many `others` switch with it.
+pub data Switch { lamp: Size, at: Time, goes_off: Bool, others: Size }
 
+// The large countdown runs to the next time that any lamp goes on or off.
+pub fn next_switch(burns: [Burn], now: Minute) -> Switch? {
   // A gardener who leaves every lamp alone until it runs out misses nothing.
   claim every burn in burns {
-    stays_until(burn, now, match result {
-      :to_start(next) => next.span.from
-      :to_end(last) => last.span.to
-      :idle => minutes_in_day + 1
-    })
+    match result {
+      some(next) => stays_until(burn, now, next.at)
+      none => is_off_until(burn, now, minutes_in_day)
+    }
   }
 
-  all = stints(burns)
-  if next_to_start(all, now) is some(next) { return :to_start(next) }
-  if last_to_end(all, now) is some(last) { :to_end(last) } else { :idle }
+  claim if result is some(next) {
+    now < next.at
+      and next.lamp < burns.size
+      and switches_at(burns[next.lamp], next.at)
+      and next.goes_off == is_on(burns[next.lamp], next.at - 1)
+      and next.others + 1 == burns.count(burn => switches_at(burn, next.at))
+  }
+
+  // A lamp that goes off is named before one that goes on, and then the one that's listed first.
+  claim if result is some(next) {
+    every lamp, burn in burns {
+      if switches_at(burn, next.at) {
+        if is_on(burn, next.at - 1) == next.goes_off { next.lamp <= lamp } else { next.goes_off }
+      }
+    }
+  }
+
+  var next: Switch? = none
+  for lamp, burn in burns {
+    at = switch_time(burn, now) else continue
+    own = Switch { lamp, at, goes_off: burn.minutes.has(now), others: 0 }
+    next = if next is some(so_far) { first_of(so_far, own) } else { own }
+  }
+
+  next
 }
+
+// The one to name. If they're in the same minute, it counts the other.
+fn first_of(listed_first: Switch, other: Switch) -> Switch {
+  if listed_first.at < other.at { return listed_first }
+  if other.at < listed_first.at { return other }
+  named = if other.goes_off and not listed_first.goes_off { other } else { listed_first }
+  Switch { ..named, others: listed_first.others + other.others + 1 }
+}
+
+// When this lamp next goes on or off. One that burns to the end of the day goes off then.
+fn switch_time(burn: Burn, now: Minute) -> Time? {
+  claim match result {
+    some(at) => now < at
+      and switches_at(burn, at)
+      and stays_until(burn, now, at)
+      and is_on(burn, at - 1) == is_on(burn, now)
+    none => is_off_until(burn, now, minutes_in_day)
+  }
+
+  span = try clock.spans_of(burn.minutes).first_where(span => span.to > now)
+  prove every minute in span.from..span.to { is_on(burn, minute) } by {
+    prove burn.minutes.has(Minute(minute))
+  }
+
+  if span.from > now { span.from } else { span.to }
+}
+
+// What a bed's countdown runs to. It's idle if there's nothing left to run to today.
+pub type Countdown = to_start(Stint) | to_end(Stint) | idle
 
 // A bed's countdown is for the lamps that hang over it. While any of them is on, it runs to
 // when the first of those goes off.
@@ -155,11 +188,6 @@ fn next_to_start(stints: [Stint], now: Minute) -> Stint? {
 // Of the stints that are under way in this minute, the one that ends first.
 fn first_to_end(stints: [Stint], now: Minute) -> Stint? {
   stints.filter(stint => stint.span.covers(now)).min_by(stint => stint.span.to)
-}
-
-// Of the stints that are under way in this minute, the one that ends last.
-fn last_to_end(stints: [Stint], now: Minute) -> Stint? {
-  stints.filter(stint => stint.span.covers(now)).max_by(stint => stint.span.to)
 }
 
 // The time from `now` until a time of that day, such as 2:05:09. It's rounded up to the second.

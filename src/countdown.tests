@@ -25,9 +25,13 @@ test "the next lamp to start may be any of them" {
   expect next_to_start(two_lamps(), 30) is none
 }
 
-test "the lamps are on until the last of them goes off" {
-  expect last_to_end(two_lamps(), 11)?.lamp.name == "B"
-  expect last_to_end(two_lamps(), each(9, 14, 32)) is none
+test "a tie goes to the lamp that's listed first, whichever went on first" {
+  planned: List<List<Minute>> = [[12], [11], [10, 11], [13]]
+  burns = planned.map(minutes => Burn { lamp: lamp("A", 1, [1]), minutes })
+  expect next_switch(burns, 9) == Switch { lamp: 2, at: 10, goes_off: false, others: 0 }
+  expect next_switch(burns, 11) == Switch { lamp: 1, at: 12, goes_off: true, others: 2 }
+  expect next_switch(burns, 13) == Switch { lamp: 3, at: 14, goes_off: true, others: 0 }
+  expect next_switch(burns, 14) is none
 }
 
 expect time_left(at(midwinter, 0), 1440) == "24:00:00"

@@ -3,7 +3,7 @@ import extra/term_ui as ui
 import extra/tui { Frame, Run, Style }
 import ./burn { cost }
 import ./clock { minute_of, time_text }
-import ./countdown { time_left }
+import ./countdown { Switch, time_left }
 import ./panel { Panel }
 import ./styles { good, lamp, muted, run, strong, sun }
 
@@ -25,42 +25,49 @@ table glyph(char: Char) -> [Str; 3] {
   else => ["   ", "╺━╸", "   "]
 }
 
-data Headline { digits: Text, caption: Text, style: Style }
-
 pub fn show(panel: Panel, now: Moment) {
-  Headline { digits, caption, style } = headline(panel, now)
+  next = countdown.next_switch(panel.outlook.schedule, minute_of(now))
+  is_short = panel.outlook.doses.any(dose => dose.shortfall() > 0)
+  (digits, style) = match next {
+    some(switch) => (time_left(now, switch.at), if switch.goes_off { lamp } else { sun })
+    none => ("-:--:--", if is_short { muted } else { good })
+  }
+
+  bold = Style { ..style, bold: true }
   spent = cost(panel.day.burned, panel.house.prices).to_int(:half_up)
   planned = cost(panel.outlook.schedule, panel.house.prices).to_int(:half_up)
   ui.row(gap: 2, () => {
     ui.canvas(:fixed(digits_width), :fixed(3), (edit frame) => draw(edit frame, digits, style))
     ui.column(width: :fill, height: :fixed(3), () => {
-      ui.label(caption, style: Style { ..style, bold: true })
+      match next {
+        some(switch) => caption(panel.house.lamps[switch.lamp].name, switch, bold)
+        none if is_short => ui.label("The lamps can do no more today", style: bold)
+        none => ui.label("Enough light for today", style: bold)
+      }
+
       ui.label(sky_report(panel))
       ui.label("Electricity {spent} kr so far, {planned} kr to come")
     })
   })
 }
 
-fn headline(panel: Panel, now: Moment) -> Headline {
-  schedule = panel.outlook.schedule
-  match countdown.overall(schedule, minute_of(now)) {
-    :to_start(next) => {
-      is_on = schedule.any(burn => burn.lamp == next.lamp and burn.minutes.has(minute_of(now)))
-      needed = if is_on { "needed again" } else { "needed" }
-      caption = "until lamp {next.lamp.name} is {needed}, at {time_text(next.span.from)}"
-      Headline { digits: time_left(now, next.span.from), caption, style: sun }
-    }
-    :to_end(last) => {
-      caption = "until the last lamp goes off, at {time_text(last.span.to)}"
-      Headline { digits: time_left(now, last.span.to), caption, style: lamp }
-    }
-    :idle if panel.outlook.doses.any(dose => dose.shortfall() > 0) => Headline {
-      digits: "-:--:--",
-      caption: "The lamps can do no more today",
-      style: muted,
-    }
-    :idle => Headline { digits: "-:--:--", caption: "Enough light for today", style: good }
+// Where room is short, the words before the lamp's name give way, and then the name itself.
+fn caption(name: Str, next: Switch, style: Style) {
+  action = if next.goes_off { "goes off" } else { "is needed" }
+  more = match next.others {
+    0 => ""
+    1 => "; 1 more switches"
+    else => "; {next.others} more switch"
   }
+
+  rest = " {action}, at {time_text(next.at)}{more}"
+  ui.with_size(height: :fixed(1), (columns, _) => ui.row(() => {
+    room = max(columns - rest.size, 0)
+    lead =
+      ["until lamp ", "until "].first_where(words => words.size + tui.display_width(name) <= room)
+    ui.label("{lead else ""}{name}", style: style, width: :at_most(room))
+    ui.label(rest, style: style)
+  }))
 }
 
 fn sky_report(panel: Panel) -> Text {

@@ -80,7 +80,7 @@ test "the countdown runs to when a lamp is needed, and then to when it goes off"
   before = screen(one_hour_of_lamp(), 20 * 60 + 15)
   expect before.contains("╺┓  ▄ ╻ ╻ ┏━╸ ▄ ┏━┓ ┏━┓")
   expect before.contains("until lamp North is needed, at 22:00") and before.contains("5 kr to come")
-  expect screen(one_hour_of_lamp(), 22 * 60).contains("until the last lamp goes off, at 23:00")
+  expect screen(one_hour_of_lamp(), 22 * 60).contains("until lamp North goes off, at 23:00")
   expect screen(one_hour_of_lamp(), 22 * 60).contains("╺┓  ▄ ┏━┓ ┏━┓ ▄ ┏━┓ ┏━┓")
 }
 
@@ -96,12 +96,12 @@ test "a bed with two lamps isn't shown as on past when one has to stop for a nei
   expect screen(house, 22 * 60).contains("on until 24:00")
 }
 
-test "a lamp that's on, and will go on a second time, is needed again" {
+test "a lamp that's on, and will go on a second time, has to go off first" {
   var prices = samples.flat_prices
   for hour in [20, 22] { prices[hour] = 5 }
   house = house_of([bed("Mint", 1.2)], [lamp("North", 1000, [167])], prices)
   expect screen(house, 20 * 60 - 1).contains("until lamp North is needed, at 20:00")
-  expect screen(house, 20 * 60).contains("until lamp North is needed again, at 22:00")
+  expect screen(house, 20 * 60).contains("until lamp North goes off, at 21:00")
   expect screen(house, 20 * 60).contains("on until 21:00")
 }
 
