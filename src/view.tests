@@ -293,3 +293,12 @@ test "a long name is shortened to leave room for the rest of the caption" (lengt
   expect headline.ends_with(rest + more) and headline.contains("{name.char_list()[0]}")
   if not name.contains("\t") and name.size <= 12 { expect not headline.contains("…") }
 }
+
+test "the page says which beds it shows, unless they all fit" {
+  expect screen(like_beds(8), 0).contains("Beds 1-5 of 8")
+  expect screen(like_beds(8), 0, down.repeat(7)).contains("Beds 6-8 of 8")
+
+  five = screen(like_beds(5), 0)
+  expect five.count("on course") == 5 and five.count("on in 16:00:00") == 5
+  expect not five.contains("Beds ")
+}
