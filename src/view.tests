@@ -302,3 +302,30 @@ test "the page says which beds it shows, unless they all fit" {
   expect five.count("on course") == 5 and five.count("on in 16:00:00") == 5
   expect not five.contains("Beds ")
 }
+
+type BedCount = Int where 1 <= it <= 30
+
+// The warning takes one row or two, and the smallest screens have no timeline.
+test "at any size, the page shows every bed or says just which it shows" (
+  count: BedCount,
+  presses: u8,
+  columns: u8,
+  rows: u8,
+  is_short: Bool,
+) {
+  target: Moles = if is_short { 1 } else { 0 }
+  house = house_of(List.filled_by(count, index => indoor("B{index + 1}", target)), [])
+  keys = down.repeat(Int(presses) % count)
+  shown = screen(house, 0, keys, (50 + Int(columns) % 100, 10 + Int(rows) % 50))
+  dose_rows = shown.lines().filter(line => line.contains(" 0.0 of "))
+  numbers = dose_rows.filter_map(
+    row => row.words().first_where(word => word != "▸")?.trim_prefix("B").to_int()
+  )
+  first = numbers.first() else panic("a bed is shown")
+  expect numbers == List.filled_by(numbers.size, step => first + step)
+  if numbers.size == count {
+    expect not shown.contains("Beds ")
+  } else {
+    expect (shown + "\n").contains("Beds {first}-{first + numbers.size - 1} of {count}\n")
+  }
+}
