@@ -52,6 +52,7 @@
   moves some minutes between lamps that cost about the same.
 - A lamp is credited with a whole minute if the schedule has it on as that minute ends, even if a
   key or a late reading changed the schedule partway through.
+- Whenever some beds are off the screen, the beds' page says which are shown, as in "Beds 1-5 of 8".
 - The warning counts every short bed, but names only as many as fit in two rows, the worst first.
   Each bed's own row has its shortfall too.
 - If the clock jumps forward, lamps get credit only for the minute that was on the screen.

@@ -38,7 +38,7 @@ Build it with `stet build`. Then, in a terminal of 80 by 24 or more, start a dem
 
 | Key | What it does |
 |-|-|
-| ↑ ↓ | Chooses a bed |
+| ↑ ↓ | Chooses a bed, and brings it into sight if they don't all fit |
 | + - | Changes that bed's target by 0.5 mol/m², until you quit |
 | s | Lists the schedule to the minute, or goes back |
 | ← → Space w | In a demo, changes the speed, pauses, and changes the weather |

@@ -36,8 +36,12 @@ pub fn show(edit panel: Panel, edit cursor: Cursor, now: Moment, status: Run) {
     dose_view.warning(panel)
     match cursor.page {
       :beds => {
-        ui.with_size((columns, rows) => beds_page(panel, cursor.bed, now, columns, rows))
-        ui.label("↑↓ bed  +/- target  s schedule  q quit", style: muted)
+        var shown: (Size, Size) = (0, 0)
+        ui.with_size((columns, rows) => {
+          shown = beds_page(panel, cursor.bed, now, columns, rows)
+        })
+
+        beds_footer(shown, panel.house.beds.size)
         bed_keys(edit panel, edit cursor.bed)
         if ui.is_pressed(:char('s')) { cursor.page = :schedule }
       }
@@ -69,7 +73,8 @@ fn heading(panel: Panel, now: Moment) {
   })
 }
 
-fn beds_page(panel: Panel, selected: Size, now: Moment, columns: Size, rows: Size) {
+// Returns the first bed that it shows, and the one after its last.
+fn beds_page(panel: Panel, selected: Size, now: Moment, columns: Size, rows: Size) -> (Size, Size) {
   name_width = width_of_names(panel, columns)
 
   // Each bed takes a row for its dose, and another in the timeline if there's room for one. If the
@@ -87,7 +92,7 @@ fn beds_page(panel: Panel, selected: Size, now: Moment, columns: Size, rows: Siz
   }
 
   dose_view.details(panel, selected)
-  if not has_timeline { return }
+  if not has_timeline { return (first, end) }
 
   scale = min((columns - name_width - countdown_width) / 24, 6)
   charts(panel, now, name_width, scale, rows - fixed_rows - 2 * min(room, panel.house.beds.size))
@@ -97,6 +102,16 @@ fn beds_page(panel: Panel, selected: Size, now: Moment, columns: Size, rows: Siz
   }
 
   titled_row("", plain, name_width, timeline.key())
+  (first, end)
+}
+
+// Which beds are shown goes beside the keys, so that it takes no row from the beds.
+fn beds_footer(shown: (Size, Size), count: Size) {
+  (first, end) = shown
+  ui.row(gap: 2, () => {
+    ui.label("↑↓ bed  +/- target  s schedule  q quit", style: muted, width: :fill)
+    if end - first < count { ui.label("Beds {first + 1}-{end} of {count}", style: strong) }
+  })
 }
 
 // The column of names has the longest one, with the marker before it and a gap after it.
