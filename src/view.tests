@@ -329,3 +329,17 @@ test "at any size, the page shows every bed or says just which it shows" (
     expect (shown + "\n").contains("Beds {first}-{first + numbers.size - 1} of {count}\n")
   }
 }
+
+test "a row shows a shortfall of 100 or more in full" {
+  house = house_of([indoor("Cress", 120)], [lamp("B", 500, [100])])
+  expect screen(house, 0).contains("  0.0 of 120.0  short 111.4\n")
+}
+
+test "the parts of a large dose leave room for yesterday's total" {
+  house = house_of([indoor("Cress", 288)], [lamp("B", 500, [5000])])
+  var panel = Panel.new(house, at(midwinter, 0))
+  panel.add_burns([List.filled_by(960, minute => clock.Minute(minute))])
+  panel.move_to(at(midwinter, 1440))
+  panel.add_burns([List.filled_by(480, minute => clock.Minute(minute))])
+  expect screen_of(edit panel).contains("yesterday 288.0\n")
+}
