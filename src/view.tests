@@ -343,3 +343,45 @@ test "the parts of a large dose leave room for yesterday's total" {
   panel.add_burns([List.filled_by(480, minute => clock.Minute(minute))])
   expect screen_of(edit panel).contains("yesterday 288.0\n")
 }
+
+fn tenths(count: Int) -> Text { "{count / 10}.{count % 10}" }
+
+fn first_minutes(count: Size) -> List<clock.Minute> {
+  List.filled_by(count, minute => clock.Minute(minute))
+}
+
+// Each lamp gives the second bed 0.3 mol/m² a minute, so four of them can give it over 1,000.
+test "a bed's numbers are shown in full, however large they are" (
+  target: u16,
+  lamp_count: u8,
+  today: clock.Minute,
+  yesterday: clock.Minute,
+  extra_columns: u8,
+) {
+  (goal, count) = (Int(target) % 4321, Int(lamp_count) % 5)
+  beds = [
+    indoor("Mint", 0),
+    indoor(each("Cress", "Cress, by the old north door"), Moles.units(goal)),
+  ]
+  house = house_of(beds, List.filled_by(count, index => lamp("L{index}", 500, [0, 5000])))
+  var panel = Panel.new(house, at(midwinter, 0))
+  panel.add_burns(List.filled(count, first_minutes(yesterday)))
+  panel.skip_to(1440)
+  panel.move_to(at(midwinter, 1440))
+  panel.add_burns(List.filled(count, first_minutes(today)))
+
+  received = 3 * count * today
+  short = goal - 3 * count * 1440
+  verdict = if short > 0 {
+    "short {tenths(short)}"
+  } else if received < goal {
+    "on course"
+  } else {
+    "enough"
+  }
+
+  shown = screen_of(edit panel, down, (80 + Int(extra_columns) % 8, 24))
+  expect shown.contains("{tenths(received)} of {tenths(goal).pad_start(4)}  {verdict}\n")
+  expect shown.contains("lamps {tenths(received)} ")
+  expect shown.contains("yesterday {tenths(3 * count * yesterday)}\n")
+}
