@@ -54,7 +54,7 @@
   key or a late reading changed the schedule partway through.
 - Whenever some beds are off the screen, the beds' page says which are shown, as in "Beds 1-5 of 8".
 - The warning counts every short bed, but names only as many as fit in two rows, the worst first.
-  Each bed's own row has its shortfall too.
+  Each bed's own row has its shortfall too, in full: the bars give way to large numbers.
 - If the clock jumps forward, lamps get credit only for the minute that was on the screen.
 - When the clock goes back, the later time is believed, so no lamp is scheduled or credited until it
   has caught up. One that strayed to tomorrow stops the lamps tomorrow morning. The panel says so. To

@@ -6,8 +6,7 @@ import ./outlook { Dose, micromoles_in_tenth, total }
 import ./panel { Panel }
 import ./styles { alarm, good, lamp, muted, run, sun }
 
-// The columns that the numbers after a bar take.
-pub const numbers_width = 26
+const min_numbers_width = 26
 
 pub fn moles(dose: Int) -> Moles { Moles.units(dose / micromoles_in_tenth) }
 
@@ -98,23 +97,31 @@ pub fn numbers(dose: Dose) -> List<Run> {
   ]
 }
 
-// The parts of one bed's dose, which are also the key to the bars.
-pub fn details(panel: Panel, bed: Size) {
+// The columns that the numbers after the bars take. The bars give way to large numbers.
+pub fn numbers_width(doses: [Dose]) -> Size {
+  max(doses.map(dose => tui.row_width(numbers(dose))).max() else 0, min_numbers_width)
+}
+
+// The parts of one bed's dose, which are also the key to the bars. They close up if they must.
+pub fn details(panel: Panel, bed: Size, columns: Size) {
+  spaced = labeled_parts(panel, bed, "  ")
+  runs = if tui.row_width(spaced) <= columns { spaced } else { labeled_parts(panel, bed, " ") }
+  ui.styled_text(runs, wraps: false)
+}
+
+fn labeled_parts(panel: Panel, bed: Size, gap: Str) -> List<Run> {
   dose = panel.outlook.doses[bed]
-  ui.styled_text(
-    runs: [
-      run("█ ", sun),
-      run("daylight {moles(dose.daylight)}  "),
-      run("▓ ", lamp),
-      run("lamps {moles(dose.lamplight)}  "),
-      run("░ ", sun),
-      run("forecast {moles(dose.forecast)}  "),
-      run("▒ ", lamp),
-      run("planned {moles(dose.planned)}  "),
-      if panel.yesterday is some(doses) { yesterday(doses[bed]) } else { run("mol/m²", muted) },
-    ],
-    wraps: false,
-  )
+  [
+    run("█ ", sun),
+    run("daylight {moles(dose.daylight)}{gap}"),
+    run("▓ ", lamp),
+    run("lamps {moles(dose.lamplight)}{gap}"),
+    run("░ ", sun),
+    run("forecast {moles(dose.forecast)}{gap}"),
+    run("▒ ", lamp),
+    run("planned {moles(dose.planned)}{gap}"),
+    if panel.yesterday is some(doses) { yesterday(doses[bed]) } else { run("mol/m²", muted) },
+  ]
 }
 
 fn yesterday(dose: Dose) -> Run {

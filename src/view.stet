@@ -84,14 +84,14 @@ fn beds_page(panel: Panel, selected: Size, now: Moment, columns: Size, rows: Siz
   first = selected / room * room
   end = min(first + room, panel.house.beds.size)
 
-  bar_width = max(columns - name_width - dose_view.numbers_width, 0)
+  bar_width = max(columns - name_width - dose_view.numbers_width(panel.outlook.doses), 0)
   for bed in first..end {
     dose = panel.outlook.doses[bed]
     runs = dose_view.bar(dose, bar_width) + dose_view.numbers(dose)
     bed_row(panel, bed, selected, name_width, runs)
   }
 
-  dose_view.details(panel, selected)
+  dose_view.details(panel, selected, columns)
   if not has_timeline { return (first, end) }
 
   scale = min((columns - name_width - countdown_width) / 24, 6)
