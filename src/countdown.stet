@@ -137,10 +137,7 @@ fn switch_time(burn: Burn, now: Minute) -> Time? {
   }
 
   span = try clock.spans_of(burn.minutes).first_where(span => span.to > now)
-  prove every minute in span.from..span.to { is_on(burn, minute) } by {
-    prove burn.minutes.has(Minute(minute))
-  }
-
+  prove every minute in span.from..span.to { is_on(burn, minute) }
   if span.from > now { span.from } else { span.to }
 }
 
