@@ -1,19 +1,21 @@
 # Notes
 
 ## Open questions about the spec
-- **Does a lamp that burns until midnight go off then?** It's taken to, since the schedule ends there
-  and dark hours may begin. So the large countdown runs to "goes off, at 24:00", even if the next
-  day's schedule then has that lamp on from 00:00.
+None.
 
 ## Rules that must always hold
 1. No lamp is scheduled in the dark hours of any bed that it reaches, even if it only spills there.
 2. Light that I've already received is never counted again as forecast, or as planned lamp light.
 3. If a bed can't reach its target, I'm shown by how much as soon as the estimate says so.
-4. If by the estimate a bed can still reach its target, the schedule gets it there.
+4. If by the estimate the lamps in service can still get a bed to its target, the schedule does.
 5. I buy only what the sky fails to supply: no lamp burns a minute that every bed could do without.
 6. A lamp never burns in a dear minute while it leaves a cheaper one unused.
 7. No lamp burns a minute whose only use is faint spill on a bed that will fall short anyway.
 8. By the schedule, no lamp goes on or off before the large countdown runs out.
+9. No order has a lamp on in the dark hours of a bed that it reaches, or runs more than two minutes
+   ahead.
+10. With a relay, a lamp is never credited with a minute for which it had no order.
+11. A lamp that's out of service is never scheduled.
 
 ## Other rules
 - A spill is faint if it's less than a tenth of the light that the lamp gives its own bed. It counts
@@ -21,8 +23,10 @@
   it's bought, whatever it costs.
 - A bed that can't reach its target even with every lamp gets every allowed minute of the lamps over
   it, and of those whose spill on it isn't faint. Its shortfall is what the schedule really leaves.
-- The panel switches no hardware. It takes the lamps to follow the schedule while it's running, and
-  to be off while it isn't.
+- Without a relay, the panel takes the lamps to follow the schedule while it's running. With or
+  without one, what burns while it isn't running goes uncounted.
+- A lamp that burns until midnight goes off then, and its order ends then too. So the large countdown
+  runs to "goes off, at 24:00", even if the next day's schedule has that lamp on from 00:00.
 - A lamp has no shortest burn, so it may be scheduled for a single minute.
 - The large countdown's caption names one lamp, says whether it goes off or is needed and when, and
   counts the others that switch in that minute. A lamp going off is named before one going on, and
@@ -50,12 +54,14 @@
 - Of lamps that would do equally well, the one that's listed last is used first. While nothing new
   is learned, the lamps do as the schedule said, except that rounding to whole minutes now and then
   moves some minutes between lamps that cost about the same.
-- A lamp is credited with a whole minute if the schedule has it on as that minute ends, even if a
-  key or a late reading changed the schedule partway through.
+- A lamp is credited with a whole minute if it's on as that minute ends, even if a key or a late
+  reading changed the schedule partway through. With a relay that goes by the saved orders, and
+  without one by the schedule.
 - Whenever some beds are off the screen, the beds' page says which are shown, as in "Beds 1-5 of 8".
 - The warning counts every short bed, but names only as many as fit in two rows, the worst first.
   Each bed's own row has its shortfall too, in full: the bars give way to large numbers.
-- If the clock jumps forward, lamps get credit only for the minute that was on the screen.
+- If the clock jumps forward, lamps get credit only for the minute that was on the screen, or with
+  a relay for the one or two minutes of their last order.
 - When the clock goes back, the later time is believed, so no lamp is scheduled or credited until it
   has caught up. One that strayed to tomorrow stops the lamps tomorrow morning. The panel says so. To
   clear it, quit, take the false minutes out of that day's file in lamps/, and start again.
@@ -63,5 +69,30 @@
 - If sensor.log or the lamp record can't be used, the panel carries on and says so. It never saves
   over a damaged record.
 - The lamp record goes by a lamp's name, so renaming a lamp drops its light from that day's doses.
-- Two panels on one folder count a minute that either of them scheduled, once.
+- Without a relay, two panels on one folder count a minute that either of them scheduled, once.
 - A wrong option or greenhouse.json exits with 2, no terminal with 1, and Ctrl-C with 130.
+
+### With a relay
+- The orders name just the lamps that the schedule has on in the clock's present minute, each until
+  the end of the next minute, or of its stint if that's sooner. They're up to date within a second of
+  starting, of each new minute, and of any change to the schedule.
+- On q, Ctrl-C or a signal to stop, the panel leaves no lamp named. If it can't save that, it says so
+  as it exits, with its usual code, and the last orders run out by themselves.
+- If the orders can't be saved, the panel says "Can't switch the lamps" and why, before any other
+  problem. It carries on planning and trying. The earlier orders count until they run out.
+- A second panel on the folder says so, changes nothing and exits with 1. That holds even if one of
+  the two was started while greenhouse.json had no relay. A demo isn't a second panel.
+- A panel that can't use lamps/ as it starts can't tell whether it's the second. It runs, and gives
+  no orders until it finds that it's the only one.
+
+### Lamps out of service
+- The schedule is made as if a lamp that's out didn't hang there. The light that it gave earlier, and
+  its cost, still count.
+- A lamp stays out, by its name, through midnight and restarts. Two panels on one folder follow each
+  other's changes within a minute. A saved name that no lamp has is kept, and isn't counted.
+- A change that can't be saved still takes effect. The panel says so, and keeps trying to save it.
+- If what was saved is damaged or can't be read, the panel says so and leaves the file alone. It
+  starts with every lamp in service, but one that's already running keeps its lamps as they are.
+- Whenever any lamp is out, the beds' page says how many, beside the keys, so it takes no row from
+  the beds. Where room is short, the first keys give way.
+- A demo starts with every lamp in service, and saves nothing.
