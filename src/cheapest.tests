@@ -129,7 +129,7 @@ test "a day with dark hours and a short bed is within a minute a lamp of a full 
   var rng = random.new(seed)
   house = four_beds(edit rng)
   now: Time = if rng.below(3) == 0 { rng.below(1440) } else { 0 }
-  outlook = Outlook.of(house, Day.new(house, midwinter, now))
+  outlook = Outlook.of(house, Day.new(house, midwinter, now), Set())
   expect outlook.doses[3].shortfall() > 0
 
   // A bed is owed what the sky won't supply, or else the lamps that give it more than faint spill.
@@ -199,7 +199,7 @@ test "a large greenhouse is within a minute a lamp of a plan that can't be beate
     owed[on]
   })
 
-  var plan = schedule.all_available(house, 0, List.filled(house.lamps.size, none))
+  var plan = schedule.all_available(house, 0, List.filled(house.lamps.size, none), Set())
   schedule.cut_back(edit plan, needs, prices)
   expect_nearly_cheapest(plan, house, owed, least, cheapest)
 }

@@ -37,7 +37,7 @@ pub fn Dose.shortfall(self) -> Int { max(@target - @expected(), 0) }
 // `schedule` has an entry for each lamp, and `doses` one for each bed.
 pub data Outlook { daylight: Daylight, schedule: List<Burn>, doses: List<Dose> }
 
-pub fn Outlook.of(house: Greenhouse, day: Day) -> Outlook {
+pub fn Outlook.of(house: Greenhouse, day: Day, out_of_service: Set<Text>) -> Outlook {
   claim result.schedule.size == house.lamps.size and result.doses.size == house.beds.size
 
   // No lamp is scheduled in the dark hours of a bed that it reaches, in the past, or twice over.
@@ -47,6 +47,11 @@ pub fn Outlook.of(house: Greenhouse, day: Day) -> Outlook {
       and every minute in burn.minutes {
         minute >= day.now and not intrudes(burn.lamp, house.beds, minute)
       }
+  }
+
+  // Nor is a lamp that's out of service.
+  claim every burn in result.schedule {
+    if out_of_service.has(burn.lamp.name) { burn.minutes.size == 0 }
   }
 
   // The measurements stop at the present, where the forecast starts. Each part of a dose comes from
@@ -68,19 +73,23 @@ pub fn Outlook.of(house: Greenhouse, day: Day) -> Outlook {
       and given.planned == exact_dose(result.schedule, bed)
   }
 
-  // A bed falls short only if it would with every lamp on, faint spill and all.
+  // A bed falls short only if it would with every lamp in service on, faint spill and all.
   claim every bed, given in result.doses {
-    most = exact_dose(schedule.all_available(house, day.now, day.last_burned()), bed)
+    most =
+      exact_dose(schedule.all_available(house, day.now, day.last_burned(), out_of_service), bed)
     total(given) >= given.target or total(given) - given.planned + most < given.target
   }
 
-  // Each lamp that gives it more than faint spill is then on in every minute left that isn't some
-  // bed's dark.
+  // Each lamp in service that gives it more than faint spill is then on in every minute left that
+  // isn't some bed's dark.
   claim every bed, given in result.doses {
     total(given) >= given.target or every burn in result.schedule {
-      light_on(burn.lamp, bed) == 0 or is_faint(burn.lamp, bed) or every minute: clock.Minute {
-        burn.minutes.has(minute) or minute < day.now or intrudes(burn.lamp, house.beds, minute)
-      }
+      light_on(burn.lamp, bed) == 0
+        or is_faint(burn.lamp, bed)
+        or out_of_service.has(burn.lamp.name)
+        or every minute: clock.Minute {
+          burn.minutes.has(minute) or minute < day.now or intrudes(burn.lamp, house.beds, minute)
+        }
     }
   }
 
@@ -118,7 +127,7 @@ pub fn Outlook.of(house: Greenhouse, day: Day) -> Outlook {
     planned: 0,
   })
 
-  var burns = schedule.all_available(house, day.now, day.last_burned())
+  var burns = schedule.all_available(house, day.now, day.last_burned(), out_of_service)
   schedule.cut_back(edit burns, unlit.map(bed => bed.shortfall()), house.prices)
   doses = List.filled_by(unlit.size, bed => Dose { ..unlit[bed], planned: dose(burns, bed) })
   Outlook { daylight, schedule: burns, doses }

@@ -12,6 +12,8 @@ pub type Panel {
   pub readonly house: Greenhouse,
   pub readonly day: Day,
   pub readonly outlook: Outlook,
+  // The names of the lamps that mustn't be scheduled.
+  pub readonly out_of_service: Set<Text>,
   // Each bed's dose as the last day ended, if the panel was running then.
   pub readonly yesterday: List<Dose>? = none,
 }
@@ -22,8 +24,16 @@ pub type Panel {
       minute >= @day.now and not intrudes(burn.lamp, @house.beds, minute)
     }
   }
+  // A lamp that's out of service is never scheduled, and nothing but a change of service puts it
+  // back.
+  claim every burn in @outlook.schedule {
+    if @out_of_service.has(burn.lamp.name) { burn.minutes.size == 0 }
+  }
+  claim every method except [set_out_of_service, toggle_service] {
+    identical(@out_of_service, old @out_of_service)
+  }
   // The schedule and the shortfalls are never out of date.
-  claim identical(@outlook, Outlook.of(@house, @day))
+  claim identical(@outlook, Outlook.of(@house, @day, @out_of_service))
   // The dark hours, the spill and the prices stay as they were read.
   claim every method { differs_only_in_targets(@house, old @house) }
   claim every method except [adjust_target] { identical(@house, old @house) }
@@ -65,9 +75,11 @@ spec fn is_new_at(day: Day, now: Moment) -> Bool {
 
 pub fn Panel.new(take house: Greenhouse, now: Moment) -> Panel {
   claim identical(result.house, old house) and is_new_at(result.day, now)
+  claim result.out_of_service.size == 0
 
   day = Day.new(house, time.date(now), clock.minute_of(now))
-  Panel { outlook: Outlook.of(house, day), house, day }
+  out_of_service = Set<Text>()
+  Panel { outlook: Outlook.of(house, day, out_of_service), house, day, out_of_service }
 }
 
 // Moves on to this time, which starts a new day if it's on another date.
@@ -84,7 +96,7 @@ pub fn Panel.move_to(edit self, now: Moment) {
   @pass_to(minutes_in_day)
   @yesterday = if time.days_between(@day.date, date) == 1 { @outlook.doses } else { none }
   @day = Day.new(@house, date, clock.minute_of(now))
-  @outlook = Outlook.of(@house, @day)
+  @outlook = Outlook.of(@house, @day, @out_of_service)
 }
 
 // Moves on within the day. The lamps are taken to have followed the schedule for the minute that
@@ -107,7 +119,7 @@ pub fn Panel.pass_to(edit self, now: Time) {
   }
 
   @day.pass_to(now)
-  @outlook = Outlook.of(@house, @day)
+  @outlook = Outlook.of(@house, @day, @out_of_service)
 }
 
 // Moves on within the day, when none of the minutes in between was on the screen.
@@ -117,7 +129,7 @@ pub fn Panel.skip_to(edit self, now: Time) {
 
   if now <= @day.now { return }
   @day.pass_to(now)
-  @outlook = Outlook.of(@house, @day)
+  @outlook = Outlook.of(@house, @day, @out_of_service)
 }
 
 // Adds minutes in which each lamp is known to have burned. Those already counted change nothing.
@@ -146,7 +158,7 @@ pub fn Panel.add_burns(edit self, by_lamp: [List<Minute>]) {
     }
   }
 
-  @outlook = Outlook.of(@house, @day)
+  @outlook = Outlook.of(@house, @day, @out_of_service)
 }
 
 pub fn Panel.add_readings(edit self, readings: [Reading]) {
@@ -155,7 +167,7 @@ pub fn Panel.add_readings(edit self, readings: [Reading]) {
 
   if readings.is_empty() { return }
   for reading in readings { @day.add_reading(reading) }
-  @outlook = Outlook.of(@house, @day)
+  @outlook = Outlook.of(@house, @day, @out_of_service)
 }
 
 // Forgets the readings from the minute of this time on.
@@ -164,7 +176,7 @@ pub fn Panel.forget_readings(edit self, from: Moment) {
   claim @day.burned == (old @day).burned
 
   @day.forget_readings(from)
-  @outlook = Outlook.of(@house, @day)
+  @outlook = Outlook.of(@house, @day, @out_of_service)
 }
 
 // A target stops at the ends of its range.
@@ -177,5 +189,25 @@ pub fn Panel.adjust_target(edit self, bed: Size, change: Moles) {
 
   edit target = @house.beds[bed].target
   target = (target + change).clamp(0, greenhouse.max_target)
-  @outlook = Outlook.of(@house, @day)
+  @outlook = Outlook.of(@house, @day, @out_of_service)
+}
+
+// Just the lamps with these names are out of service from now on. What they have burned stays.
+pub fn Panel.set_out_of_service(edit self, take names: Set<Text>) {
+  claim identical(@day, old @day) and identical(@out_of_service, old names)
+
+  @out_of_service = names
+  @outlook = Outlook.of(@house, @day, @out_of_service)
+}
+
+// Takes a lamp out of service, or puts it back.
+pub fn Panel.toggle_service(edit self, lamp: Str) {
+  claim identical(@day, old @day)
+  claim every name: Text {
+    @out_of_service.has(name) == ((old @out_of_service).has(name) != (name == lamp))
+  }
+
+  var names = copy @out_of_service
+  if not names.add(lamp) { names.swap_remove(lamp) }
+  @set_out_of_service(names)
 }

@@ -156,3 +156,32 @@ test "the forecast is for the greenhouse's own place and the day's own date" {
   dusk = forecast.find_last_where(light => light > 0) else panic("the sun rises")
   expect ((dawn + dusk) / 2 - (10 * 60 + 56)).abs() <= 2
 }
+
+test "a lamp that's out keeps the light that it gave, and stays out through midnight" {
+  var panel = Panel.new(one_bed(50), at(midwinter, 0))
+  panel.run_until(60, 0)
+  panel.toggle_service("A")
+  panel.run_until(1440, 0)
+  expect (panel.yesterday else panic("a day has ended"))[0].lamplight == 360_000
+  expect panel.outlook.schedule[0].minutes.is_empty()
+
+  panel.toggle_service("A")
+  expect panel.outlook.schedule[0].minutes.size == 20 * 60
+}
+
+test "the schedule is the one for a greenhouse without the lamps that are out" (
+  sketch: Sketch,
+  is_out: [Bool; 3],
+  now: Minute,
+) {
+  house = sketch.house()
+  var panel = Panel.new(house, at(march, now)), kept = List<greenhouse.Lamp>()
+  for index, each_lamp in house.lamps {
+    if is_out[index] { panel.toggle_service(each_lamp.name) } else { kept.push(each_lamp) }
+  }
+
+  without = Panel.new(Greenhouse { ..house, lamps: kept }, at(march, now))
+  expect panel.outlook.doses == without.outlook.doses
+  expect panel.outlook.schedule.filter(burn => not burn.minutes.is_empty())
+    == without.outlook.schedule.filter(burn => not burn.minutes.is_empty())
+}

@@ -10,11 +10,19 @@ import ./hours { by_preference, intrudes, is_cheapest_first, open_minutes }
 import ./packing
 
 // The lamp burns in each minute from `now` on that it may, once, and they're listed cheapest first.
-pub spec fn is_all_available(burn: Burn, house: Greenhouse, now: Int) -> Bool {
+pub spec fn is_all_available(
+  burn: Burn,
+  house: Greenhouse,
+  now: Int,
+  out_of_service: Set<Text>,
+) -> Bool {
   burn.minutes.all_distinct(minute => minute)
     and is_cheapest_first(burn.minutes, house.prices)
     and every minute: Minute {
-      burn.minutes.has(minute) == (minute >= now and not intrudes(burn.lamp, house.beds, minute))
+      burn.minutes.has(minute)
+        == (minute >= now
+          and not intrudes(burn.lamp, house.beds, minute)
+          and not out_of_service.has(burn.lamp.name))
     }
 }
 
@@ -62,16 +70,26 @@ pub spec fn wastes_nothing(burn: Burn, burns: [Burn], needs: [Int]) -> Bool {
 
 // Every minute that each lamp could still burn, cheapest first. `last_burned` has the latest minute
 // in which each lamp was on.
-pub fn all_available(house: Greenhouse, now: Time, last_burned: [Minute?]) -> List<Burn> {
+pub fn all_available(
+  house: Greenhouse,
+  now: Time,
+  last_burned: [Minute?],
+  out_of_service: Set<Text>,
+) -> List<Burn> {
   require last_burned.size == house.lamps.size
   claim result.size == house.lamps.size
   claim every at in 0..result.size {
-    result[at].lamp == house.lamps[at] and is_all_available(result[at], house, now)
+    result[at].lamp == house.lamps[at] and is_all_available(result[at], house, now, out_of_service)
   }
 
   var burns = List<Burn>()
   for at, lamp in house.lamps {
-    open = open_minutes(lamp, house.beds, now)
+    open: List<Minute> = if out_of_service.has(lamp.name) {
+      []
+    } else {
+      open_minutes(lamp, house.beds, now)
+    }
+
     burns.push(Burn { lamp, minutes: by_preference(open, house.prices, last_burned[at]) })
   }
 
