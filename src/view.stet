@@ -6,6 +6,7 @@ import ./clock { time_text }
 import ./countdown_view
 import ./dose_view
 import ./greenhouse { Moles }
+import ./lamps_view
 import ./panel { Panel }
 import ./schedule_view
 import ./styles { muted, plain, run, strong }
@@ -22,10 +23,10 @@ const fixed_rows = 6
 
 const target_step: Moles = 0.5
 
-pub type Page = beds | schedule
+pub type Page = beds | schedule | lamps
 
 // What the gardener is looking at.
-pub data Cursor { page: Page = :beds, bed: Size = 0 }
+pub data Cursor { page: Page = :beds, bed: Size = 0, lamp: Size = 0 }
 
 // `status` says where the readings come from, or what has gone wrong.
 pub fn show(edit panel: Panel, edit cursor: Cursor, now: Moment, status: Run) {
@@ -41,14 +42,31 @@ pub fn show(edit panel: Panel, edit cursor: Cursor, now: Moment, status: Run) {
           shown = beds_page(panel, cursor.bed, now, columns, rows)
         })
 
-        beds_footer(shown, panel.house.beds.size)
+        footer(
+          "↑↓ bed  +/- target  s schedule  l lamps  q quit",
+          "Beds",
+          shown,
+          panel.house.beds.size,
+        )
         bed_keys(edit panel, edit cursor.bed)
         if ui.is_pressed(:char('s')) { cursor.page = :schedule }
+        if ui.is_pressed(:char('l')) { cursor.page = :lamps }
       }
       :schedule => {
         ui.column(height: :fill, () => schedule_view.show(panel, now))
         ui.label("↑↓ scroll  s beds  q quit", style: muted)
         if ui.is_pressed(:char('s')) or ui.is_pressed(:escape) { cursor.page = :beds }
+      }
+      :lamps => {
+        var shown: (Size, Size) = (0, 0)
+        ui.with_size((columns, rows) => {
+          shown = lamps_view.show(panel, cursor.lamp, now, columns, rows)
+        })
+
+        keys = "↑↓ lamp  o take out or put back  l beds  q quit"
+        footer(keys, "Lamps", shown, panel.house.lamps.size)
+        lamp_keys(edit panel, edit cursor.lamp)
+        if ui.is_pressed(:char('l')) or ui.is_pressed(:escape) { cursor.page = :beds }
       }
     }
   })
@@ -61,6 +79,13 @@ fn bed_keys(edit panel: Panel, edit selected: Size) {
   if ui.is_pressed(:down) { selected = min(selected + 1, panel.house.beds.size - 1) }
   if ui.is_pressed(:char('+')) { panel.adjust_target(selected, target_step) }
   if ui.is_pressed(:char('-')) { panel.adjust_target(selected, -target_step) }
+}
+
+fn lamp_keys(edit panel: Panel, edit selected: Size) {
+  if panel.house.lamps.is_empty() { return }
+  if ui.is_pressed(:up) { selected = max(selected - 1, 0) }
+  if ui.is_pressed(:down) { selected = min(selected + 1, panel.house.lamps.size - 1) }
+  if ui.is_pressed(:char('o')) { panel.toggle_service(panel.house.lamps[selected].name) }
 }
 
 fn heading(panel: Panel, now: Moment) {
@@ -105,12 +130,14 @@ fn beds_page(panel: Panel, selected: Size, now: Moment, columns: Size, rows: Siz
   (first, end)
 }
 
-// Which beds are shown goes beside the keys, so that it takes no row from the beds.
-fn beds_footer(shown: (Size, Size), count: Size) {
+// Which beds or lamps are shown goes beside the keys, so that it takes no row from them.
+fn footer(keys: Str, title: Str, shown: (Size, Size), count: Size) {
   (first, end) = shown
   ui.row(gap: 2, () => {
-    ui.label("↑↓ bed  +/- target  s schedule  q quit", style: muted, width: :fill)
-    if end - first < count { ui.label("Beds {first + 1}-{end} of {count}", style: strong) }
+    ui.label(keys, style: muted, width: :fill)
+    if end - first < count {
+      ui.label("{title} {first + 1}-{end} of {count}", style: strong)
+    }
   })
 }
 

@@ -184,7 +184,7 @@ test "a greenhouse at the limits of every number can be drawn" {
 }
 
 test "a screen of any size can be drawn" (columns: u8, rows: u8, minute: clock.Minute) {
-  _ = screen(Greenhouse.example(), minute, each(down, "s"), (Int(columns), Int(rows)))
+  _ = screen(Greenhouse.example(), minute, each(down, "s", "l{down}o"), (Int(columns), Int(rows)))
 }
 
 // No daylight reaches these beds, and they're dark in the hours given, such as "12:00-00:00".
@@ -384,4 +384,85 @@ test "a bed's numbers are shown in full, however large they are" (
   expect shown.contains("{tenths(received)} of {tenths(goal).pad_start(4)}  {verdict}\n")
   expect shown.contains("lamps {tenths(received)} ")
   expect shown.contains("yesterday {tenths(3 * count * yesterday)}\n")
+}
+
+// A is scheduled from 00:00 to 05:00, and B from 16:00 to 21:00. The day has run until this hour.
+fn two_lamps_at(hour: Int) -> Panel {
+  beds = [indoor("Basil", 3.6, ["05:00-00:00"]), indoor("Cress", 1.8)]
+  house = house_of(beds, [lamp("A", 1000, [200, 0]), lamp("B", 500, [0, 100])])
+  var panel = Panel.new(house, at(midwinter, 0))
+  for minute in 1..=60 * hour { panel.move_to(at(midwinter, minute)) }
+  panel
+}
+
+fn lamp_rows(page: Str) -> List<Text> {
+  page.lines().filter(line => line.contains(" min ")).map(line => line.words().list().join(" "))
+}
+
+test "l lists each lamp's bed, its minutes and what it does next" {
+  (hour, first, second) = each(
+    (1, "▸ A Basil 60 min on until 05:00", "B Cress 0 min on at 16:00"),
+    (17, "▸ A Basil 300 min off", "B Cress 60 min on until 21:00"),
+  )
+  var panel = two_lamps_at(hour)
+  expect lamp_rows(screen_of(edit panel, "l")) == [first, second]
+}
+
+test "l or Esc goes back to the beds, and o does nothing on the other pages" {
+  keys = each("ll", "l\x1b", "o", "sos")
+  expect screen(Greenhouse.example(), 0, keys) == screen(Greenhouse.example(), 0)
+}
+
+test "o takes the chosen lamp out of service, and the countdown and the warning follow at once" {
+  var panel = two_lamps_at(1)
+  shown = screen_of(edit panel, "l{down}{down}{up}{up}o")
+  expect lamp_rows(shown) == ["▸ A Basil 60 min out of service", "B Cress 0 min on at 16:00"]
+  expect shown.contains("fall short: Basil by 2.9 mol") and shown.contains("10 kr so far")
+  expect shown.contains("until lamp B is needed, at 16:00")
+
+  expect lamp_rows(screen_of(edit panel, "lo{down}o"))
+    == ["A Basil 60 min on until 05:00", "▸ B Cress 0 min out of service"]
+}
+
+test "a neighbor's spill makes up for a lamp that's out, unless it's faint and in vain" {
+  (spill, minutes, price, warning) =
+    each((50, 1200, 100, "Every bed will reach its target."), (9, 300, 25, "Basil by 3.5 mol"))
+  lamps = [lamp("A", 1000, [200, 0]), lamp("B", 500, [spill, 100])]
+  house = house_of([indoor("Basil", 3.6), indoor("Cress", 1.8)], lamps)
+  var panel = Panel.new(house, at(midwinter, 0))
+  if spill == 50 { expect minutes_of(panel) == [225, 300] }
+
+  shown = screen_of(edit panel, "lo")
+  expect minutes_of(panel) == [0, minutes]
+  expect shown.contains(", {price} kr to come") and shown.contains(warning)
+}
+
+test "the page of lamps works with none" {
+  expect screen(house_of([bed("Mint", 0)], []), 0, "l{down}{up}o").contains("has no lamps")
+}
+
+test "at any size, the chosen lamp is in sight, and the page says if others aren't" (
+  count: BedCount,
+  presses: u8,
+  columns: u8,
+  rows: u8,
+) {
+  chosen = 1 + Int(presses) % count
+  size = (50 + Int(columns) % 100, 8 + Int(rows) % 50)
+  shown = screen(like_beds(count), 0, "l" + down.repeat(chosen - 1), size)
+  listed = lamp_rows(shown)
+  expect listed.has("▸ L{chosen} B{chosen} 0 min on at 16:00")
+
+  first = chosen - (listed.find_where(row => row.starts_with("▸")) else panic("it's there"))
+  expect shown.contains("Lamps {first}-{first + listed.size - 1} of {count}")
+    == (listed.size < count)
+}
+
+test "long names give way to the rest of a lamp's row" (lamp_length: u8, bed_length: u8) {
+  letter = each("x", "ð", "菜")
+  (name, over) = (letter.repeat(1 + Int(lamp_length) % 90), letter.repeat(1 + Int(bed_length) % 90))
+  house = house_of([indoor(over, 0)], [lamp(name, 500, [100])])
+  [row] = lamp_rows(screen(house, 0, "lo")) else panic("there's one lamp")
+  expect row.ends_with(" 0 min out of service") and row.count(" {letter}") == 2
+  if tui.display_width(name + over) <= 40 { expect row.starts_with("▸ {name} {over} ") }
 }
