@@ -9,7 +9,7 @@ import ./greenhouse { Moles }
 import ./lamps_view
 import ./panel { Panel }
 import ./schedule_view
-import ./styles { muted, plain, run, strong }
+import ./styles { alarm, muted, plain, run, strong }
 import ./timeline
 
 const min_name_width = 15
@@ -42,12 +42,8 @@ pub fn show(edit panel: Panel, edit cursor: Cursor, now: Moment, status: Run) {
           shown = beds_page(panel, cursor.bed, now, columns, rows)
         })
 
-        footer(
-          "↑↓ bed  +/- target  s schedule  l lamps  q quit",
-          "Beds",
-          shown,
-          panel.house.beds.size,
-        )
+        notes = lamps_out(panel) + part_shown("Beds", shown, panel.house.beds.size)
+        footer(["↑↓ bed", "+/- target", "s schedule", "l lamps", "q quit"], notes)
         bed_keys(edit panel, edit cursor.bed)
         if ui.is_pressed(:char('s')) { cursor.page = :schedule }
         if ui.is_pressed(:char('l')) { cursor.page = :lamps }
@@ -63,8 +59,8 @@ pub fn show(edit panel: Panel, edit cursor: Cursor, now: Moment, status: Run) {
           shown = lamps_view.show(panel, cursor.lamp, now, columns, rows)
         })
 
-        keys = "↑↓ lamp  o take out or put back  l beds  q quit"
-        footer(keys, "Lamps", shown, panel.house.lamps.size)
+        notes = part_shown("Lamps", shown, panel.house.lamps.size)
+        footer(["↑↓ lamp", "o take out or put back", "l beds", "q quit"], notes)
         lamp_keys(edit panel, edit cursor.lamp)
         if ui.is_pressed(:char('l')) or ui.is_pressed(:escape) { cursor.page = :beds }
       }
@@ -130,15 +126,30 @@ fn beds_page(panel: Panel, selected: Size, now: Moment, columns: Size, rows: Siz
   (first, end)
 }
 
-// Which beds or lamps are shown goes beside the keys, so that it takes no row from them.
-fn footer(keys: Str, title: Str, shown: (Size, Size), count: Size) {
+// The notes go beside the keys, so that they take no row from the beds or the lamps. Where room is
+// short, the first keys give way.
+fn footer(keys: [Str], notes: [Run]) {
+  ui.with_size(height: :fixed(1), (columns, _) => ui.row(gap: 2, () => {
+    room = columns - notes.sum(note => 2 + tui.display_width(note.text))
+    choices = List.filled_by(keys.size, first => keys[first..].join("  "))
+    fitting = choices.first_where(choice => tui.display_width(choice) <= room)
+    ui.label(fitting else "", style: muted, width: :fill)
+    for note in notes { ui.label(note.text, style: note.style) }
+  }))
+}
+
+fn part_shown(title: Str, shown: (Size, Size), count: Size) -> List<Run> {
   (first, end) = shown
-  ui.row(gap: 2, () => {
-    ui.label(keys, style: muted, width: :fill)
-    if end - first < count {
-      ui.label("{title} {first + 1}-{end} of {count}", style: strong)
-    }
-  })
+  if end - first == count { [] } else { [run("{title} {first + 1}-{end} of {count}", strong)] }
+}
+
+fn lamps_out(panel: Panel) -> List<Run> {
+  count = panel.house.lamps.count(lamp => panel.out_of_service.has(lamp.name))
+  if count == 0 {
+    []
+  } else {
+    [run("{count.with_noun("lamp", "lamps")} out of service", alarm)]
+  }
 }
 
 // The column of names has the longest one, with the marker before it and a gap after it.

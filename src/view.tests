@@ -466,3 +466,36 @@ test "long names give way to the rest of a lamp's row" (lamp_length: u8, bed_len
   expect row.ends_with(" 0 min out of service") and row.count(" {letter}") == 2
   if tui.display_width(name + over) <= 40 { expect row.starts_with("▸ {name} {over} ") }
 }
+
+test "the beds' page counts the lamps that are out, and still has room for five beds" {
+  expect not screen(like_beds(5), 0).contains("out of service")
+  (keys, count) = each(("lol", "1 lamp"), ("lo{down}ol", "2 lamps"))
+  five = screen(like_beds(5), 0, keys)
+  expect five.contains("↑↓ bed  +/- target  s schedule  l lamps  q quit  ")
+  expect five.ends_with(" {count} out of service") and five.count(" of  3.6 ") == 5
+
+  eight = screen(like_beds(8), 0, keys)
+  expect eight.contains("s schedule  l lamps  q quit  ")
+  expect eight.ends_with(" {count} out of service  Beds 1-5 of 8")
+}
+
+// The lamps aren't needed, so the warning is the same with them out.
+test "at any size, saying that lamps are out changes no other row of the beds' page" (
+  count: BedCount,
+  out: u8,
+  columns: u8,
+  rows: u8,
+) {
+  var house = like_beds(count)
+  for edit each_bed in house.beds { each_bed.target = 0 }
+  var panel = Panel.new(house, at(midwinter, 0))
+  size = (50 + Int(columns) % 100, 10 + Int(rows) % 50)
+  before = screen_of(edit panel, "", size)
+
+  names = List.filled_by(1 + Int(out) % count, index => "L{index + 1}")
+  panel.set_out_of_service(Set.of(names + ["A lamp that was taken down"]))
+  after = screen_of(edit panel, "", size)
+  (above, some(last)) = after.cut_last('\n') else panic("there are rows")
+  expect above == before.cut_last('\n').0
+  expect last.contains(" {names.size.with_noun("lamp", "lamps")} out of service")
+}
