@@ -30,6 +30,9 @@ pub fn App.show(edit self) {
       }
 
       view.show(edit @panel, edit @cursor, live.now, status)
+
+      // This doesn't wait for the timer, so the screen never shows a change that a kill would lose.
+      if live.has_change_to_save(@panel) { live.update(edit @panel, Clock.now()) }
     }
   }
 }

@@ -6,16 +6,19 @@ import ./clock { Time, minutes_in_day, time_text }
 import ./lamp_record
 import ./panel { Panel }
 import ./sensor_log { SensorLog }
+import ./service_record { ServiceRecord }
 
 pub type Live {
   pub readonly now: Moment,
   folder: Path,
   log: SensorLog,
+  service: ServiceRecord = ServiceRecord.new(),
   // When the lamp record was last tried.
   recorded_at: (time.Date, Time)? = none,
   // What went wrong with each file the last time, if anything did.
   log_problem: Text? = none,
   record_problem: Text? = none,
+  service_problem: Text? = none,
 }
 
 pub fn Live.new(folder: Path, now: Moment) -> Live {
@@ -35,14 +38,31 @@ pub fn Live.update(edit self, edit panel: Panel, now: Moment) {
   @catch_up(edit panel)
 }
 
+// Whether a lamp has been taken out of service or put back since the last update.
+pub fn Live.has_change_to_save(self, panel: Panel) -> Bool { not @service.has_seen(panel) }
+
 // Takes in whatever the files hold for the panel's day.
 fn Live.catch_up(edit self, edit panel: Panel) {
+  @record_service(edit panel)
   @record_lamps(edit panel)
   @read_log(edit panel)
 }
 
 // Whether the clock has gone back. Until it catches up, the screen shows no lamp as on.
 fn Live.is_behind(self, panel: Panel) -> Bool { clock.minute_of(@now) < panel.day.now }
+
+fn Live.record_service(edit self, edit panel: Panel) {
+  @service_problem = none
+  @service.exchange(edit panel, "{@folder}/lamps") catch e {
+    action = if @service.is_saved() { "read" } else { "save" }
+    why = match e {
+      io.Error(reason) => "{reason}"
+      json.Error(_) => "lamps/{service_record.file_name} is damaged"
+    }
+
+    @service_problem = "Can't {action} which lamps are in service: {why}."
+  }
+}
 
 // This reaches the disk once a minute.
 fn Live.record_lamps(edit self, edit panel: Panel) {
@@ -80,6 +100,7 @@ pub fn Live.problems(self, panel: Panel) -> List<Text> {
 
   if @log_problem is some(problem) { problems.push(problem) }
   if @record_problem is some(problem) { problems.push(problem) }
+  if @service_problem is some(problem) { problems.push(problem) }
 
   var missed = 0
   for minute, light in panel.outlook.daylight.measured {

@@ -25,16 +25,16 @@ fn in_shed(scene: fn()) {
   scenarios.run(main.main, autostart: false, files: files, scene)
 }
 
-fn open(arguments: Str) -> HostProcess { start_command(arguments, has_terminal: true) }
+pub fn open(arguments: Str) -> HostProcess { start_command(arguments, has_terminal: true) }
 
 // A message may wrap, so this joins the screen's words with single spaces.
-fn words_on(app: HostProcess) -> Text {
+pub fn words_on(app: HostProcess) -> Text {
   var pane = tui.Pane.new(80, 24, 0)
   _ = pane.push(app.terminal_output().bytes)
   pane.frame(0).text().words().list().join(" ")
 }
 
-fn expect_shown(app: HostProcess, text: Str) {
+pub fn expect_shown(app: HostProcess, text: Str) {
   _ = becomes_true(2s, () => words_on(app).contains(text))
   expect words_on(app).contains(text)
 }

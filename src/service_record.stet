@@ -1,0 +1,63 @@
+// Keeps the names of the lamps that are out of service in a file, which other panels may share.
+import io
+import json { Json }
+import ./panel { Panel }
+
+pub const file_name = "service.json"
+
+// The screen waits this long for another panel's save. After that, a later call tries again.
+const longest_wait = 100ms
+
+data Record { out_of_service: Set<Text> }
+
+Record is Json { is_saved = true }
+
+pub type ServiceRecord {
+  // The lamps that were out after the last exchange. Any difference since is the gardener's doing.
+  seen: Set<Text> = Set(),
+  // Whether each lamp that the gardener has changed is now out, until that has been saved.
+  unsaved: Map<Text, Bool> = Map(),
+}
+
+pub fn ServiceRecord.new() -> ServiceRecord { ServiceRecord {} }
+
+pub fn ServiceRecord.has_seen(self, panel: Panel) -> Bool { @seen == panel.out_of_service }
+pub fn ServiceRecord.is_saved(self) -> Bool { @unsaved.is_empty() }
+
+// Gives the panel the file's changes, and the file the panel's. Only the lamps that were changed
+// here are written, so another panel's changes aren't undone, and a damaged file is left alone.
+pub fn ServiceRecord.exchange(edit self, edit panel: Panel, folder: Path) {
+  for name in panel.out_of_service.difference(@seen) { @unsaved[name] = true }
+  for name in @seen.difference(panel.out_of_service) { @unsaved[name] = false }
+  @seen = panel.out_of_service
+
+  path: Path = "{folder}/{file_name}"
+  found: List<u8>? = some(io.read(path)) catch io.Error { reason: :missing, .. } { none }
+  @seen = with_changes(names_in(found), @unsaved)
+  if not @has_seen(panel) { panel.set_out_of_service(@seen) }
+  if @is_saved() { return }
+
+  io.make_folders(folder)
+  io.update(path, wait: longest_wait, saved => {
+    record = Record { out_of_service: with_changes(names_in(saved), @unsaved) }
+    concat([json.encode(record), "\n"])
+  })
+
+  @unsaved.clear()
+}
+
+fn names_in(file: [u8]?) -> Set<Text> {
+  json.decode_strict<Record>(file else return Set()).out_of_service
+}
+
+fn with_changes(take names: Set<Text>, changes: Map<Text, Bool>) -> Set<Text> {
+  claim every name: Text {
+    result.has(name) == (changes.get(name) else (old names).has(name))
+  }
+
+  for name, is_out in changes {
+    if is_out { names.add(name) } else { names.swap_remove(name) }
+  }
+
+  names
+}

@@ -1,0 +1,109 @@
+// These tests take lamps out of service in the real main, on a simulated machine.
+import server/scenarios { power_loss, read_file, set_disk_fault, write_file }
+import ./scenes { expect_shown, open, words_on }
+import ./two_lamps { by_hand, in_shed, press, run_until, set_clock, start_panel }
+
+with scenarios
+
+const record = "shed/lamps/service.json"
+
+test "a lamp stays out through a restart and midnight, and what it burned still counts" {
+  in_shed(by_hand, () => {
+    first = start_panel()
+    run_until(1h)
+    press(first, "l", "A Basil 60 min on until 05:00 B Cress 0 min on at 16:00")
+    press(first, "o", "A Basil 60 min out of service")
+    if each(true, false) { first.signal(:kill) } else { power_loss() }
+    expect read_file(record) == `{"out_of_service":["A"]}` + "\n"
+
+    second = start_panel()
+    for text in ["1 lamp out of service", "10 kr so far", "Basil by 2.9 mol"] {
+      expect_shown(second, text)
+    }
+
+    expect not second.terminal_output().contains("on until")
+    set_clock(24h)
+    expect_shown(second, "Basil by 3.6 mol")
+  })
+}
+
+test "a change is saved even if q comes right after it" {
+  in_shed(by_hand, () => {
+    app = start_panel()
+    app.type_text("loq")
+    expect app.wait_for_exit(1s) == 0
+    expect_shown(start_panel(), "1 lamp out of service")
+  })
+}
+
+test "two panels follow each other's changes, even while the clock is behind" {
+  in_shed(by_hand, () => {
+    set_clock(1h)
+    (first, second) = (start_panel(), start_panel())
+    set_clock(each(1h, 30m))
+    first.type_text("lol")
+    second.type_text("l\x1b[Bol")
+    for app in [first, second] { expect_shown(app, "2 lamps out of service") }
+
+    second.type_text("l\x1b[Aol")
+    expect_shown(first, "1 lamp out of service")
+    expect read_file(record) == `{"out_of_service":["B"]}` + "\n"
+  })
+}
+
+test "a change that can't be saved takes effect, is reported, and is saved later" {
+  in_shed(by_hand, () => {
+    app = start_panel()
+    set_disk_fault(each(:full, :error))
+    press(app, "lol", "Can't save which lamps are in service")
+    run_until(2m)
+    expect_shown(app, "1 lamp out of service")
+    expect_shown(app, "Basil by 3.6 mol")
+
+    set_disk_fault(:ok)
+    run_until(3m)
+    expect not words_on(app).contains("Can't")
+    expect read_file(record) == `{"out_of_service":["A"]}` + "\n"
+  })
+}
+
+test "a damaged file is reported and left alone, and is taken up once it's mended" {
+  in_shed(by_hand, () => {
+    damaged = each("", `{}`, `{"out_of_service":["A"`, `{"out_of_service":["A"],"more":1}`)
+    write_file(record, damaged)
+    app = start_panel()
+    expect_shown(app, "Can't read which lamps are in service: lamps/service.json is damaged.")
+    expect not words_on(app).contains("out of service")
+
+    press(app, "lol", "Can't save which lamps are in service: lamps/service.json is damaged.")
+    run_until(2m)
+    expect_shown(app, "1 lamp out of service")
+    expect read_file(record) == damaged
+
+    write_file(record, `{"out_of_service":["B"]}`)
+    expect_shown(app, "2 lamps out of service")
+    expect not words_on(app).contains("damaged")
+    expect read_file(record) == `{"out_of_service":["B","A"]}` + "\n"
+  })
+}
+
+test "damage to the file doesn't put a running panel's lamp back" {
+  in_shed(by_hand, () => {
+    app = start_panel()
+    press(app, "lol", "1 lamp out of service")
+    write_file(record, "oops")
+    expect_shown(app, "is damaged")
+    expect_shown(app, "1 lamp out of service")
+  })
+}
+
+test "a demo starts with every lamp in service, and saves nothing" {
+  in_shed(by_hand, () => {
+    write_file(record, `{"out_of_service":["A"]}`)
+    demo = open("shed --demo 2027-01-15")
+    press(demo, "l", "on until 05:00")
+    press(demo, "\x1b[Bol", "1 lamp out of service")
+    demo.type_text("q")
+    expect demo.wait_for_exit(1s) == 0 and read_file(record) == `{"out_of_service":["A"]}`
+  })
+}
