@@ -47,6 +47,8 @@ pub data Greenhouse {
   prices: [Price; 24],
   beds: List<Bed>,
   lamps: List<Lamp>,
+  // Whether a relay switches the lamps, by the panel's orders.
+  has_relay: Bool = false,
 } where beds.size > 0 and every lamp in lamps { lamp.light.size == beds.size }
 
 // The file has the same shape, except that its lamps refer to beds by name.
@@ -57,6 +59,7 @@ data Description is Json {
   prices: [Price; 24],
   beds: List<Bed>,
   lamps: List<LampDescription>,
+  relay: Bool = false,
 }
 
 data LampDescription is Json {
@@ -99,6 +102,7 @@ spec fn is_as_stated(house: Greenhouse, file: Description) -> Bool {
     and identical(house.latitude, file.latitude)
     and identical(house.longitude, file.longitude)
     and house.prices == file.prices
+    and house.has_relay == file.relay
     and house.beds == file.beds
     and house.lamps.size == file.lamps.size
     and every at, lamp in file.lamps { is_placed_as_stated(house.lamps[at], lamp, file.beds) }
@@ -127,7 +131,7 @@ pub fn Greenhouse.parse(source: [u8]) -> Greenhouse {
   // A file that has the right fields is refused exactly when its names make no sense.
   claim if json.decode_strict<Description>(source) returns file { succeeds == makes_sense(file) }
 
-  Description { name, latitude, longitude, prices, beds, lamps } =
+  Description { name, latitude, longitude, prices, beds, lamps, relay } =
     json.decode_strict<Description>(source)
   if beds.is_empty() { fail Mistake.no_beds }
   check_distinct(beds.map(bed => bed.name))
@@ -135,7 +139,7 @@ pub fn Greenhouse.parse(source: [u8]) -> Greenhouse {
 
   var placed = List<Lamp>()
   for lamp in lamps { placed.push(place(lamp, beds)) }
-  Greenhouse { name, latitude, longitude, prices, beds, lamps: placed }
+  Greenhouse { name, latitude, longitude, prices, beds, lamps: placed, has_relay: relay }
 }
 
 const example_source: [u8] = embed "../example/greenhouse.json"

@@ -55,3 +55,11 @@ test "a greenhouse needs a bed" {
   source = `{"name":"","latitude":0,"longitude":0,"beds":[],"lamps":[],"prices":[` + prices + "]}"
   expect Greenhouse.parse(source) fails Mistake.no_beds
 }
+
+test "there's a relay only if the file says true" {
+  expect not Greenhouse.example().has_relay
+  expect parse_with(`"prices"`, `"relay": true, "prices"`).has_relay
+  expect not parse_with(`"prices"`, `"relay": false, "prices"`).has_relay
+  unclear = each("null", "1", `"true"`)
+  expect parse_with(`"prices"`, `"relay": ` + unclear + `, "prices"`) fails json.Error { .. }
+}

@@ -10,6 +10,7 @@ import time
 import extra/term_ui as ui
 import ./app { App }
 import ./demo { Demo }
+import ./folder_lock
 import ./greenhouse { Greenhouse }
 import ./live { Live }
 import ./panel { Panel }
@@ -34,6 +35,9 @@ fn start(options: Options) -> App {
     else return start_demo(Greenhouse.example(), options.demo else usual_demo_date)
   house = Greenhouse.parse(io.read("{folder}/greenhouse.json"))
   if options.demo is some(date) { return start_demo(house, date) }
+
+  // If lamps/ can't be used, the panel carries on, and says so on the screen.
+  folder_lock.hold("{folder}/lamps", house.has_relay) catch io.Error(_) {}
 
   now = Clock.now()
   var panel = Panel.new(house, now), live = Live.new(folder, now)
@@ -63,6 +67,7 @@ pub fn main() -> u8 {
     return match e {
       io.Error(reason) => io.report(2, "enough-light: {reason}")
       json.Error(reason) => io.report(2, "enough-light: greenhouse.json: {reason}")
+      folder_lock.Taken(reason) => io.report(1, "enough-light: {reason}")
       greenhouse.Mistake(reason) => io.report(2, "enough-light: greenhouse.json: {reason}")
     }
   }

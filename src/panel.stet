@@ -41,6 +41,7 @@ pub type Panel {
 spec fn differs_only_in_targets(house: Greenhouse, before: Greenhouse) -> Bool {
   house.lamps == before.lamps
     and house.prices == before.prices
+    and house.has_relay == before.has_relay
     and house.beds.size == before.beds.size
     and every at, bed in house.beds { bed == Bed { ..before.beds[at], target: bed.target } }
 }
