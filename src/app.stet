@@ -14,6 +14,11 @@ pub type Source = demo(Demo) | live(Live)
 
 pub data App { panel: Panel, source: Source, cursor: Cursor = Cursor {} }
 
+// Call this once the terminal has been taken over, so that a panel that can't run lights no lamp.
+pub fn App.begin(edit self) {
+  if edit @source is :live(live) { live.tick(edit @panel) }
+}
+
 pub fn App.show(edit self) {
   match edit @source {
     :demo(demo) => {
@@ -21,7 +26,7 @@ pub fn App.show(edit self) {
       view.show(edit @panel, edit @cursor, demo.now, demo_view.status(demo))
     }
     :live(live) => {
-      if ui.every("live", live_tick) { live.update(edit @panel, Clock.now()) }
+      if ui.every("live", live_tick) { live.tick(edit @panel) }
       problems = live.problems(@panel)
       status = if problems.is_empty() {
         run("Following sensor.log", muted)
@@ -32,7 +37,7 @@ pub fn App.show(edit self) {
       view.show(edit @panel, edit @cursor, live.now, status)
 
       // This doesn't wait for the timer, so the screen never shows a change that a kill would lose.
-      if live.has_change_to_save(@panel) { live.update(edit @panel, Clock.now()) }
+      if live.has_change_to_save(@panel) { live.tick(edit @panel) }
     }
   }
 }

@@ -5,6 +5,7 @@ import time
 import ./clock { Time, minutes_in_day, time_text }
 import ./lamp_record
 import ./panel { Panel }
+import ./relay { Relay }
 import ./sensor_log { SensorLog }
 import ./service_record { ServiceRecord }
 
@@ -12,6 +13,7 @@ pub type Live {
   pub readonly now: Moment,
   folder: Path,
   log: SensorLog,
+  relay: Relay?,
   service: ServiceRecord = ServiceRecord.new(),
   // When the lamp record was last tried.
   recorded_at: (time.Date, Time)? = none,
@@ -21,8 +23,15 @@ pub type Live {
   service_problem: Text? = none,
 }
 
-pub fn Live.new(folder: Path, now: Moment) -> Live {
-  Live { now, folder, log: SensorLog.new(time.date(now)) }
+pub fn Live.new(folder: Path, now: Moment, has_relay: Bool) -> Live {
+  relay: Relay? = if has_relay { Relay.new("{folder}/lamps", now) } else { none }
+  Live { now, folder, log: SensorLog.new(time.date(now)), relay }
+}
+
+// Brings the panel up to date, and then the relay's orders.
+pub fn Live.tick(edit self, edit panel: Panel) {
+  @update(edit panel, Clock.now())
+  if edit @relay is some(relay) { relay.follow(panel, @now) }
 }
 
 // The plants can't wait for a broken sensor or a full disk, so the panel carries on, and says
@@ -30,12 +39,35 @@ pub fn Live.new(folder: Path, now: Moment) -> Live {
 pub fn Live.update(edit self, edit panel: Panel, now: Moment) {
   is_new_day = time.date(now) != panel.day.date
   end: Time = if is_new_day { minutes_in_day } else { clock.minute_of(now) }
-  if @is_behind(panel) { panel.skip_to(end) } else { panel.pass_to(end) }
+  @count_lamplight(edit panel, now, end)
   if is_new_day { @catch_up(edit panel) }
 
   @now = now
   panel.move_to(now)
   @catch_up(edit panel)
+}
+
+// Moves the day on to `end`. With a relay the lamps are credited by its orders, and without one by
+// the schedule.
+fn Live.count_lamplight(self, edit panel: Panel, now: Moment, end: Time) {
+  claim panel.day.now >= end
+  claim if @relay is some(relay) {
+    every lamp, burn in panel.day.burned {
+      every minute in burn.minutes {
+        (old panel).day.burned[lamp].minutes.has(minute)
+          or relay.in_force.has(panel.day.date, lamp, minute)
+      }
+    }
+  }
+
+  if @relay is some(relay) {
+    relay.in_force.credit(edit panel, now)
+    panel.skip_to(end)
+  } else if @is_behind(panel) {
+    panel.skip_to(end)
+  } else {
+    panel.pass_to(end)
+  }
 }
 
 // Whether a lamp has been taken out of service or put back since the last update.
@@ -94,6 +126,7 @@ fn Live.read_log(edit self, edit panel: Panel) {
 // Whatever makes the numbers on the screen less trustworthy.
 pub fn Live.problems(self, panel: Panel) -> List<Text> {
   var problems = List<Text>()
+  if @relay?.problem is some(problem) { problems.push(problem) }
   if @is_behind(panel) {
     problems.push("The clock went back, so no lamp is scheduled before {time_text(panel.day.now)}.")
   }

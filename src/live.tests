@@ -11,7 +11,7 @@ data Running { live: Live, panel: Panel }
 
 fn start(now: Moment = one_pm) -> Running {
   var running = Running {
-    live: Live.new("shed", now),
+    live: Live.new("shed", now, has_relay: false),
     panel: Panel.new(house_of([bed("a", 0)], []), now),
   }
 

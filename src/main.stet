@@ -40,7 +40,7 @@ fn start(options: Options) -> App {
   folder_lock.hold("{folder}/lamps", house.has_relay) catch io.Error(_) {}
 
   now = Clock.now()
-  var panel = Panel.new(house, now), live = Live.new(folder, now)
+  var live = Live.new(folder, now, house.has_relay), panel = Panel.new(house, now)
   live.update(edit panel, now)
   App { panel, source: :live(live) }
 }
@@ -53,6 +53,7 @@ fn start_demo(house: Greenhouse, date: time.Date) -> App {
 // Takes over the terminal, runs the view until it ends, and then puts the terminal back.
 fn run_on_screen(edit app: App) -> ui.Ending {
   (ending, received) = terminal.full_screen(time_to_stop, screen => with ScreenIo = screen.io() {
+    app.begin()
     ui.run(edit app, (edit draft, edit provider) => with ui.View = edit provider { draft.show() })
   })
 

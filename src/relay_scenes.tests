@@ -1,7 +1,9 @@
 // These tests run the real main on a simulated machine, in a greenhouse that has a relay.
-import server/scenarios { CommandResult, main_host, power_loss, run_command, write_file }
-import ./scenes { expect_shown, open }
-import ./two_lamps { by_hand, in_shed, press, run_until, start_panel }
+import server/scenarios {
+  CommandResult, main_host, power_loss, read_file, run_command, set_disk_fault, wait, write_file,
+}
+import ./scenes { expect_shown, open, words_on }
+import ./two_lamps { by_hand, in_shed, press, run_until, set_clock, start_panel }
 
 with scenarios
 
@@ -14,6 +16,14 @@ const refusal = CommandResult {
 
 fn all_files() -> Map<Text, List<u8>> { main_host().edit_disk(disk => copy disk.files) }
 
+const orders_file = "shed/lamps/orders.json"
+
+// The orders name just these lamps, each with a time such as "00:02" on this day of January.
+fn expect_orders(lamps: [(Str, Str)], day: Int = 15) {
+  entries = lamps.map(((name, until)) => "\"{name}\":\"2027-01-{day}T{until}:00Z\"")
+  expect read_file(orders_file) == "\{\"on_until\":\{{entries.join(",")}}}\n"
+}
+
 test "a second panel is refused, a demo isn't, and neither changes a file" {
   in_shed(with_relay, () => {
     _ = start_panel()
@@ -25,6 +35,7 @@ test "a second panel is refused, a demo isn't, and neither changes a file" {
     press(demo, "lo", "out of service")
     demo.type_text("q")
     expect demo.wait_for_exit(1s) == 0 and all_files() == before
+    expect_orders([("A", "00:07")])
   })
 }
 
@@ -55,5 +66,127 @@ test "adding or removing the relay while a panel runs doesn't let a second one i
     _ = start_panel()
     write_file("shed/greenhouse.json", after)
     expect run_command("shed", has_terminal: true) == refusal
+  })
+}
+
+test "the orders follow the schedule through the day, and the beds get their light" {
+  in_shed(with_relay, () => {
+    app = start_panel()
+    expect read_file(orders_file) == `{"on_until":{"A":"2027-01-15T00:02:00Z"}}` + "\n"
+    for (time, until) in [(1m, "00:03"), (4h + 58m, "05:00"), (4h + 59m, "05:00")] {
+      run_until(time)
+      expect_orders([("A", until)])
+    }
+
+    run_until(5h)
+    expect_orders([])
+    run_until(16h)
+    expect_orders([("B", "16:02")])
+    run_until(21h)
+    for text in ["3.6 of 3.6 enough", "1.8 of 1.8 enough", "75 kr so far, 0 kr to come"] {
+      expect_shown(app, text)
+    }
+  })
+}
+
+test "without a relay the day ends the same, and there are no orders" {
+  in_shed(by_hand, () => {
+    app = start_panel()
+    run_until(21h)
+    for text in ["3.6 of 3.6 enough", "1.8 of 1.8 enough", "75 kr so far, 0 kr to come"] {
+      expect_shown(app, text)
+    }
+
+    app.type_text("q")
+    expect app.wait_for_exit(1s) == 0 and read_file(orders_file) is none
+  })
+}
+
+test "a panel with no terminal gives no orders" {
+  in_shed(with_relay, () => {
+    expect run_command("shed").exit_code == 1 and read_file(orders_file) is none
+  })
+}
+
+test "while the orders can't be saved, the panel says so first, and credits just the last ones" {
+  in_shed(with_relay, () => {
+    app = start_panel()
+    run_until(30s)
+    set_disk_fault(each(:full, :error))
+    run_until(1h)
+    expect_shown(app, "01:00 Can't switch the lamps: \"shed/lamps/orders.json\": ")
+    press(app, "l", "A Basil 2 min")
+    expect_shown(app, "Basil by 0.7 mol")
+
+    run_until(1h + 30s)
+    set_disk_fault(:ok)
+    run_until(1h + 1m)
+    expect not words_on(app).contains("Can't")
+    expect_orders([("A", "01:03")])
+  })
+}
+
+test "a lamp that's taken out loses its order at once, and gets one when it's put back" {
+  in_shed(with_relay, () => {
+    app = start_panel()
+    run_until(1h)
+    press(app, "l", "A Basil 60 min on until 05:00 B Cress 0 min on at 16:00")
+    press(app, "o", "A Basil 60 min out of service")
+    expect_orders([])
+    for text in ["Basil by 2.9 mol", "until lamp B is needed, at 16:00"] { expect_shown(app, text) }
+
+    run_until(2h)
+    press(app, "o", "A Basil 60 min on until 05:00")
+    expect_orders([("A", "02:02")])
+    expect_shown(app, "Basil by 0.8 mol")
+  })
+}
+
+test "a new target reaches the orders within a second" {
+  in_shed(with_relay, () => {
+    start_panel().type_text("\x1b[B" + "+".repeat(14))
+    wait(1s)
+    expect_orders([("A", "00:02"), ("B", "00:02")])
+  })
+}
+
+test "when the clock goes back, no lamp is named until it has caught up" {
+  in_shed(with_relay, () => {
+    app = start_panel()
+    run_until(16h + 30m + 10s)
+    expect_orders([("B", "16:32")])
+    set_clock(12h)
+    for minute in 12 * 60..16 * 60 + 30 {
+      run_until(1m * minute + 1s)
+      expect_orders([])
+    }
+
+    run_until(16h + 30m)
+    expect_orders([("B", "16:32")])
+    press(app, "l", "B Cress 30 min")
+  })
+}
+
+test "when the clock jumps forward, a lamp is credited with just its last order" {
+  in_shed(with_relay, () => {
+    app = start_panel()
+    (jump, shown) = each((1h, "15 January 2027 01:00"), (25h, "16 January 2027 01:00"))
+    set_clock(jump)
+    expect_shown(app, shown)
+    expect read_file("shed/lamps/2027-01-15.json")
+      == `{"burned":{"A":["00:00-00:02"],"B":[]}}` + "\n"
+  })
+}
+
+test "an order ends at midnight, and the new day's follow" {
+  in_shed(with_relay.replace(`"target": 1.8`, `"target": 20`), () => {
+    app = start_panel()
+    run_until(24h - 1m)
+    expect_orders([("B", "00:00")], day: 16)
+    run_until(24h)
+    expect_orders([("A", "00:02"), ("B", "00:02")], day: 16)
+    press(app, "\x1b[B", "yesterday 8.6")
+    expect read_file("shed/lamps/2027-01-15.json")
+      == `{"burned":{"A":["00:00-05:00"],"B":["00:00-24:00"]}}` + "\n"
   })
 }

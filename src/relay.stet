@@ -1,0 +1,49 @@
+// Keeps lamps/orders.json up to date, and knows which orders the relay really has.
+import io
+import ./folder_lock
+import ./greenhouse { Lamp }
+import ./orders { Orders }
+import ./panel { Panel }
+
+pub type Relay {
+  folder: Path,
+  // The minutes that will count once they've ended. A save that fails leaves the earlier ones.
+  pub readonly in_force: Orders,
+  // What the last save wrote, if it went well.
+  saved: Orders? = none,
+  pub readonly problem: Text? = none,
+}
+
+pub fn Relay.new(folder: Path, now: Moment) -> Relay {
+  Relay { folder, in_force: Orders.all_off(now) }
+}
+
+// This reaches the disk once a minute, when the orders change, and at each call after a failure.
+// Credit the minutes that had ended by `now` first, since it forgets the orders that it replaces.
+pub fn Relay.follow(edit self, panel: Panel, now: Moment) {
+  orders = Orders.of(panel, now)
+  if @saved == orders { return }
+
+  has_arrived = @try_saving(orders, panel.house.lamps)
+  if has_arrived { @in_force = orders.in_force(@in_force, Clock.now()) }
+  @saved = if @problem is none { orders } else { none }
+}
+
+// Returns whether the file has these orders. It may have them even though the save failed, if that
+// was after the new file had taken the old one's place.
+fn Relay.try_saving(edit self, orders: Orders, lamps: [Lamp]) -> Bool {
+  path: Path = "{@folder}/orders.json"
+  contents = orders.file(lamps)
+  @problem = none
+  folder_lock.hold(@folder, has_relay: true) catch e {
+    @problem = "Can't switch the lamps: {e}."
+    return false
+  }
+
+  io.save(path, contents) catch e {
+    @problem = "Can't switch the lamps: {e}."
+    return (io.read(path) == contents) catch _ { false }
+  }
+
+  true
+}
