@@ -1,4 +1,5 @@
 // Joins the panel to its screen, and to the demo or the real greenhouse that drives it.
+import system
 import extra/term_ui as ui
 import ./demo { Demo }
 import ./demo_view
@@ -17,6 +18,12 @@ pub data App { panel: Panel, source: Source, cursor: Cursor = Cursor {} }
 // Call this once the terminal has been taken over, so that a panel that can't run lights no lamp.
 pub fn App.begin(edit self) {
   if edit @source is :live(live) { live.tick(edit @panel) }
+}
+
+pub fn App.stop(edit self) {
+  if edit @source is :live(live) and live.stop(edit @panel) is some(problem) {
+    Log.line("enough-light: {system.unquoted_line(problem)}")
+  }
 }
 
 pub fn App.show(edit self) {

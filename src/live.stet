@@ -34,6 +34,16 @@ pub fn Live.tick(edit self, edit panel: Panel) {
   if edit @relay is some(relay) { relay.follow(panel, @now) }
 }
 
+// Switches the lamps off, and then has a last try at saving what they burned and which are out of
+// service. Returns what's wrong if they couldn't be switched off.
+pub fn Live.stop(edit self, edit panel: Panel) -> Text? {
+  now = Clock.now()
+  if edit @relay is some(relay) { relay.switch_off(now) }
+  if @record_problem is not none { @recorded_at = none }
+  @update(edit panel, now)
+  @relay?.problem
+}
+
 // The plants can't wait for a broken sensor or a full disk, so the panel carries on, and says
 // what's wrong.
 pub fn Live.update(edit self, edit panel: Panel, now: Moment) {

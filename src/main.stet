@@ -54,7 +54,13 @@ fn start_demo(house: Greenhouse, date: time.Date) -> App {
 fn run_on_screen(edit app: App) -> ui.Ending {
   (ending, received) = terminal.full_screen(time_to_stop, screen => with ScreenIo = screen.io() {
     app.begin()
-    ui.run(edit app, (edit draft, edit provider) => with ui.View = edit provider { draft.show() })
+    how = ui.run(edit app, (edit draft, edit provider) => with ui.View = edit provider {
+      draft.show()
+    })
+
+    // A signal has canceled this task, and a save would otherwise do nothing.
+    as_cleanup(() => app.stop())
+    how
   })
 
   // If a signal stopped the program, it exits by that signal once main has returned.

@@ -29,6 +29,9 @@ pub fn Relay.follow(edit self, panel: Panel, now: Moment) {
   @saved = if @problem is none { orders } else { none }
 }
 
+// Names no lamp, as the panel stops. The last orders stay in `in_force`, to be credited afterward.
+pub fn Relay.switch_off(edit self, now: Moment) { _ = @try_saving(Orders.all_off(now), []) }
+
 // Returns whether the file has these orders. It may have them even though the save failed, if that
 // was after the new file had taken the old one's place.
 fn Relay.try_saving(edit self, orders: Orders, lamps: [Lamp]) -> Bool {

@@ -1,4 +1,5 @@
 // These tests run the real main on a simulated machine, in a greenhouse that has a relay.
+import sim
 import server/scenarios {
   CommandResult, main_host, power_loss, read_file, run_command, set_disk_fault, wait, write_file,
 }
@@ -188,5 +189,70 @@ test "an order ends at midnight, and the new day's follow" {
     press(app, "\x1b[B", "yesterday 8.6")
     expect read_file("shed/lamps/2027-01-15.json")
       == `{"burned":{"A":["00:00-05:00"],"B":["00:00-24:00"]}}` + "\n"
+  })
+}
+
+test "a panel that's told to stop names no lamp, and what burns after a kill goes uncounted" {
+  in_shed(with_relay, () => {
+    first = start_panel()
+    run_until(10m + 30s)
+    how = each("q", "Ctrl-C", "term", "int", "hup", "quit", "kill")
+    match how {
+      "q" => first.type_text("q")
+      "Ctrl-C" => first.type_text("\x03")
+      "term" => first.signal(:term)
+      "int" => first.signal(:int)
+      "hup" => first.signal(:hup)
+      "quit" => first.signal(:quit)
+      else => first.signal(:kill)
+    }
+
+    expect first.wait_for_exit(1s) is not none
+    if how == "kill" { expect_orders([("A", "00:12")]) } else { expect_orders([]) }
+
+    set_clock(1h)
+    second = start_panel()
+    expect_orders([("A", "01:02")])
+    press(second, "l", "A Basil 10 min")
+    expect_shown(second, "Basil by 0.6 mol")
+  })
+}
+
+test "a minute that ends just before q is recorded" {
+  in_shed(with_relay, () => {
+    app = start_panel()
+    set_clock(1m)
+    app.type_text("q")
+    expect app.wait_for_exit(1s) == 0
+    press(start_panel(), "l", "A Basil 1 min")
+  })
+}
+
+test "a signal in the middle of any save leaves no lamp named, and loses no minute" {
+  in_shed(with_relay, () => {
+    app = start_panel()
+    (_, sent) = sim.pause_at_file_operation(
+      each(1..=50),
+      1s,
+      () => {
+        set_clock(1m)
+        wait(2s)
+      },
+      _ => app.signal(:term),
+    )
+    expect sent is not none and app.wait_for_exit(2s) is not none
+    expect_orders([])
+    press(start_panel(), "l", "A Basil 1 min")
+  })
+}
+
+test "a panel that can't switch the lamps off says so as it quits" {
+  in_shed(with_relay, () => {
+    app = start_panel()
+    set_disk_fault(:full)
+    app.type_text("q")
+    expect app.wait_for_exit(1s) == 0
+    expect app.stderr().contains("enough-light: Can't switch the lamps: ")
+    expect_orders([("A", "00:02")])
   })
 }

@@ -32,7 +32,8 @@ pub fn in_shed(description: Str, scene: fn()) {
 
 fn clock_time() -> Duration { main_host().run_function(() => Clock.now()) - midnight }
 
-pub fn set_clock(to: Duration) { move_clock(to - clock_time()) }
+// The clock moves by whole milliseconds, and mustn't stop short of a new minute.
+pub fn set_clock(to: Duration) { move_clock(to - clock_time() + 1ms) }
 
 // Lets time pass until the clock shows this, with a beat of the panel's timer in each minute.
 pub fn run_until(end: Duration) {
