@@ -74,21 +74,23 @@ pub fn Orders.has(self, date: time.Date, lamp: Size, minute: Minute) -> Bool {
 }
 
 // A save takes time, and the relay may have had the orders from `before` until it was done. So a
-// minute that ended meanwhile counts only for a lamp that both had on.
-pub fn Orders.in_force(self, before: Orders, saved_at: Moment) -> Orders {
+// minute that ended meanwhile counts only for a lamp that both had on. That goes for every minute
+// if `saved_at` is none, which means that the relay could have either.
+pub fn Orders.in_force(self, before: Orders, saved_at: Moment?) -> Orders {
   claim result.date == @date and result.by_lamp.size == @by_lamp.size
   claim every lamp, minutes in result.by_lamp {
     every minute: Minute {
       minutes.has(minute)
         == (@by_lamp[lamp].has(minute)
-          and (saved_at < @date.start_of_day() + 1m * (minute + 1)
+          and ((saved_at is some(done) and done < @date.start_of_day() + 1m * (minute + 1))
             or before.has(@date, lamp, minute)))
     }
   }
 
   by_lamp = List.filled_by(@by_lamp.size, lamp => {
     @by_lamp[lamp].filter(
-      minute => not @has_ended(minute, saved_at) or before.has(@date, lamp, minute)
+      minute => (saved_at is some(done) and not @has_ended(minute, done))
+        or before.has(@date, lamp, minute)
     )
   })
 

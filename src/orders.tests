@@ -72,5 +72,6 @@ test "a minute that ends during a save counts only for a lamp that was on alread
   before = Orders.of(panel, now)
   expect wanted.in_force(before, now + 59s) == wanted
   expect wanted.in_force(before, now + 1m).by_lamp == [[61], [60, 61]]
+  expect wanted.in_force(before, none).by_lamp == [[], [60, 61]]
   expect wanted.in_force(Orders.all_off(now), now + 2m).by_lamp == [[], []]
 }

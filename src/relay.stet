@@ -5,6 +5,9 @@ import ./greenhouse { Lamp }
 import ./orders { Orders }
 import ./panel { Panel }
 
+// Which orders the file has after an attempt to save them.
+type Outcome = new_orders | old_orders | unknown
+
 pub type Relay {
   folder: Path,
   // The minutes that will count once they've ended. A save that fails leaves the earlier ones.
@@ -24,29 +27,33 @@ pub fn Relay.follow(edit self, panel: Panel, now: Moment) {
   orders = Orders.of(panel, now)
   if @saved == orders { return }
 
-  has_arrived = @try_saving(orders, panel.house.lamps)
-  if has_arrived { @in_force = orders.in_force(@in_force, Clock.now()) }
+  match @try_saving(orders, panel.house.lamps) {
+    :new_orders => @in_force = orders.in_force(@in_force, Clock.now())
+    :old_orders => {}
+    :unknown => @in_force = orders.in_force(@in_force, none)
+  }
+
   @saved = if @problem is none { orders } else { none }
 }
 
 // Names no lamp, as the panel stops. The last orders stay in `in_force`, to be credited afterward.
 pub fn Relay.switch_off(edit self, now: Moment) { _ = @try_saving(Orders.all_off(now), []) }
 
-// Returns whether the file has these orders. It may have them even though the save failed, if that
-// was after the new file had taken the old one's place.
-fn Relay.try_saving(edit self, orders: Orders, lamps: [Lamp]) -> Bool {
+// A save can fail after the new file has taken the old one's place, so a failure is looked into.
+fn Relay.try_saving(edit self, orders: Orders, lamps: [Lamp]) -> Outcome {
   path: Path = "{@folder}/orders.json"
   contents = orders.file(lamps)
   @problem = none
   folder_lock.hold(@folder, has_relay: true) catch e {
     @problem = "Can't switch the lamps: {e}."
-    return false
+    return :old_orders
   }
 
   io.save(path, contents) catch e {
     @problem = "Can't switch the lamps: {e}."
-    return (io.read(path) == contents) catch _ { false }
+    found = io.read(path) catch _ { return :unknown }
+    return if found == contents { :new_orders } else { :old_orders }
   }
 
-  true
+  :new_orders
 }

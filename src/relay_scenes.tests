@@ -1,7 +1,9 @@
 // These tests run the real main on a simulated machine, in a greenhouse that has a relay.
+import io
 import sim
 import server/scenarios {
-  CommandResult, main_host, power_loss, read_file, run_command, set_disk_fault, wait, write_file,
+  CommandResult, main_host, power_loss, read_file, remove_file, run_command, set_disk_fault, wait,
+  write_file,
 }
 import ./scenes { expect_shown, open, words_on }
 import ./two_lamps { by_hand, in_shed, press, run_until, set_clock, start_panel }
@@ -254,5 +256,61 @@ test "a panel that can't switch the lamps off says so as it quits" {
     expect app.wait_for_exit(1s) == 0
     expect app.stderr().contains("enough-light: Can't switch the lamps: ")
     expect_orders([("A", "00:02")])
+  })
+}
+
+test "orders that reach the file count, even if their save fails afterward" {
+  in_shed(with_relay, () => {
+    app = start_panel()
+    set_disk_fault(:error_after(each(0..6)), optional: true)
+    press(app, "lo", "out of service")
+    is_named = (read_file(orders_file) else "").contains(`"A"`)
+    set_clock(1m)
+    expect_shown(app, "00:01")
+    expect_shown(app, if is_named { "A Basil 1 min" } else { "A Basil 0 min" })
+  })
+}
+
+test "orders that take too long to save earn nothing" {
+  in_shed(with_relay, () => {
+    app = start_panel()
+    press(app, "lo", "out of service")
+
+    // The lamp is put back, and its orders have run out by the time that they're saved.
+    set_disk_fault(:slow(2m))
+    app.type_text("o")
+    wait(9m)
+    expect_orders([("A", "00:02")])
+    set_disk_fault(:ok)
+    app.type_text("q")
+    expect app.wait_for_exit(5m) == 0
+    press(start_panel(), "l", "A Basil 0 min")
+  })
+}
+
+test "a panel that can't use lamps/ at first takes the lock later, unless another has" {
+  in_shed(with_relay, () => {
+    write_file("shed/lamps", "")
+    panels = [start_panel(), start_panel()]
+    for app in panels { expect_shown(app, "00:00 Can't switch the lamps") }
+
+    remove_file("shed/lamps")
+    wait(1s)
+    expect_orders([("A", "00:02")])
+    [second] = panels.filter(app => words_on(app).contains("Can't switch the lamps: another panel"))
+      else panic("just one has the lock")
+    second.type_text("q")
+    expect second.wait_for_exit(1s) == 0
+    expect_orders([("A", "00:02")])
+  })
+}
+
+test "if lamps/ is removed, the panel makes it again, and still keeps a second out" {
+  in_shed(with_relay, () => {
+    _ = start_panel()
+    main_host().run_function(() => io.remove_tree("shed/lamps") catch _ { panic("it's there") })
+    run_until(1m)
+    expect_orders([("A", "00:03")])
+    expect run_command("shed", has_terminal: true) == refusal
   })
 }
