@@ -1,10 +1,13 @@
 // These tests run the real main on a simulated machine, in a greenhouse that has a relay.
 import io
+import json
 import sim
+import time
 import server/scenarios {
   CommandResult, main_host, power_loss, read_file, remove_file, run_command, set_disk_fault, wait,
   write_file,
 }
+import ./clock { Minute, minute_of, spans_of }
 import ./scenes { expect_shown, open, words_on }
 import ./two_lamps { by_hand, in_shed, press, run_until, set_clock, start_panel }
 
@@ -312,5 +315,48 @@ test "if lamps/ is removed, the panel makes it again, and still keeps a second o
     run_until(1m)
     expect_orders([("A", "00:03")])
     expect run_command("shed", has_terminal: true) == refusal
+  })
+}
+
+type Step = next_minute | jump | toggle_a | toggle_b | fill_disk | free_disk
+
+// Both lamps are needed, and Basil's night begins at 05:00. This test plays the relay: it goes by
+// the file alone, and notes each minute that ends with a lamp on.
+test "whatever is pressed or fails, the record has just the minutes that the relay gave" (
+  steps: [Step; 12],
+) {
+  in_shed(with_relay.replace(`"target": 1.8`, `"target": 20`), () => {
+    var minute = 4 * 60 + 56, given = [List<Minute>(), List<Minute>()]
+    set_clock(1m * minute)
+    app = start_panel()
+    app.type_text("l")
+    for step in steps {
+      file = json.parse(read_file(orders_file) else panic("there are orders"))
+      passed = if step is :jump { 3 } else if step is :next_minute { 1 } else { 0 }
+      for lamp, name in ["A", "B"] {
+        stamp = file.at("on_until").at(name).opt_text() else continue
+        end = minute_of(time.parse(stamp) else panic("that's a time"))
+        expect end <= minute + 2 and (name == "B" or end <= 5 * 60)
+        for lit in minute..min(end, minute + passed) { given[lamp].push(lit) }
+      }
+
+      minute += passed
+      match step {
+        :next_minute | :jump => set_clock(1m * minute)
+        :toggle_a => app.type_text("\x1b[Ao")
+        :toggle_b => app.type_text("\x1b[Bo")
+        :fill_disk => set_disk_fault(:full, optional: true)
+        :free_disk => set_disk_fault(:ok)
+      }
+
+      wait(300ms)
+    }
+
+    set_disk_fault(:ok)
+    app.type_text("q")
+    expect app.wait_for_exit(1s) == 0
+    [first, second] = given.map(minutes => json.encode(spans_of(minutes))) else panic("two lamps")
+    expect read_file("shed/lamps/2027-01-15.json")
+      == "\{\"burned\":\{\"A\":{first},\"B\":{second}}}\n"
   })
 }
