@@ -82,6 +82,10 @@ pub fn all_available(
     result[at].lamp == house.lamps[at] and is_all_available(result[at], house, now, out_of_service)
   }
 
+  claim every burn in result {
+    if out_of_service.has(burn.lamp.name) { burn.minutes.size == 0 }
+  }
+
   var burns = List<Burn>()
   for at, lamp in house.lamps {
     open: List<Minute> = if out_of_service.has(lamp.name) {
