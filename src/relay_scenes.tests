@@ -9,11 +9,9 @@ import server/scenarios {
 }
 import ./clock { Minute, minute_of, spans_of }
 import ./scenes { expect_shown, open, words_on }
-import ./two_lamps { by_hand, in_shed, press, run_until, set_clock, start_panel }
+import ./two_lamps { by_hand, in_shed, press, run_until, set_clock, start_panel, with_relay }
 
 with scenarios
-
-const with_relay = by_hand.replace(`"name": "Shed",`, `"name": "Shed", "relay": true,`)
 
 const refusal = CommandResult {
   exit_code: 1,

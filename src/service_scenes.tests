@@ -1,14 +1,14 @@
 // These tests take lamps out of service in the real main, on a simulated machine.
 import server/scenarios { power_loss, read_file, set_disk_fault, write_file }
 import ./scenes { expect_shown, open, words_on }
-import ./two_lamps { by_hand, in_shed, press, run_until, set_clock, start_panel }
+import ./two_lamps { by_hand, in_shed, press, run_until, set_clock, start_panel, with_relay }
 
 with scenarios
 
 const record = "shed/lamps/service.json"
 
 test "a lamp stays out through a restart and midnight, and what it burned still counts" {
-  in_shed(by_hand, () => {
+  in_shed(each(by_hand, with_relay), () => {
     first = start_panel()
     run_until(1h)
     press(first, "l", "A Basil 60 min on until 05:00 B Cress 0 min on at 16:00")

@@ -20,6 +20,8 @@ pub const by_hand = `
   }
   `
 
+pub const with_relay = by_hand.replace(`"name": "Shed",`, `"name": "Shed", "relay": true,`)
+
 const midnight = time.Date { year: 2027, month: 1, day: 15 }.start_of_day()
 
 pub fn in_shed(description: Str, scene: fn()) {
