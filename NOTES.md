@@ -79,7 +79,8 @@ None.
 - On q, Ctrl-C or a signal to stop, the panel leaves no lamp named. If it can't save that, it says so
   as it exits, with its usual code, and the last orders run out by themselves.
 - If the orders can't be saved, the panel says "Can't switch the lamps" and why, before any other
-  problem. It carries on planning and trying. The earlier orders count until they run out.
+  problem. It carries on planning and trying. The earlier orders count until they run out. If it
+  can't tell whether a failed save reached the file, a minute counts only if both orders had it.
 - A second panel on the folder says so, changes nothing and exits with 1. That holds even if one of
   the two was started while greenhouse.json had no relay. A demo isn't a second panel.
 - A panel that can't use lamps/ as it starts can't tell whether it's the second. It runs, and gives

@@ -3,7 +3,8 @@
 A greenhouse panel for the terminal. It follows a light sensor, adds up each bed's daily dose,
 forecasts the rest of the daylight, and keeps revising a cheap lamp schedule for what the sky won't
 supply. It counts down to the next time that a lamp goes on or off, and names the beds that will
-still fall short. It doesn't switch the lamps: it takes them to follow its schedule.
+still fall short. With a relay it switches the lamps. Without one it takes them to follow its
+schedule.
 
 ```
  Enough Light for Today  Hveragerði                     24 February 2027  16:34
@@ -27,7 +28,7 @@ still fall short. It doesn't switch the lamps: it takes them to follow its sched
    Lettuce      ━━━━━━━━━━▓▓▓▓~~~~~~▓▓▓▓▓▓▓▓▓▓▓▓~▒~~~~··▒▒▒▒▒▒·· on in 0:23:30
    Strawberries ━━━━━━━━━━━━━━▓▓▓▓▓▓▓▓▓▓▓▓▓▓▓▓▓▓▓▒▒▒▒▒━━━━━━━━━━ on until 19:00
                 ▓ burned  ▒ planned  ~ spill  ━ dark hours
- ↑↓ bed  +/- target  s schedule  q quit
+ ↑↓ bed  +/- target  s schedule  l lamps  q quit
 ```
 
 ## Running it
@@ -38,9 +39,11 @@ Build it with `stet build`. Then, in a terminal of 80 by 24 or more, start a dem
 
 | Key | What it does |
 |-|-|
-| ↑ ↓ | Chooses a bed, and brings it into sight if they don't all fit |
+| ↑ ↓ | Chooses a bed or a lamp, and brings it into sight if they don't all fit |
 | + - | Changes that bed's target by 0.5 mol/m², until you quit |
 | s | Lists the schedule to the minute, or goes back |
+| l | Lists the lamps, or goes back, as Esc does too |
+| o | On the page of lamps, takes the chosen one out of service, or puts it back |
 | ← → Space w | In a demo, changes the speed, pauses, and changes the weather |
 | q | Quits |
 
@@ -62,9 +65,30 @@ For a real greenhouse, give it a folder:
     it, and its `dark` hours, which may be `[]`.
   - A lamp has its `watts`, the bed that it hangs `over`, the `light` that it gives that bed in
     µmol/m²/s, and its `spill` on any others.
+  - `"relay": true` has the panel give orders to a relay. It's false if left out.
 - **lamps/** is where the panel records each day's lamp minutes, so a restart doesn't buy them again.
+  The lamps that are out of service are in lamps/service.json, as in `{"out_of_service":["West"]}`.
+  If that's damaged, mend it or remove it, and the panel takes it up without a restart.
 
 `tmp/main shed --demo 2027-02-01` tries your greenhouse under a made-up sky, and saves nothing.
+
+## What a relay must do
+With `"relay": true`, the panel keeps lamps/orders.json, and only one panel may run on the folder.
+
+    {"on_until":{"West":"2027-01-15T04:02:00Z"}}
+
+- **Keep each lamp that's named on until its time, and all others off.** The names are those in
+  greenhouse.json, and the times are UTC. A missing file names no lamp.
+- **Switch a lamp off when its time comes,** even if the file hasn't changed or can't be read. No
+  time is more than two minutes ahead, so that's what puts the lamps out if the panel dies.
+- **Read the file about once a second,** since an order can be withdrawn at any moment. Open it by
+  name each time: the panel replaces it whole, so it's never half written. Don't write in lamps/.
+- **Go by the panel's clock.** It's wise to take a time that's more than two minutes ahead as off.
+  That can only mean that a clock was put back while the panel couldn't replace its orders.
+
+The panel hears nothing from the relay. It credits a lamp with each minute that ends while its saved
+orders have that lamp on, so if a bulb blows, take the lamp out of service. Every order ends by
+midnight, so a lamp that's needed on both sides of it may go off for a moment then.
 
 ## What's proved
 These hold for every greenhouse and every state of the day.
@@ -75,23 +99,34 @@ These hold for every greenhouse and every state of the day.
   if it has no bed, repeats a name, names a missing bed, or has a lamp spill on its own bed. This
   starts from the decoded JSON: reading its text, such as "22:00-03:00", is only tested.
 - No lamp is scheduled in the dark hours of a bed that it reaches, even by spill.
-- By the estimate, each bed reaches its target if it could with every lamp on. Otherwise each lamp
-  that reaches it is scheduled for every minute left in which that lamp may burn, unless it gives
-  only faint spill: less than a tenth of what it gives its own bed.
+- A lamp that's out of service is never scheduled. Taking one out or putting it back changes no other
+  lamp's service and none of the light received, and no other change to the panel puts one back.
+- By the estimate, each bed reaches its target if it could with every lamp in service on. Otherwise
+  each of those that reaches it is scheduled for every minute left in which that lamp may burn,
+  unless it gives only faint spill: less than a tenth of what it gives its own bed.
 - No lamp could burn a minute less without leaving a bed short, or taking more than faint spill from
   one that's short already. None passes over a cheaper minute in which it may burn.
-- The schedule and the doses are never out of date with the readings, the minute and the targets
-  that the panel holds.
+- The schedule and the doses are never out of date with the readings, the minute, the targets and
+  the lamps in service that the panel holds.
 
 **Counting the light**
 - Each minute's daylight is either measured or forecast, never both. Lamp light counts as received
   only for minutes that are over, is planned only for those that aren't, and counts once.
-- When a minute passes, just the lamps that were scheduled in it are credited, with just that
-  minute. Adding recorded minutes adds just those, and a reading or a new target changes none. A
-  new day starts with none. Telling the panel what time it is, and whether the minute was on the
-  screen, is only tested.
+- When a minute passes without a relay, just the lamps that were scheduled in it are credited, with
+  just that minute. Adding recorded minutes adds just those, and a reading or a new target changes
+  none. A new day starts with none. Telling the panel what time it is, and whether the minute was on
+  the screen, is only tested.
 - A lamp's entry in the record covers just its minutes, and putting it there leaves the other
   entries alone. Matching entries to lamps, and the file itself, are only tested.
+
+**The relay's orders**
+- They have just the lamps that are scheduled in the clock's minute, for that minute, and for the
+  next if it's scheduled too. So none has a lamp on in the dark hours of a bed that it reaches, runs
+  more than two minutes ahead, or is for a lamp that's out of service. Turning those minutes into the
+  file's names and times, and saving it promptly, are only tested.
+- Crediting by the orders adds just their minutes that have ended, on their own date. A minute that
+  ends during a save counts only if the earlier orders had it too. Knowing which orders the file
+  really has, and that the running panel credits in no other way, are only tested.
 
 **What the screen is given to show**
 - The stints on the schedule's page cover just the scheduled minutes, in order. So none is in the
@@ -120,9 +155,16 @@ Those four stop at the lists and times. Turning them into text is only tested.
   sensor.log is corrected, the panel is compared with one that has just started.
 - Keeping the lamp record through a kill, a power cut or a failing disk, even during a save, and
   with several panels saving at once.
+- The relay's file, through a whole day, signals, kills, power cuts, a slow or failing disk and a
+  clock that jumps. One test plays the relay from the file alone, under random keys and a disk that
+  fills, and compares what it gave with the lamp record.
+- That a second panel is kept off a folder that has a relay.
+- Keeping lamps out of service through restarts, failing disks and several panels at once, and that
+  the schedule is the very one for a greenhouse without them.
 - The costs and all that's drawn. One test writes a greenhouse.json, switches the lamps by the
   screen's text, and checks the dark hours and the doses against that file.
 
 The proofs cover calls that return, and don't rule out a panic: arithmetic and indexes are checked
 at run time where they aren't proved. The largest test has 200 beds, for which a revision takes
-about 0.1 s. With 500 it takes about 2 s, and the screen lags.
+about 0.1 s. With 500 it takes about 2 s, so the screen lags and the orders are that late. A lamp
+that's on stays on meanwhile, since its order runs a minute further.
