@@ -1,21 +1,27 @@
 # Notes
 
 ## Open questions about the spec
-None.
+- **Should a work light be allowed in dark hours?** It was asked for as 30 minutes from now, with no
+  word on them, and SPEC.md says that no scheduled lamp intrudes on them. I kept the dark: b is
+  refused in the dark hours of any bed that the lamp reaches, and a work light ends when they begin.
 
 ## Rules that must always hold
 1. No lamp is scheduled in the dark hours of any bed that it reaches, even if it only spills there.
 2. Light that I've already received is never counted again as forecast, or as planned lamp light.
 3. If a bed can't reach its target, I'm shown by how much as soon as the estimate says so.
 4. If by the estimate the lamps in service can still get a bed to its target, the schedule does.
-5. I buy only what the sky fails to supply: no lamp burns a minute that every bed could do without.
-6. A lamp never burns in a dear minute while it leaves a cheaper one unused.
-7. No lamp burns a minute whose only use is faint spill on a bed that will fall short anyway.
+5. I buy only what the sky fails to supply: except as a work light, no lamp burns a minute that every
+   bed could do without.
+6. Except as a work light, a lamp never burns in a dear minute while it leaves a cheaper one unused.
+7. Except as a work light, no lamp burns a minute whose only use is faint spill on a bed that will
+   fall short anyway.
 8. By the schedule, no lamp goes on or off before the large countdown runs out.
 9. No order has a lamp on in the dark hours of a bed that it reaches, or runs more than two minutes
    ahead.
 10. With a relay, a lamp is never credited with a minute for which it had no order.
 11. A lamp that's out of service is never scheduled.
+12. Left alone, a work light stays on until the time that its row gives, whatever the sky does.
+13. I don't buy the light of a work light a second time.
 
 ## Other rules
 - A spill is faint if it's less than a tenth of the light that the lamp gives its own bed. It counts
@@ -97,3 +103,17 @@ None.
 - Whenever any lamp is out, the beds' page says how many, beside the keys, so it takes no row from
   the beds. Where room is short, the first keys give way.
 - A demo starts with every lamp in service, and saves nothing.
+
+### Work lights
+- A work light lasts 30 minutes, counting the present one. It ends sooner at midnight, or when the
+  dark hours of a bed that it reaches begin, and its row gives that time. It doesn't come back after.
+- b does nothing to a lamp that's out of service. In dark hours it's refused, and the panel says why
+  beside the keys.
+- b again ends it, and so does taking the lamp out of service, from any panel. A restart forgets it,
+  and another panel on the folder learns only of the minutes that it has burned.
+- Its minutes are part of the schedule, and its light counts like any lamp's, spill included. The
+  rest of the schedule buys only what's still lacking.
+- It counts as a burning lamp. So if a bed needs more light at that price, the lamp carries on when
+  the work light ends, even if b ended it.
+- While the clock is behind, b starts no work light. One that was on is off like every lamp, and its
+  row says when it goes on again, for the minutes that it has left.
