@@ -24,6 +24,16 @@ pub fn dose(burns: [Burn], bed: Size) -> Int {
   burns.sum(burn => burn.dose_per_minute(bed) * burn.minutes.size)
 }
 
+// Each lamp with its minutes from both lists.
+pub fn joined(first: [Burn], second: [Burn]) -> List<Burn> {
+  require first.size == second.size
+
+  List.filled_by(first.size, at => Burn {
+    lamp: first[at].lamp,
+    minutes: first[at].minutes + second[at].minutes,
+  })
+}
+
 // What the electricity for these lamps costs.
 pub fn cost(burns: [Burn], prices: [Price; 24]) -> Kronur {
   total = burns.sum(burn => {

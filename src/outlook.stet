@@ -1,11 +1,12 @@
 // Puts the day so far together with the forecast, to give a schedule and each bed's dose.
-import ./burn { Burn, dose, exact_dose, is_faint, light_on }
+import ./burn { Burn, dose, exact_dose, is_faint, joined, light_on }
 import ./clock { minutes_in_day }
 import ./day { Day }
 import ./greenhouse { Bed, Greenhouse }
 import ./hours { intrudes }
 import ./schedule
 import ./sky { Daylight }
+import ./work_light { WorkLights }
 
 pub const micromoles_in_tenth = 100_000
 
@@ -37,7 +38,12 @@ pub fn Dose.shortfall(self) -> Int { max(@target - @expected(), 0) }
 // `schedule` has an entry for each lamp, and `doses` one for each bed.
 pub data Outlook { daylight: Daylight, schedule: List<Burn>, doses: List<Dose> }
 
-pub fn Outlook.of(house: Greenhouse, day: Day, out_of_service: Set<Text>) -> Outlook {
+pub fn Outlook.of(
+  house: Greenhouse,
+  day: Day,
+  out_of_service: Set<Text>,
+  work_lights: WorkLights,
+) -> Outlook {
   claim result.schedule.size == house.lamps.size and result.doses.size == house.beds.size
 
   // No lamp is scheduled in the dark hours of a bed that it reaches, in the past, or twice over.
@@ -52,6 +58,15 @@ pub fn Outlook.of(house: Greenhouse, day: Day, out_of_service: Set<Text>) -> Out
   // Nor is a lamp that's out of service.
   claim every burn in result.schedule {
     if out_of_service.has(burn.lamp.name) { burn.minutes.size == 0 }
+  }
+
+  // Apart from those, a work light has every minute until it ends.
+  claim every lamp, burn in result.schedule {
+    out_of_service.has(burn.lamp.name) or every minute: clock.Minute {
+      if day.now <= minute < work_lights.end_of(lamp) {
+        burn.minutes.has(minute) or intrudes(burn.lamp, house.beds, minute)
+      }
+    }
   }
 
   // The measurements stop at the present, where the forecast starts. Each part of a dose comes from
@@ -75,8 +90,9 @@ pub fn Outlook.of(house: Greenhouse, day: Day, out_of_service: Set<Text>) -> Out
 
   // A bed falls short only if it would with every lamp in service on, faint spill and all.
   claim every bed, given in result.doses {
-    most =
-      exact_dose(schedule.all_available(house, day.now, day.last_burned(), out_of_service), bed)
+    fixed = schedule.work_minutes(house, day.now, out_of_service, work_lights)
+    others = schedule.all_available(house, day.now, day.last_burned(), out_of_service, work_lights)
+    most = exact_dose(fixed, bed) + exact_dose(others, bed)
     total(given) >= given.target or total(given) - given.planned + most < given.target
   }
 
@@ -93,20 +109,23 @@ pub fn Outlook.of(house: Greenhouse, day: Day, out_of_service: Set<Text>) -> Out
     }
   }
 
-  // Each lamp that's scheduled reaches a bed that would be short with a minute less of it. Faint
-  // spill on a bed that's short anyway isn't reason enough.
-  claim every burn in result.schedule {
-    burn.minutes.size == 0 or any bed, given in result.doses {
-      light_on(burn.lamp, bed) > 0
-        and total(given) - 60 * light_on(burn.lamp, bed) < given.target
-        and (total(given) >= given.target or not is_faint(burn.lamp, bed))
-    }
+  // Each lamp that's scheduled, other than as a work light, reaches a bed that would be short with
+  // a minute less of it, work lights and all. Faint spill on a bed that's short anyway isn't reason
+  // enough.
+  claim every lamp, burn in result.schedule {
+    (every minute in burn.minutes { minute < work_lights.end_of(lamp) })
+      or any bed, given in result.doses {
+        light_on(burn.lamp, bed) > 0
+          and total(given) - 60 * light_on(burn.lamp, bed) < given.target
+          and (total(given) >= given.target or not is_faint(burn.lamp, bed))
+      }
   }
 
-  // No lamp passes over a minute that's cheaper than one in which it burns.
-  claim every burn in result.schedule {
+  // No lamp passes over a minute that's cheaper than one in which it burns, other than as a work
+  // light.
+  claim every lamp, burn in result.schedule {
     every used in burn.minutes {
-      every other: clock.Minute {
+      used < work_lights.end_of(lamp) or every other: clock.Minute {
         if other >= day.now and house.prices[other / 60] < house.prices[used / 60] {
           burn.minutes.has(other) or intrudes(burn.lamp, house.beds, other)
         }
@@ -127,8 +146,12 @@ pub fn Outlook.of(house: Greenhouse, day: Day, out_of_service: Set<Text>) -> Out
     planned: 0,
   })
 
-  var burns = schedule.all_available(house, day.now, day.last_burned(), out_of_service)
-  schedule.cut_back(edit burns, unlit.map(bed => bed.shortfall()), house.prices)
+  work = schedule.work_minutes(house, day.now, out_of_service, work_lights)
+  needs = List.filled_by(unlit.size, bed => max(unlit[bed].shortfall() - dose(work, bed), 0))
+  var rest = schedule.all_available(house, day.now, day.last_burned(), out_of_service, work_lights)
+  schedule.cut_back(edit rest, needs, house.prices)
+
+  burns = joined(work, rest)
   doses = List.filled_by(unlit.size, bed => Dose { ..unlit[bed], planned: dose(burns, bed) })
   Outlook { daylight, schedule: burns, doses }
 }

@@ -7,6 +7,7 @@ import ./greenhouse { Bed, Greenhouse, Moles }
 import ./hours { intrudes }
 import ./outlook { Dose, Outlook }
 import ./sensor { Reading }
+import ./work_light { WorkLights }
 
 pub type Panel {
   pub readonly house: Greenhouse,
@@ -33,7 +34,7 @@ pub type Panel {
     identical(@out_of_service, old @out_of_service)
   }
   // The schedule and the shortfalls are never out of date.
-  claim identical(@outlook, Outlook.of(@house, @day, @out_of_service))
+  claim identical(@outlook, Outlook.of(@house, @day, @out_of_service, WorkLights {}))
   // The dark hours, the spill and the prices stay as they were read.
   claim every method { differs_only_in_targets(@house, old @house) }
   claim every method except [adjust_target] { identical(@house, old @house) }
@@ -80,7 +81,12 @@ pub fn Panel.new(take house: Greenhouse, now: Moment) -> Panel {
 
   day = Day.new(house, time.date(now), clock.minute_of(now))
   out_of_service = Set<Text>()
-  Panel { outlook: Outlook.of(house, day, out_of_service), house, day, out_of_service }
+  Panel {
+    outlook: Outlook.of(house, day, out_of_service, WorkLights {}),
+    house,
+    day,
+    out_of_service,
+  }
 }
 
 // Moves on to this time, which starts a new day if it's on another date.
@@ -97,7 +103,7 @@ pub fn Panel.move_to(edit self, now: Moment) {
   @pass_to(minutes_in_day)
   @yesterday = if time.days_between(@day.date, date) == 1 { @outlook.doses } else { none }
   @day = Day.new(@house, date, clock.minute_of(now))
-  @outlook = Outlook.of(@house, @day, @out_of_service)
+  @outlook = Outlook.of(@house, @day, @out_of_service, WorkLights {})
 }
 
 // Moves on within the day. The lamps are taken to have followed the schedule for the minute that
@@ -120,7 +126,7 @@ pub fn Panel.pass_to(edit self, now: Time) {
   }
 
   @day.pass_to(now)
-  @outlook = Outlook.of(@house, @day, @out_of_service)
+  @outlook = Outlook.of(@house, @day, @out_of_service, WorkLights {})
 }
 
 // Moves on within the day, when none of the minutes in between was on the screen.
@@ -130,7 +136,7 @@ pub fn Panel.skip_to(edit self, now: Time) {
 
   if now <= @day.now { return }
   @day.pass_to(now)
-  @outlook = Outlook.of(@house, @day, @out_of_service)
+  @outlook = Outlook.of(@house, @day, @out_of_service, WorkLights {})
 }
 
 // Adds minutes in which each lamp is known to have burned. Those already counted change nothing.
@@ -159,7 +165,7 @@ pub fn Panel.add_burns(edit self, by_lamp: [List<Minute>]) {
     }
   }
 
-  @outlook = Outlook.of(@house, @day, @out_of_service)
+  @outlook = Outlook.of(@house, @day, @out_of_service, WorkLights {})
 }
 
 pub fn Panel.add_readings(edit self, readings: [Reading]) {
@@ -168,7 +174,7 @@ pub fn Panel.add_readings(edit self, readings: [Reading]) {
 
   if readings.is_empty() { return }
   for reading in readings { @day.add_reading(reading) }
-  @outlook = Outlook.of(@house, @day, @out_of_service)
+  @outlook = Outlook.of(@house, @day, @out_of_service, WorkLights {})
 }
 
 // Forgets the readings from the minute of this time on.
@@ -177,7 +183,7 @@ pub fn Panel.forget_readings(edit self, from: Moment) {
   claim @day.burned == (old @day).burned
 
   @day.forget_readings(from)
-  @outlook = Outlook.of(@house, @day, @out_of_service)
+  @outlook = Outlook.of(@house, @day, @out_of_service, WorkLights {})
 }
 
 // A target stops at the ends of its range.
@@ -190,7 +196,7 @@ pub fn Panel.adjust_target(edit self, bed: Size, change: Moles) {
 
   edit target = @house.beds[bed].target
   target = (target + change).clamp(0, greenhouse.max_target)
-  @outlook = Outlook.of(@house, @day, @out_of_service)
+  @outlook = Outlook.of(@house, @day, @out_of_service, WorkLights {})
 }
 
 // Just the lamps with these names are out of service from now on. What they have burned stays.
@@ -198,7 +204,7 @@ pub fn Panel.set_out_of_service(edit self, take names: Set<Text>) {
   claim identical(@day, old @day) and identical(@out_of_service, old names)
 
   @out_of_service = names
-  @outlook = Outlook.of(@house, @day, @out_of_service)
+  @outlook = Outlook.of(@house, @day, @out_of_service, WorkLights {})
 }
 
 // Takes a lamp out of service, or puts it back.

@@ -3,11 +3,14 @@
 // It starts with every lamp on whenever it may be, and then takes away the dearest minutes that the
 // beds can spare. So no step can reach into the dark hours, or put a bed's target out of reach. A
 // bed whose target is out of reach already can spare faint spill, and nothing else.
+//
+// A work light's minutes are set aside first, so they're never among those that it may take away.
 import ./burn { Burn, dose, exact_dose, is_faint, light_on }
 import ./clock { Minute, Time, minutes_in_day }
 import ./greenhouse { Greenhouse, Price }
 import ./hours { by_preference, intrudes, is_cheapest_first, open_minutes }
 import ./packing
+import ./work_light { WorkLights }
 
 // The lamp burns in each minute from `now` on that it may, once, and they're listed cheapest first.
 pub spec fn is_all_available(
@@ -68,18 +71,54 @@ pub spec fn wastes_nothing(burn: Burn, burns: [Burn], needs: [Int]) -> Bool {
   }
 }
 
-// Every minute that each lamp could still burn, cheapest first. `last_burned` has the latest minute
-// in which each lamp was on.
+// The minutes that each lamp has left as a work light.
+pub fn work_minutes(
+  house: Greenhouse,
+  now: Time,
+  out_of_service: Set<Text>,
+  work_lights: WorkLights,
+) -> List<Burn> {
+  claim result.size == house.lamps.size
+  claim every at, burn in result {
+    burn.lamp == house.lamps[at]
+      and burn.minutes.all_distinct(minute => minute)
+      and every minute: Minute {
+        burn.minutes.has(minute)
+          == (now <= minute < work_lights.end_of(at)
+            and not intrudes(burn.lamp, house.beds, minute)
+            and not out_of_service.has(burn.lamp.name))
+      }
+  }
+
+  var burns = List<Burn>()
+  for at, lamp in house.lamps {
+    end = work_lights.end_of(at)
+    minutes: List<Minute> = if end <= now or out_of_service.has(lamp.name) {
+      []
+    } else {
+      open_minutes(lamp, house.beds, now).filter(minute => minute < end)
+    }
+
+    burns.push(Burn { lamp, minutes })
+  }
+
+  burns
+}
+
+// Every other minute that each lamp could still burn, cheapest first. `last_burned` has the latest
+// minute in which each lamp was on.
 pub fn all_available(
   house: Greenhouse,
   now: Time,
   last_burned: [Minute?],
   out_of_service: Set<Text>,
+  work_lights: WorkLights,
 ) -> List<Burn> {
   require last_burned.size == house.lamps.size
   claim result.size == house.lamps.size
   claim every at in 0..result.size {
-    result[at].lamp == house.lamps[at] and is_all_available(result[at], house, now, out_of_service)
+    result[at].lamp == house.lamps[at]
+      and is_all_available(result[at], house, max(now, work_lights.end_of(at)), out_of_service)
   }
 
   claim every burn in result {
@@ -88,13 +127,16 @@ pub fn all_available(
 
   var burns = List<Burn>()
   for at, lamp in house.lamps {
+    // What follows a work light is planned as it will be when that ends, so the plan holds then.
+    end = work_lights.end_of(at)
+    (from, last) = if end > now { (end, some(Minute(end - 1))) } else { (now, last_burned[at]) }
     open: List<Minute> = if out_of_service.has(lamp.name) {
       []
     } else {
-      open_minutes(lamp, house.beds, now)
+      open_minutes(lamp, house.beds, from)
     }
 
-    burns.push(Burn { lamp, minutes: by_preference(open, house.prices, last_burned[at]) })
+    burns.push(Burn { lamp, minutes: by_preference(open, house.prices, last) })
   }
 
   burns

@@ -4,7 +4,7 @@ import ./clock { Span }
 import ./samples { Sketch, bed, flat_prices, house_of, lamp }
 
 fn plan(house: Greenhouse, now: Time, needs: [Int]) -> List<Burn> {
-  var burns = all_available(house, now, List.filled(house.lamps.size, none), Set())
+  var burns = all_available(house, now, List.filled(house.lamps.size, none), Set(), WorkLights {})
   cut_back(edit burns, needs, house.prices)
   burns
 }
