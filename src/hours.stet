@@ -31,7 +31,7 @@ pub fn open_minutes(lamp: Lamp, beds: [Bed], now: Time) -> List<Minute> {
   open
 }
 
-fn may_burn(lamp: Lamp, beds: [Bed], minute: Minute) -> Bool {
+pub fn may_burn(lamp: Lamp, beds: [Bed], minute: Minute) -> Bool {
   require lamp.light.size == beds.size
   claim result == not intrudes(lamp, beds, minute)
 

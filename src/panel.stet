@@ -7,7 +7,7 @@ import ./greenhouse { Bed, Greenhouse, Moles }
 import ./hours { intrudes }
 import ./outlook { Dose, Outlook }
 import ./sensor { Reading }
-import ./work_light { WorkLights }
+import ./work_light { WorkLights, is_full_length }
 
 pub type Panel {
   pub readonly house: Greenhouse,
@@ -15,6 +15,7 @@ pub type Panel {
   pub readonly outlook: Outlook,
   // The names of the lamps that mustn't be scheduled.
   pub readonly out_of_service: Set<Text>,
+  pub readonly work_lights: WorkLights = WorkLights {},
   // Each bed's dose as the last day ended, if the panel was running then.
   pub readonly yesterday: List<Dose>? = none,
 }
@@ -33,8 +34,17 @@ pub type Panel {
   claim every method except [set_out_of_service, toggle_service] {
     identical(@out_of_service, old @out_of_service)
   }
+  // A work light is scheduled for every minute until it ends, and left alone, that end stays put.
+  claim every lamp, burn in @outlook.schedule {
+    every minute: Minute {
+      if @day.now <= minute < @work_lights.end_of(lamp) { burn.minutes.has(minute) }
+    }
+  }
+  claim every method except [toggle_work_light, set_out_of_service, toggle_service, move_to] {
+    identical(@work_lights, old @work_lights)
+  }
   // The schedule and the shortfalls are never out of date.
-  claim identical(@outlook, Outlook.of(@house, @day, @out_of_service, WorkLights {}))
+  claim identical(@outlook, Outlook.of(@house, @day, @out_of_service, @work_lights))
   // The dark hours, the spill and the prices stay as they were read.
   claim every method { differs_only_in_targets(@house, old @house) }
   claim every method except [adjust_target] { identical(@house, old @house) }
@@ -75,9 +85,17 @@ spec fn is_new_at(day: Day, now: Moment) -> Bool {
     and every burn in day.burned { burn.minutes.size == 0 }
 }
 
+// The work lights of the lamps that are out of service have ended, and no others have changed.
+spec fn has_ended_those_out(panel: Panel, before: WorkLights) -> Bool {
+  every at, lamp in panel.house.lamps {
+    panel.work_lights.end_of(at)
+      == if panel.out_of_service.has(lamp.name) { 0 } else { before.end_of(at) }
+  }
+}
+
 pub fn Panel.new(take house: Greenhouse, now: Moment) -> Panel {
   claim identical(result.house, old house) and is_new_at(result.day, now)
-  claim result.out_of_service.size == 0
+  claim result.out_of_service.size == 0 and result.work_lights.ends.size == 0
 
   day = Day.new(house, time.date(now), clock.minute_of(now))
   out_of_service = Set<Text>()
@@ -93,8 +111,9 @@ pub fn Panel.new(take house: Greenhouse, now: Moment) -> Panel {
 pub fn Panel.move_to(edit self, now: Moment) {
   claim if time.date(now) == (old @day).date {
     has_passed_to(@day, old @day, old @outlook.schedule, clock.minute_of(now))
+      and identical(@work_lights, old @work_lights)
   } else {
-    is_new_at(@day, now)
+    is_new_at(@day, now) and @work_lights.ends.size == 0
   }
 
   date = time.date(now)
@@ -103,7 +122,8 @@ pub fn Panel.move_to(edit self, now: Moment) {
   @pass_to(minutes_in_day)
   @yesterday = if time.days_between(@day.date, date) == 1 { @outlook.doses } else { none }
   @day = Day.new(@house, date, clock.minute_of(now))
-  @outlook = Outlook.of(@house, @day, @out_of_service, WorkLights {})
+  @work_lights = WorkLights {}
+  @outlook = Outlook.of(@house, @day, @out_of_service, @work_lights)
 }
 
 // Moves on within the day. The lamps are taken to have followed the schedule for the minute that
@@ -126,7 +146,7 @@ pub fn Panel.pass_to(edit self, now: Time) {
   }
 
   @day.pass_to(now)
-  @outlook = Outlook.of(@house, @day, @out_of_service, WorkLights {})
+  @outlook = Outlook.of(@house, @day, @out_of_service, @work_lights)
 }
 
 // Moves on within the day, when none of the minutes in between was on the screen.
@@ -136,7 +156,7 @@ pub fn Panel.skip_to(edit self, now: Time) {
 
   if now <= @day.now { return }
   @day.pass_to(now)
-  @outlook = Outlook.of(@house, @day, @out_of_service, WorkLights {})
+  @outlook = Outlook.of(@house, @day, @out_of_service, @work_lights)
 }
 
 // Adds minutes in which each lamp is known to have burned. Those already counted change nothing.
@@ -165,7 +185,7 @@ pub fn Panel.add_burns(edit self, by_lamp: [List<Minute>]) {
     }
   }
 
-  @outlook = Outlook.of(@house, @day, @out_of_service, WorkLights {})
+  @outlook = Outlook.of(@house, @day, @out_of_service, @work_lights)
 }
 
 pub fn Panel.add_readings(edit self, readings: [Reading]) {
@@ -174,7 +194,7 @@ pub fn Panel.add_readings(edit self, readings: [Reading]) {
 
   if readings.is_empty() { return }
   for reading in readings { @day.add_reading(reading) }
-  @outlook = Outlook.of(@house, @day, @out_of_service, WorkLights {})
+  @outlook = Outlook.of(@house, @day, @out_of_service, @work_lights)
 }
 
 // Forgets the readings from the minute of this time on.
@@ -183,7 +203,7 @@ pub fn Panel.forget_readings(edit self, from: Moment) {
   claim @day.burned == (old @day).burned
 
   @day.forget_readings(from)
-  @outlook = Outlook.of(@house, @day, @out_of_service, WorkLights {})
+  @outlook = Outlook.of(@house, @day, @out_of_service, @work_lights)
 }
 
 // A target stops at the ends of its range.
@@ -196,20 +216,25 @@ pub fn Panel.adjust_target(edit self, bed: Size, change: Moles) {
 
   edit target = @house.beds[bed].target
   target = (target + change).clamp(0, greenhouse.max_target)
-  @outlook = Outlook.of(@house, @day, @out_of_service, WorkLights {})
+  @outlook = Outlook.of(@house, @day, @out_of_service, @work_lights)
 }
 
 // Just the lamps with these names are out of service from now on. What they have burned stays.
 pub fn Panel.set_out_of_service(edit self, take names: Set<Text>) {
   claim identical(@day, old @day) and identical(@out_of_service, old names)
+  claim has_ended_those_out(self, old @work_lights)
+
+  for at, lamp in @house.lamps {
+    if names.has(lamp.name) { @work_lights.ends.swap_remove(at) }
+  }
 
   @out_of_service = names
-  @outlook = Outlook.of(@house, @day, @out_of_service, WorkLights {})
+  @outlook = Outlook.of(@house, @day, @out_of_service, @work_lights)
 }
 
 // Takes a lamp out of service, or puts it back.
 pub fn Panel.toggle_service(edit self, lamp: Str) {
-  claim identical(@day, old @day)
+  claim identical(@day, old @day) and has_ended_those_out(self, old @work_lights)
   claim every name: Text {
     @out_of_service.has(name) == ((old @out_of_service).has(name) != (name == lamp))
   }
@@ -217,4 +242,30 @@ pub fn Panel.toggle_service(edit self, lamp: Str) {
   var names = copy @out_of_service
   if not names.add(lamp) { names.swap_remove(lamp) }
   @set_out_of_service(names)
+}
+
+// Makes a lamp a work light, or ends the one that it is. None starts while the clock, which shows
+// `now`, is behind the day, since the lamp couldn't come on.
+pub fn Panel.toggle_work_light(edit self, lamp: Size, now: Minute) {
+  require lamp < @house.lamps.size
+  claim identical(@day, old @day)
+  claim every other: Size {
+    other == lamp or @work_lights.end_of(other) == (old @work_lights).end_of(other)
+  }
+
+  claim if (old @work_lights).end_of(lamp) > @day.now
+      or now != @day.now
+      or @out_of_service.has(@house.lamps[lamp].name) {
+    @work_lights.end_of(lamp) <= @day.now
+  } else {
+    is_full_length(now, @work_lights.end_of(lamp), @house.lamps[lamp], @house.beds)
+  }
+
+  if @work_lights.end_of(lamp) > @day.now {
+    @work_lights.ends.swap_remove(lamp)
+  } else if now == @day.now and not @out_of_service.has(@house.lamps[lamp].name) {
+    @work_lights.ends[lamp] = work_light.end_from(now, @house.lamps[lamp], @house.beds)
+  }
+
+  @outlook = Outlook.of(@house, @day, @out_of_service, @work_lights)
 }

@@ -82,7 +82,13 @@ test "after dark, the shortfall that is shown is the one that the day ends with"
   }
 }
 
-type Event = tick | jump(i16) | reading(minute: Minute, light: Light) | burned(Minute) | raise
+type Event =
+  | tick
+  | jump(i16)
+  | reading(minute: Minute, light: Light)
+  | burned(Minute)
+  | raise
+  | work
 
 test "whatever happens in a day, no minute is lost or counted twice" (
   sketch: Sketch,
@@ -97,6 +103,7 @@ test "whatever happens in a day, no minute is lost or counted twice" (
       :reading(minute, light) => panel.add_readings([Reading { at: at(march, minute), light }])
       :burned(minute) => panel.add_burns([[minute], [], []])
       :raise => panel.adjust_target(0, 1)
+      :work => panel.toggle_work_light(0, min(panel.day.now, 1439))
     }
 
     expect panel.day.now >= before.now
@@ -184,4 +191,77 @@ test "the schedule is the one for a greenhouse without the lamps that are out" (
   expect panel.outlook.doses == without.outlook.doses
   expect panel.outlook.schedule.filter(burn => not burn.minutes.is_empty())
     == without.outlook.schedule.filter(burn => not burn.minutes.is_empty())
+}
+
+fn Panel.stints(self) -> Text {
+  clock.spans_of(@outlook.schedule[0].minutes).map(span => "{span}").join(" ")
+}
+
+test "a work light stays on for 30 minutes, whatever the sky does" {
+  var panel = Panel.new(one_bed(0), at(march, 720))
+  panel.toggle_work_light(0, 720)
+  expect panel.stints() == "12:00-12:30"
+  panel.run_until(13 * 60, each(0, 100))
+  expect panel.day.burned[0].minutes == List.filled_by(30, step => 720 + step)
+
+  panel.toggle_work_light(0, 13 * 60)
+  expect panel.stints() == "13:00-13:30"
+}
+
+test "a work light ends when a neighbor's dark hours begin, and doesn't come back after them" {
+  dark = Span { from: 720, to: 725 }
+  house = house_of([bed("a", 0), bed("b", 0, [dark])], [lamp("A", 100, [100, 1])])
+  (now, expected) =
+    each((690, "11:30-12:00"), (691, "11:31-12:00"), (720, ""), (724, ""), (725, "12:05-12:35"))
+  var panel = Panel.new(house, at(march, now))
+  panel.toggle_work_light(0, now)
+  expect panel.stints() == expected
+}
+
+test "a work light ends at midnight, and isn't there at that time the next day" {
+  var panel = Panel.new(house_of([bed("a", 0)], [lamp("A", 100, [100])]), at(march, 1425))
+  panel.toggle_work_light(0, 1425)
+  expect panel.stints() == "23:45-24:00"
+  panel.move_to(at(march, 1440 + each(0, 1430)))
+  expect panel.stints() == ""
+}
+
+test "a work light ends if it's asked for again or its lamp is taken out, but not if another is" {
+  var panel = Panel.new(one_bed(0), at(march, 720))
+  panel.toggle_work_light(0, 720)
+  panel.toggle_service("Another")
+  expect panel.stints() == "12:00-12:30"
+
+  if each(true, false) {
+    panel.toggle_work_light(0, 720)
+  } else {
+    for _ in 0..2 { panel.toggle_service("A") }
+  }
+
+  expect panel.stints() == ""
+}
+
+test "no work light is kept for later while its lamp is out, or the clock is behind" {
+  var panel = Panel.new(one_bed(0), at(march, 720))
+  panel.toggle_work_light(0, 719)
+  expect panel.stints() == ""
+
+  panel.toggle_service("A")
+  panel.toggle_work_light(0, 720)
+  panel.toggle_service("A")
+  expect panel.stints() == ""
+}
+
+// The second panel has received the work light's minutes already, and knows nothing more of it.
+test "the rest of the schedule is what the old rules give once a work light is over" (
+  sketch: Sketch,
+  now: Minute,
+) {
+  house = Greenhouse { ..sketch.house(), lamps: copy sketch.house().lamps[..1] }
+  shaded = Greenhouse { ..house, beds: house.beds.map(lit => Bed { ..lit, daylight_percent: 0 }) }
+  var working = Panel.new(shaded, at(march, now)), finished = copy working
+  working.toggle_work_light(0, now)
+  minutes = List.filled_by(working.work_lights.end_of(0) - now, step => Minute(now + step))
+  finished.add_burns([minutes])
+  expect working.outlook.schedule[0].minutes == minutes + finished.outlook.schedule[0].minutes
 }

@@ -1,8 +1,34 @@
 // A work light is a lamp that the gardener has switched on to see by.
-import ./clock { Time }
+import ./clock { Minute, Time, minutes_in_day }
+import ./greenhouse { Bed, Lamp }
+import ./hours { intrudes, may_burn }
+
+const full_minutes = 30
 
 // When each of today's work lights ends, by its lamp's position. It's on until then.
 pub data WorkLights { ends: Map<Size, Time> = Map() }
 
 // This is in the past for a lamp that isn't a work light.
 pub fn WorkLights.end_of(self, lamp: Size) -> Time { @ends.get(lamp) else 0 }
+
+// When a work light that's switched on now has to end. That's now if the lamp may not burn at all.
+pub fn end_from(now: Minute, lamp: Lamp, beds: [Bed]) -> Time {
+  require lamp.light.size == beds.size
+  claim is_full_length(now, result, lamp, beds)
+
+  latest = min(now + full_minutes, minutes_in_day)
+  for minute in now..latest {
+    if not may_burn(lamp, beds, minute) { return minute }
+  }
+
+  latest
+}
+
+// It lasts for 30 minutes, or just until midnight or the dark hours if those come sooner.
+pub spec fn is_full_length(from: Int, end: Time, lamp: Lamp, beds: [Bed]) -> Bool {
+  from <= end <= from + 30
+    and (every minute: Minute {
+      if from <= minute < end { not intrudes(lamp, beds, minute) }
+    })
+    and (end == from + 30 or end == 1440 or intrudes(lamp, beds, Minute(end)))
+}
