@@ -9,8 +9,8 @@ import ./styles { alarm, muted, plain, run, strong }
 const gap = 2
 const burned_title = "Burned today"
 
-// This is wide enough for "out of service" and "on until 05:00".
-const state_width = 14
+// This is wide enough for "out of service" and "on until 05:00". A work light takes more.
+const min_state_width = 14
 
 // Returns the first lamp that it shows, and the one after its last.
 pub fn show(panel: Panel, selected: Size, now: Moment, columns: Size, rows: Size) -> (Size, Size) {
@@ -25,13 +25,15 @@ pub fn show(panel: Panel, selected: Size, now: Moment, columns: Size, rows: Size
   first = selected / room * room
   end = min(first + room, lamps.size)
 
-  widths = widths_of_names(panel, columns)
+  states = List.filled_by(end - first, step => state(panel, first + step, now))
+  state_width = max(states.map(next => next.text.size).max() else 0, min_state_width)
+  widths = widths_of_names(panel, columns, state_width)
   if rows > 1 { row("  Lamp", "Bed", burned_title, run(""), muted, widths) }
   for at in first..end {
     (marker, style) = if at == selected { ("▸", strong) } else { (" ", plain) }
     bed = panel.house.beds[lamps[at].over].name
     burned = "{panel.day.burned[at].minutes.size} min"
-    row("{marker} {lamps[at].name}", bed, burned, state(panel, at, now), style, widths)
+    row("{marker} {lamps[at].name}", bed, burned, states[at - first], style, widths)
   }
 
   (first, end)
@@ -39,7 +41,10 @@ pub fn show(panel: Panel, selected: Size, now: Moment, columns: Size, rows: Size
 
 fn state(panel: Panel, lamp: Size, now: Moment) -> Run {
   if panel.out_of_service.has(panel.house.lamps[lamp].name) { return run("out of service", alarm) }
+  work_end = panel.work_lights.end_of(lamp)
   match countdown.next_switch(panel.outlook.schedule[lamp..lamp + 1], minute_of(now)) {
+    some(next) if next.goes_off and minute_of(now) < work_end =>
+      run("work light until {time_text(work_end)}", styles.lamp)
     some(next) if next.goes_off => run("on until {time_text(next.at)}", styles.lamp)
     some(next) => run("on at {time_text(next.at)}", strong)
     none => run("off", muted)
@@ -48,7 +53,7 @@ fn state(panel: Panel, lamp: Size, now: Moment) -> Run {
 
 // The columns for the lamps' names, with the marker, and for the beds'. If they don't both fit, the
 // longer gives way first, so that the rest of each row is shown in full.
-fn widths_of_names(panel: Panel, columns: Size) -> (Size, Size) {
+fn widths_of_names(panel: Panel, columns: Size, state_width: Size) -> (Size, Size) {
   lamps = panel.house.lamps
   for_lamps = 2 + widest("Lamp", lamps.map(lamp => lamp.name))
   for_beds = widest("Bed", lamps.map(lamp => panel.house.beds[lamp.over].name))

@@ -60,8 +60,8 @@ pub fn show(edit panel: Panel, edit cursor: Cursor, now: Moment, status: Run) {
         })
 
         notes = part_shown("Lamps", shown, panel.house.lamps.size)
-        footer(["↑↓ lamp", "o take out or put back", "l beds", "q quit"], notes)
-        lamp_keys(edit panel, edit cursor.lamp)
+        footer(["↑↓ lamp", "o take out or put back", "b work light", "l beds", "q quit"], notes)
+        lamp_keys(edit panel, edit cursor.lamp, now)
         if ui.is_pressed(:char('l')) or ui.is_pressed(:escape) { cursor.page = :beds }
       }
     }
@@ -77,11 +77,12 @@ fn bed_keys(edit panel: Panel, edit selected: Size) {
   if ui.is_pressed(:char('-')) { panel.adjust_target(selected, -target_step) }
 }
 
-fn lamp_keys(edit panel: Panel, edit selected: Size) {
+fn lamp_keys(edit panel: Panel, edit selected: Size, now: Moment) {
   if panel.house.lamps.is_empty() { return }
   if ui.is_pressed(:up) { selected = max(selected - 1, 0) }
   if ui.is_pressed(:down) { selected = min(selected + 1, panel.house.lamps.size - 1) }
   if ui.is_pressed(:char('o')) { panel.toggle_service(panel.house.lamps[selected].name) }
+  if ui.is_pressed(:char('b')) { panel.toggle_work_light(selected, clock.minute_of(now)) }
 }
 
 fn heading(panel: Panel, now: Moment) {

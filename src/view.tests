@@ -184,7 +184,12 @@ test "a greenhouse at the limits of every number can be drawn" {
 }
 
 test "a screen of any size can be drawn" (columns: u8, rows: u8, minute: clock.Minute) {
-  _ = screen(Greenhouse.example(), minute, each(down, "s", "l{down}o"), (Int(columns), Int(rows)))
+  _ = screen(
+    Greenhouse.example(),
+    minute,
+    each(down, "s", "l{down}o", "lb"),
+    (Int(columns), Int(rows)),
+  )
 }
 
 // No daylight reaches these beds, and they're dark in the hours given, such as "12:00-00:00".
@@ -408,9 +413,10 @@ test "l lists each lamp's bed, its minutes and what it does next" {
   expect lamp_rows(screen_of(edit panel, "l")) == [first, second]
 }
 
-test "l or Esc goes back to the beds, and o does nothing on the other pages" {
-  keys = each("ll", "l\x1b", "o", "sos")
-  expect screen(Greenhouse.example(), 0, keys) == screen(Greenhouse.example(), 0)
+test "l or Esc goes back to the beds, and o and b do nothing on the other pages" {
+  keys = each("ll", "l\x1b", "o", "sos", "b", "sbs")
+  minute = each(0, 12 * 60)
+  expect screen(Greenhouse.example(), minute, keys) == screen(Greenhouse.example(), minute)
 }
 
 test "o takes the chosen lamp out of service, and the countdown and the warning follow at once" {
@@ -438,7 +444,7 @@ test "a neighbor's spill makes up for a lamp that's out, unless it's faint and i
 }
 
 test "the page of lamps works with none" {
-  expect screen(house_of([bed("Mint", 0)], []), 0, "l{down}{up}o").contains("has no lamps")
+  expect screen(house_of([bed("Mint", 0)], []), 0, "l{down}{up}ob").contains("has no lamps")
 }
 
 test "at any size, the chosen lamp is in sight, and the page says if others aren't" (
@@ -498,4 +504,42 @@ test "at any size, saying that lamps are out changes no other row of the beds' p
   (above, some(last)) = after.cut_last('\n') else panic("there are rows")
   expect above == before.cut_last('\n').0
   expect last.contains(" {names.size.with_noun("lamp", "lamps")} out of service")
+}
+
+// The lamp isn't needed, so it burns only as a work light.
+fn idle_lamp(name: Str, dark: [Str] = []) -> Greenhouse {
+  house_of([indoor("Mint", 0, dark)], [lamp(name, 1000, [100])])
+}
+
+test "b makes the chosen lamp a work light, which shows on every page" {
+  var panel = Panel.new(idle_lamp("A"), at(midwinter, 720))
+  shown = screen_of(edit panel, "lb")
+  expect lamp_rows(shown) == ["▸ A Mint 0 min work light until 12:30"]
+  expect shown.contains("↑↓ lamp  o take out or put back  b work light  l beds  q quit")
+  expect shown.contains("until lamp A goes off, at 12:30") and shown.contains(", 5 kr to come")
+  expect screen_of(edit panel, "s").contains("12:00-12:30       30        5.00  A, over Mint")
+  expect screen_of(edit panel).contains("{"·".repeat(24)}▒{"·".repeat(23)} on until 12:30")
+  expect lamp_rows(screen_of(edit panel, "lb")) == ["▸ A Mint 0 min off"]
+}
+
+test "a lamp that's needed at that price carries on after its work light, however that ends" {
+  var panel = two_lamps_at(12)
+  shown = screen_of(edit panel, "l{down}b")
+  expect lamp_rows(shown)[1] == "▸ B Cress 0 min work light until 12:30"
+  expect shown.contains("until lamp B goes off, at 17:00")
+
+  (end, keys) = each((750, "l"), (730, "l{down}b{up}"))
+  for minute in 721..=end { panel.move_to(at(midwinter, minute)) }
+  expect lamp_rows(screen_of(edit panel, keys))[1] == "B Cress {end - 720} min on until 17:00"
+}
+
+test "a work light's row gives the time at which the dark hours end it" {
+  expect lamp_rows(screen(idle_lamp("A", ["22:00-06:00"]), 21 * 60 + 50, "lb"))
+    == ["▸ A Mint 0 min work light until 22:00"]
+}
+
+test "a long name gives way to a work light's time" (length: u8) {
+  name = each("x", "ð", "菜").repeat(1 + Int(length) % 90)
+  [row] = lamp_rows(screen(idle_lamp(name), 720, "lb")) else panic("there's one lamp")
+  expect row.ends_with(" Mint 0 min work light until 12:30")
 }
