@@ -6,6 +6,7 @@ import ./clock { time_text }
 import ./countdown_view
 import ./dose_view
 import ./greenhouse { Moles }
+import ./hours { may_burn }
 import ./lamps_view
 import ./panel { Panel }
 import ./schedule_view
@@ -26,7 +27,13 @@ const target_step: Moles = 0.5
 pub type Page = beds | schedule | lamps
 
 // What the gardener is looking at.
-pub data Cursor { page: Page = :beds, bed: Size = 0, lamp: Size = 0 }
+pub data Cursor {
+  page: Page = :beds,
+  bed: Size = 0,
+  lamp: Size = 0,
+  // The lamp on which b was pressed in dark hours, until those end or another is chosen.
+  refused: Size? = none,
+}
 
 // `status` says where the readings come from, or what has gone wrong.
 pub fn show(edit panel: Panel, edit cursor: Cursor, now: Moment, status: Run) {
@@ -59,9 +66,9 @@ pub fn show(edit panel: Panel, edit cursor: Cursor, now: Moment, status: Run) {
           shown = lamps_view.show(panel, cursor.lamp, now, columns, rows)
         })
 
-        notes = part_shown("Lamps", shown, panel.house.lamps.size)
+        notes = refusal(cursor) + part_shown("Lamps", shown, panel.house.lamps.size)
         footer(["↑↓ lamp", "o take out or put back", "b work light", "l beds", "q quit"], notes)
-        lamp_keys(edit panel, edit cursor.lamp, now)
+        lamp_keys(edit panel, edit cursor, clock.minute_of(now))
         if ui.is_pressed(:char('l')) or ui.is_pressed(:escape) { cursor.page = :beds }
       }
     }
@@ -77,12 +84,19 @@ fn bed_keys(edit panel: Panel, edit selected: Size) {
   if ui.is_pressed(:char('-')) { panel.adjust_target(selected, -target_step) }
 }
 
-fn lamp_keys(edit panel: Panel, edit selected: Size, now: Moment) {
+fn lamp_keys(edit panel: Panel, edit cursor: Cursor, now: clock.Minute) {
   if panel.house.lamps.is_empty() { return }
+  edit selected = cursor.lamp
   if ui.is_pressed(:up) { selected = max(selected - 1, 0) }
   if ui.is_pressed(:down) { selected = min(selected + 1, panel.house.lamps.size - 1) }
   if ui.is_pressed(:char('o')) { panel.toggle_service(panel.house.lamps[selected].name) }
-  if ui.is_pressed(:char('b')) { panel.toggle_work_light(selected, clock.minute_of(now)) }
+  if ui.is_pressed(:char('b')) {
+    panel.toggle_work_light(selected, now)
+    cursor.refused = selected
+  }
+
+  is_dark = not may_burn(panel.house.lamps[selected], panel.house.beds, now)
+  if not is_dark or cursor.refused != selected { cursor.refused = none }
 }
 
 fn heading(panel: Panel, now: Moment) {
@@ -151,6 +165,10 @@ fn lamps_out(panel: Panel) -> List<Run> {
   } else {
     [run("{count.with_noun("lamp", "lamps")} out of service", alarm)]
   }
+}
+
+fn refusal(cursor: Cursor) -> List<Run> {
+  if cursor.refused is none { [] } else { [run("No light in dark hours", alarm)] }
 }
 
 // The column of names has the longest one, with the marker before it and a gap after it.
