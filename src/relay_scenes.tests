@@ -18,12 +18,12 @@ const refusal = CommandResult {
   stderr: "enough-light: another panel is running on this folder\n",
 }
 
-fn all_files() -> Map<Text, List<u8>> { main_host().edit_disk(disk => copy disk.files) }
+pub fn all_files() -> Map<Text, List<u8>> { main_host().edit_disk(disk => copy disk.files) }
 
 const orders_file = "shed/lamps/orders.json"
 
 // The orders name just these lamps, each with a time such as "00:02" on this day of January.
-fn expect_orders(lamps: [(Str, Str)], day: Int = 15) {
+pub fn expect_orders(lamps: [(Str, Str)], day: Int = 15) {
   entries = lamps.map(((name, until)) => "\"{name}\":\"2027-01-{day}T{until}:00Z\"")
   expect read_file(orders_file) == "\{\"on_until\":\{{entries.join(",")}}}\n"
 }
