@@ -34,6 +34,14 @@ pub fn App.show(edit self) {
     }
     :live(live) => {
       if ui.every("live", live_tick) { live.tick(edit @panel) }
+
+      // A work light counts from the present minute, which may have begun since the timer's last
+      // beat.
+      ui.intercept_keys(event => {
+        if event is :key(:char('b'), _) and live.has_minute_changed() { live.tick(edit @panel) }
+        false
+      })
+
       problems = live.problems(@panel)
       status = if problems.is_empty() {
         run("Following sensor.log", muted)

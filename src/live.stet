@@ -83,6 +83,11 @@ fn Live.count_lamplight(self, edit panel: Panel, now: Moment, end: Time) {
 // Whether a lamp has been taken out of service or put back since the last update.
 pub fn Live.has_change_to_save(self, panel: Panel) -> Bool { not @service.has_seen(panel) }
 
+// Whether the clock has gone on to another minute since the last update.
+pub fn Live.has_minute_changed(self) -> Bool {
+  Clock.now().seconds().floor_div(60) != @now.seconds().floor_div(60)
+}
+
 // Takes in whatever the files hold for the panel's day.
 fn Live.catch_up(edit self, edit panel: Panel) {
   @record_service(edit panel)

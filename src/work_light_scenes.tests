@@ -162,3 +162,12 @@ test "a demo has work lights too, and changes no file" {
     expect demo.wait_for_exit(1s) == 0 and all_files() == before
   })
 }
+
+// The panel's timer hasn't had a beat since the clock was set.
+test "a work light counts from the clock's minute, even in its first instant" {
+  in_shed(each(shed, no_relay), () => {
+    app = lamps_at(5m)
+    set_clock(6m)
+    press(app, "b", "A Basil 0 min work light until 00:36")
+  })
+}
