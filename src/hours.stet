@@ -58,20 +58,22 @@ pub fn by_preference(open: [Minute], prices: [Price; 24], last_burned: Minute?) 
   claim is_permutation(result, open)
   claim is_cheapest_first(result, prices)
 
-  (run_end, rest_end) = match last_burned {
-    some(last) if open.first() == Minute.of(last + 1) => (end_of_run(open, prices, last), 0)
-    some(last) => (0, last + 1 + minutes_of_rest)
-    none => (0, 0)
-  }
+  first = open.first() else return []
+  is_burning = last_burned is some(last) and first == last + 1
+  run_end = if is_burning { end_of_run(open, prices, first - 1) } else { 0 }
+  rest_end = if last_burned is some(last) { last + 1 + minutes_of_rest } else { 0 }
 
   reserve = open.last_items(minutes_in_reserve).first() else 0
   open.sorted_by(minute => {
     price = prices[minute / 60].units
+
+    // A burning lamp that needs only some of the cheaper minutes will have gone off before them.
+    follows_on = is_burning and price >= prices[first / 60].units
     if minute < run_end {
       (price, 1, Int(minute))
     } else if minute < reserve {
       (price, 2, -minute)
-    } else if minute >= rest_end {
+    } else if minute >= rest_end or follows_on {
       (price, 3, Int(minute))
     } else {
       (price, 4, -minute)

@@ -46,3 +46,12 @@ test "in its last hours, a lamp that has gone off rests for half an hour, unless
   prices[21] = 5
   expect by_preference(open, prices, 1289) == [1319, 1318, 1320, 1321]
 }
+
+test "a burning lamp plans to rest before cheaper minutes, but runs on into dearer ones" {
+  // It burned at 21:57, and the price changes at 22:00.
+  var prices = flat
+  prices[22] = 5
+  expect by_preference(between(1318, 1322), prices, 1317) == [1321, 1320, 1318, 1319]
+  prices[22] = 20
+  expect by_preference(between(1318, 1322), prices, 1317) == [1318, 1319, 1320, 1321]
+}

@@ -64,3 +64,16 @@ test "while nothing new is learned, the lamps do as the schedule said" {
 
   expect surprises(house, 14 * 60, 1440) == []
 }
+
+// The bed needs half an hour more than the work light gives, and the last two hours are cheap.
+test "what's scheduled after a work light doesn't move when it ends" {
+  var prices = flat_prices
+  for hour in [22, 23] { prices[hour] = 5 }
+  house = house_of([indoor_bed("Mint", 0.6)], [lamp("A", 100, [167])], prices)
+  pressed: Minute = 21 * 60 + each(0, 1, 20, 29, 30, 45)
+  var panel = Panel.new(house, at(midwinter, pressed))
+  panel.toggle_work_light(0, pressed)
+  promised = panel.outlook.schedule[0].minutes.sorted()
+  for minute in pressed + 1..=1440 { panel.pass_to(minute) }
+  expect panel.day.burned[0].minutes == promised
+}
