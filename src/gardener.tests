@@ -141,3 +141,42 @@ test "following the screen keeps the dark, and gives each bed the light that's c
     expect panel.outlook.doses.map(dose => dose.lamplight) == given
   }
 }
+
+// The time in a row such as "L0  B0  5 min  work light until 12:30".
+fn work_light_end(page: Str, lamp: Size) -> Int? {
+  row = try page.lines().last_where(line => line.contains(" L{lamp} "))
+  time = try row.cut_text("work light until ").1
+  60 * number(time[..2]) + number(time[3..5])
+}
+
+test "work lights keep the dark, and stay on until the time in their rows" (seed: u32) {
+  var rng = random.new(seed), promised = [0; 3]
+  start = rng.below(1400)
+  plots = any_plots(edit rng, start)
+  house = Greenhouse.parse(file_for(plots, List.filled_by(24, _ => rng.below(4))))
+  var panel = Panel.new(house, at(date, start))
+  for minute in start..start + 35 {
+    pressed = rng.below(24)
+    if pressed < 3 { panel.toggle_work_light(pressed, minute) }
+    page = screen(edit panel, :lamps, minute)
+    panel.add_readings([Reading { at: at(date, minute), light: rng.below(5000) }])
+    panel.move_to(at(date, minute + 1))
+
+    for lamp, plot in plots {
+      is_dark = [0, 1, 2].any(on => plot.light[on] > 0 and plots[on].is_dark(minute))
+      shown = work_light_end(page, lamp) else minute
+      if lamp == pressed {
+        expect (shown > minute) == (promised[lamp] <= minute and not is_dark)
+        promised[lamp] = shown
+      }
+
+      expect shown == max(promised[lamp], minute)
+      has_burned = panel.day.burned[lamp].minutes.has(minute)
+      expect if is_dark {
+        not has_burned and shown == minute
+      } else {
+        has_burned or shown == minute
+      }
+    }
+  }
+}

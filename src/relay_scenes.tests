@@ -316,7 +316,7 @@ test "if lamps/ is removed, the panel makes it again, and still keeps a second o
   })
 }
 
-type Step = next_minute | jump | toggle_a | toggle_b | fill_disk | free_disk
+type Step = next_minute | jump | toggle_a | toggle_b | work_light | fill_disk | free_disk
 
 // Both lamps are needed, and Basil's night begins at 05:00. This test plays the relay: it goes by
 // the file alone, and notes each minute that ends with a lamp on.
@@ -343,6 +343,7 @@ test "whatever is pressed or fails, the record has just the minutes that the rel
         :next_minute | :jump => set_clock(1m * minute)
         :toggle_a => app.type_text("\x1b[Ao")
         :toggle_b => app.type_text("\x1b[Bo")
+        :work_light => app.type_text("b")
         :fill_disk => set_disk_fault(:full, optional: true)
         :free_disk => set_disk_fault(:ok)
       }

@@ -1,7 +1,7 @@
 // These tests switch on work lights in the real main, on a simulated machine.
 import server/scenarios { HostProcess, wait }
 import ./relay_scenes { all_files, expect_orders }
-import ./scenes { expect_shown, open }
+import ./scenes { expect_shown, open, words_on }
 import ./two_lamps { in_shed, press, run_until, set_clock, start_panel }
 
 with scenarios
@@ -169,5 +169,52 @@ test "a work light counts from the clock's minute, even in its first instant" {
     app = lamps_at(5m)
     set_clock(6m)
     press(app, "b", "A Basil 0 min work light until 00:36")
+  })
+}
+
+test "the orders for a work light stop at the dark hours, in which b is refused" {
+  in_shed(shed.replace(`"dark": []`, `"dark": ["00:10-00:15"]`), () => {
+    app = lamps_at(0s)
+    press(app, "b", "work light until 00:10")
+    run_until(9m)
+    expect_orders([("A", "00:10")])
+    run_until(10m)
+    press(app, "b", "No light in dark hours")
+    wait(1s)
+    expect_orders([])
+
+    run_until(15m)
+    expect_orders([])
+    expect_shown(app, "A Basil 10 min on at 16:10")
+    expect not words_on(app).contains("dark hours")
+  })
+}
+
+test "while the clock is behind, no row shows a work light, and no minute is bought twice" {
+  in_shed(shed, () => {
+    app = lamps_at(0s)
+    press(app, "b", "work light until 00:30")
+    run_until(10m)
+    set_clock(5m)
+    press(app, "{down}b", "A Basil 10 min on at 00:10 ▸ B Cress 0 min on at 16:00")
+    expect_orders([])
+
+    run_until(10m)
+    expect_shown(app, "A Basil 10 min work light until 00:30 ▸ B Cress 0 min on at 16:00")
+    run_until(30m)
+    expect_shown(app, "A Basil 30 min on at 16:30")
+  })
+}
+
+test "a second panel counts a work light's minutes, and ends it by taking the lamp out" {
+  in_shed(no_relay, () => {
+    (first, second) = (lamps_at(0s), lamps_at(0s))
+    press(first, "b", "work light until 00:30")
+    run_until(10m)
+    press(second, "o", "out of service")
+    expect_shown(first, "A Basil 10 min out of service")
+    second.type_text("o")
+    run_until(11m)
+    for app in [first, second] { expect_shown(app, "A Basil 10 min on at 16:10") }
   })
 }
