@@ -26,12 +26,43 @@ pub fn dose(burns: [Burn], bed: Size) -> Int {
 
 // Each lamp with its minutes from both lists.
 pub fn joined(first: [Burn], second: [Burn]) -> List<Burn> {
-  require first.size == second.size
+  proved require first.size == second.size
+  proved require every at, burn in first { burn.lamp == second[at].lamp }
+  claim is_joined(result, first, second)
+  claim every bed: Int {
+    exact_dose(result, bed) == exact_dose(first, bed) + exact_dose(second, bed)
+  }
 
-  List.filled_by(first.size, at => Burn {
+  both = List.filled_by(first.size, at => Burn {
     lamp: first[at].lamp,
     minutes: first[at].minutes + second[at].minutes,
   })
+
+  prove every bed: Int {
+    exact_dose(both, bed) == exact_dose(first, bed) + exact_dose(second, bed)
+  } by {
+    doses_add_up(both, first, second, bed)
+  }
+
+  both
+}
+
+spec fn is_joined(both: [Burn], first: [Burn], second: [Burn]) -> Bool {
+  both.size == first.size and both.size == second.size and every at in 0..both.size {
+    both[at].lamp == first[at].lamp
+      and both[at].lamp == second[at].lamp
+      and both[at].minutes == first[at].minutes + second[at].minutes
+  }
+}
+
+proof fn doses_add_up(both: [Burn], first: [Burn], second: [Burn], bed: Int) {
+  require is_joined(both, first, second)
+  claim exact_dose(both, bed) == exact_dose(first, bed) + exact_dose(second, bed)
+
+  last = both.size - 1
+  if last >= 0 {
+    doses_add_up(both[..last], first[..last], second[..last], bed)
+  }
 }
 
 // What the electricity for these lamps costs.

@@ -149,10 +149,32 @@ pub fn Outlook.of(
   work = schedule.work_minutes(house, day.now, out_of_service, work_lights)
   needs = List.filled_by(unlit.size, bed => max(unlit[bed].shortfall() - dose(work, bed), 0))
   var rest = schedule.all_available(house, day.now, day.last_burned(), out_of_service, work_lights)
+  spec available = rest
   schedule.cut_back(edit rest, needs, house.prices)
 
   burns = joined(work, rest)
   doses = List.filled_by(unlit.size, bed => Dose { ..unlit[bed], planned: dose(burns, bed) })
+
+  // A bed is short just when the rest of the schedule doesn't meet its need.
+  prove every bed, given in doses {
+    needs[bed] == max(given.target - total(given) + exact_dose(rest, bed), 0)
+      and exact_dose(rest, bed) >= 0
+  }
+
+  prove every lamp, burn in burns {
+    every minute: clock.Minute {
+      burn.minutes.has(minute) == (work[lamp].minutes.has(minute) or rest[lamp].minutes.has(minute))
+    }
+  }
+
+  prove every lamp, burn in burns {
+    rest[lamp].minutes.size < available[lamp].minutes.size
+      or out_of_service.has(burn.lamp.name)
+      or every minute: clock.Minute {
+        burn.minutes.has(minute) or minute < day.now or intrudes(burn.lamp, house.beds, minute)
+      }
+  }
+
   Outlook { daylight, schedule: burns, doses }
 }
 

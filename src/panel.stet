@@ -224,10 +224,7 @@ pub fn Panel.set_out_of_service(edit self, take names: Set<Text>) {
   claim identical(@day, old @day) and identical(@out_of_service, old names)
   claim has_ended_those_out(self, old @work_lights)
 
-  for at, lamp in @house.lamps {
-    if names.has(lamp.name) { @work_lights.ends.swap_remove(at) }
-  }
-
+  @work_lights.end_named(names, @house.lamps)
   @out_of_service = names
   @outlook = Outlook.of(@house, @day, @out_of_service, @work_lights)
 }

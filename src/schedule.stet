@@ -90,6 +90,10 @@ pub fn work_minutes(
       }
   }
 
+  claim every burn in result {
+    if out_of_service.has(burn.lamp.name) { burn.minutes.size == 0 }
+  }
+
   var burns = List<Burn>()
   for at, lamp in house.lamps {
     end = work_lights.end_of(at)

@@ -11,6 +11,15 @@ pub data WorkLights { ends: Map<Size, Time> = Map() }
 // This is in the past for a lamp that isn't a work light.
 pub fn WorkLights.end_of(self, lamp: Size) -> Time { @ends.get(lamp) else 0 }
 
+// Ends the work lights of the lamps with these names.
+pub fn WorkLights.end_named(edit self, names: Set<Text>, lamps: [Lamp]) {
+  claim every at, lamp in lamps {
+    @end_of(at) == if names.has(lamp.name) { 0 } else { (old self).end_of(at) }
+  }
+
+  @ends.retain((at, _) => not names.has(lamps[at].name))
+}
+
 // When a work light that's switched on now has to end. That's now if the lamp may not burn at all.
 pub fn end_from(now: Minute, lamp: Lamp, beds: [Bed]) -> Time {
   require lamp.light.size == beds.size
