@@ -33,18 +33,10 @@ pub fn joined(first: [Burn], second: [Burn]) -> List<Burn> {
     exact_dose(result, bed) == exact_dose(first, bed) + exact_dose(second, bed)
   }
 
-  both = List.filled_by(first.size, at => Burn {
+  List.filled_by(first.size, at => Burn {
     lamp: first[at].lamp,
     minutes: first[at].minutes + second[at].minutes,
   })
-
-  prove every bed: Int {
-    exact_dose(both, bed) == exact_dose(first, bed) + exact_dose(second, bed)
-  } by {
-    doses_add_up(both, first, second, bed)
-  }
-
-  both
 }
 
 spec fn is_joined(both: [Burn], first: [Burn], second: [Burn]) -> Bool {
@@ -52,16 +44,6 @@ spec fn is_joined(both: [Burn], first: [Burn], second: [Burn]) -> Bool {
     both[at].lamp == first[at].lamp
       and both[at].lamp == second[at].lamp
       and both[at].minutes == first[at].minutes + second[at].minutes
-  }
-}
-
-proof fn doses_add_up(both: [Burn], first: [Burn], second: [Burn], bed: Int) {
-  require is_joined(both, first, second)
-  claim exact_dose(both, bed) == exact_dose(first, bed) + exact_dose(second, bed)
-
-  last = both.size - 1
-  if last >= 0 {
-    doses_add_up(both[..last], first[..last], second[..last], bed)
   }
 }
 
