@@ -44,8 +44,13 @@ Build it with `stet build`. Then, in a terminal of 80 by 24 or more, start a dem
 | s | Lists the schedule to the minute, or goes back |
 | l | Lists the lamps, or goes back, as Esc does too |
 | o | On the page of lamps, takes the chosen one out of service, or puts it back |
+| b | On the page of lamps, makes the chosen one a work light for 30 minutes, or ends that |
 | ← → Space w | In a demo, changes the speed, pauses, and changes the weather |
 | q | Quits |
+
+A work light comes on at once, whatever it costs, and the rest of the schedule buys only what's still
+lacking. It keeps the dark hours of every bed that it reaches: it ends when they begin, and b is
+refused during them. It also ends at midnight, if the lamp is taken out of service, or if you quit.
 
 For a real greenhouse, give it a folder:
 
@@ -104,10 +109,21 @@ These hold for every greenhouse and every state of the day.
 - By the estimate, each bed reaches its target if it could with every lamp in service on. Otherwise
   each of those that reaches it is scheduled for every minute left in which that lamp may burn,
   unless it gives only faint spill: less than a tenth of what it gives its own bed.
-- No lamp could burn a minute less without leaving a bed short, or taking more than faint spill from
-  one that's short already. None passes over a cheaper minute in which it may burn.
-- The schedule and the doses are never out of date with the readings, the minute, the targets and
-  the lamps in service that the panel holds.
+- Apart from its minutes as a work light, no lamp could burn a minute less without leaving a bed
+  short, or taking more than faint spill from one that's short already. Nor, apart from those, does
+  any pass over a cheaper minute in which it may burn.
+- The schedule and the doses are never out of date with the readings, the minute, the targets, the
+  lamps in service and the work lights that the panel holds.
+
+**Work lights**
+- One lasts for 30 minutes, or just until midnight or the dark hours if those come sooner. None
+  starts on a lamp that's out of service, or while the clock is behind.
+- It's scheduled for every minute until it ends. That time changes only if it's asked for again, its
+  lamp is taken out, or the date changes, and each of those ends it.
+- Its light is in each bed's estimate, spill included, so the rule above against needless minutes
+  keeps it from being bought twice.
+- The key, telling the panel which minute it was pressed in, and the time in the lamp's row are only
+  tested.
 
 **Counting the light**
 - Each minute's daylight is either measured or forecast, never both. Lamp light counts as received
@@ -147,7 +163,8 @@ Those four stop at the lists and times. Turning them into text is only tested.
   beds that fall short, against a full search for four lamps, and against plans that are known to be
   the cheapest for up to 31 beds. It's about one plan, and not a whole day of revised ones.
 - That the schedule is steady: while nothing new is learned the lamps do as it said, and under a
-  changing sky they don't blink. Both are tried on a fixed set of days. NOTES.md has the exceptions.
+  changing sky they don't blink. Both are tried on a fixed set of days, as is what follows a work
+  light. NOTES.md has the exceptions.
 - The sun's position and the cloud forecast. They're checked against the time of noon and rough
   seasonal totals, and not against a real sensor.
 - Reading the files, turning readings into minutes, and following the clock. Each bed's daylight is
