@@ -9,8 +9,9 @@ import ./samples { at, bed, flat_prices, house_of, lamp, midwinter }
 fn indoor_bed(name: Str, target: Moles) -> Bed { Bed { ..bed(name, target), daylight_percent: 0 } }
 
 // The minutes in which the lamps weren't as the schedule had said a minute before.
-fn surprises(house: Greenhouse, from: Minute, to: Time) -> List<Minute> {
+fn surprises(house: Greenhouse, from: Minute, to: Time, work_lights: [Size] = []) -> List<Minute> {
   var panel = Panel.new(house, at(midwinter, from)), found = List<Minute>()
+  for chosen in work_lights { panel.toggle_work_light(chosen, from) }
   for minute in from + 1..to {
     promised = panel.outlook.schedule.map(burn => burn.minutes.has(minute))
     panel.pass_to(minute)
@@ -76,4 +77,13 @@ test "what's scheduled after a work light doesn't move when it ends" {
   promised = panel.outlook.schedule[0].minutes.sorted()
   for minute in pressed + 1..=1440 { panel.pass_to(minute) }
   expect panel.day.burned[0].minutes == promised
+}
+
+test "during and after a work light, its neighbors too do as the schedule said" {
+  seed = each(0..24)
+  var rng = random.new(seed)
+  var house = row_of(List.filled_by(1 + rng.below(4), _ => Moles.units(5 + rng.below(60))))
+  if seed % 2 == 0 { house.prices = flat_prices }
+  from: Minute = 12 * 60 + rng.below(10 * 60)
+  expect surprises(house, from, from + 90, [rng.below(house.lamps.size)]) == []
 }
