@@ -96,22 +96,27 @@ orders have that lamp on, so if a bulb blows, take the lamp out of service. Ever
 midnight, so a lamp that's needed on both sides of it may go off for a moment then.
 
 ## What's proved
-These hold for every greenhouse and every state of the day.
+These hold for every greenhouse and every state of the day. They go by the time, the readings and the
+lamp minutes that the panel holds. Getting those from the clock and the files is only tested, so a
+wrong clock can still light a bed at night, and a wrong reading can leave one short with no warning.
 
 **From the file to the schedule**
 - Each lamp gives each bed just the `light` or `spill` that greenhouse.json states, and no change to
-  the panel alters those, the prices or the dark hours. A file with the right fields is refused only
-  if it has no bed, repeats a name, names a missing bed, or has a lamp spill on its own bed. This
-  starts from the decoded JSON: reading its text, such as "22:00-03:00", is only tested.
+  the panel alters those, the prices or the dark hours. If each field is valid by itself, the file is
+  refused only if it has no bed, repeats a name, names a missing bed, or has a lamp spill on its own
+  bed. Reading the fields, such as "22:00-03:00", is only tested.
 - No lamp is scheduled in the dark hours of a bed that it reaches, even by spill.
 - A lamp that's out of service is never scheduled. Taking one out or putting it back changes no other
-  lamp's service and none of the light received, and no other change to the panel puts one back.
-- By the estimate, each bed reaches its target if it could with every lamp in service on. Otherwise
-  each of those that reaches it is scheduled for every minute left in which that lamp may burn,
-  unless it gives only faint spill: less than a tenth of what it gives its own bed.
-- Apart from its minutes as a work light, no lamp could burn a minute less without leaving a bed
-  short, or taking more than faint spill from one that's short already. Nor, apart from those, does
-  any pass over a cheaper minute in which it may burn.
+  lamp's service and none of the light received. Nothing else that the panel does puts one back,
+  except following lamps/service.json, which is only tested. Removing that file puts every lamp back.
+- By the estimate, each bed reaches its target if the lamps in service can get it there outside the
+  dark hours.
+- If they can't, each of them that lights that bed is scheduled for every minute left in which it may
+  burn, unless it gives only faint spill: less than a tenth of what it gives its own bed.
+- No minute is needless, except as a work light. With a minute less of any lamp, a bed would fall
+  short, or one that's short already would lose more than faint spill.
+- Except as a work light, no lamp is scheduled in a dear minute while it passes over a cheaper one in
+  which it may burn. Choosing the cheapest mix of lamps is only tested.
 - The schedule and the doses are never out of date with the readings, the minute, the targets, the
   lamps in service and the work lights that the panel holds.
 
@@ -128,10 +133,11 @@ These hold for every greenhouse and every state of the day.
 **Counting the light**
 - Each minute's daylight is either measured or forecast, never both. Lamp light counts as received
   only for minutes that are over, is planned only for those that aren't, and counts once.
-- When a minute passes without a relay, just the lamps that were scheduled in it are credited, with
-  just that minute. Adding recorded minutes adds just those, and a reading or a new target changes
-  none. A new day starts with none. Telling the panel what time it is, and whether the minute was on
-  the screen, is only tested.
+- Without a relay, when the panel notices that a minute is over, it credits just the lamps that its
+  schedule then has in that minute. That it notices in time, and that the minute was on the screen,
+  are only tested.
+- Taking in the lamp record adds just the minutes that are read from it. A reading or a new target
+  changes no lamp's credit, and a new day starts with none.
 - A lamp's entry in the record covers just its minutes, and putting it there leaves the other
   entries alone. Matching entries to lamps, and the file itself, are only tested.
 
@@ -147,11 +153,11 @@ These hold for every greenhouse and every state of the day.
 **What the screen is given to show**
 - The stints on the schedule's page cover just the scheduled minutes, in order. So none is in the
   dark hours of a bed that its lamp reaches, or in a minute that's already been credited.
-- The large countdown runs to the next time that any lamp goes on or off, and stops only when no
-  lamp is left to burn. Of the lamps that switch then, it names the first listed that goes off, or
-  else the first that goes on, and counts the rest.
-- A bed's countdown says "on until" just when a lamp over it is on, and no such lamp has to stop
-  sooner. Otherwise it runs to when the first of them goes on, or says "off" if none will.
+- The large countdown runs to the next time that the present schedule has any lamp go on or off, and
+  stops only when no lamp is left to burn. Of the lamps that switch then, it names the first listed
+  that goes off, or else the first that goes on, and counts the rest.
+- While any lamp over a bed is on, the bed's countdown says "on until" the first of those goes off.
+  Otherwise it runs to when the first goes on, or says "off" if none will.
 - The warning's list has each bed whose estimate is below its target, once, and nothing else. The
   worst is first, and each shortfall is rounded up to 0.1 mol/m².
 
@@ -169,7 +175,8 @@ Those four stop at the lists and times. Turning them into text is only tested.
   seasonal totals, and not against a real sensor.
 - Reading the files, turning readings into minutes, and following the clock. Each bed's daylight is
   compared with a plain model, on readings that come late, early or from another day. After
-  sensor.log is corrected, the panel is compared with one that has just started.
+  sensor.log is corrected, the panel is compared with one that has just started, but only for a log
+  that's in order of time and keeps its first line.
 - Keeping the lamp record through a kill, a power cut or a failing disk, even during a save, and
   with several panels saving at once.
 - The relay's file, through a whole day, signals, kills, power cuts, a slow or failing disk and a
