@@ -68,3 +68,46 @@ I saw each of these. README.md or NOTES.md allows them, but they could hurt.
   neighbor's 1000 W lamp that spills 1 µmol/m²/s on it was scheduled for 1,000 minutes, or 167 kr.
 - **Should the panel notice that lamps/orders.json is gone?** Removed at 00:05:02, it was still missing
   at 00:05:58, so a relay would have had the lamp off. That minute was credited, and nothing was said.
+
+## 9 January 2027, a second look, at 2d0c35e
+
+### What I tried
+I read all of the code, and looked where the review above didn't. Its bugs and questions still stand,
+since no code has changed. I ran the built program on a terminal, and the demo's days through a caller
+of my own. These went as they should:
+- 3,000 whole days under the demo's skies, in the example and in random greenhouses with faint spill,
+  two lamps to a bed and tied prices. No lamp went on more than three times in an hour.
+- Odd arguments, and demos in the years 0, 1969 and 9999. Repeated keys, nulls, fractions and odd dark
+  hours in greenhouse.json. Two dozen odd lines in sensor.log, and a log cut to nothing under its logger.
+- Four panels with a relay started at once, 30 times: just one ran. orders.json and service.json as
+  links out of lamps/, which it refuses and reports. Ctrl-Z, and then `fg` or `kill`.
+- 60 runs of random keys and resizes, with no panic. Four minutes of a demo at top speed, in a steady
+  5 MB. 500 beds with a reading each second, or with ↓ held from the first bed to the last.
+
+### Bug
+**1. Holding + in a large greenhouse stops the panel's clock, and the relay's lamps go out.**
+- Input: the greenhouse of test/large.py with 500 beds, targets of `4 + i % 6` and `"relay": true`, and
+  an empty sensor.log. At 12:06:22 hold + for 7 s, which is 200 presses, and then press l.
+- Right: the orders are renewed each minute, at most a revision late. README.md says of 500 beds that a
+  revision takes about 2 s, and "A lamp that's on stays on meanwhile". NOTES.md has the orders up to
+  date "within a second of starting, of each new minute, and of any change to the schedule".
+- Seen: the screen said 12:06 until 12:09:19, when it answered l. The orders weren't renewed in that
+  time, so those of all 440 burning lamps ran out at 12:08:00, and stayed out for 80 s. A lamp that was
+  needed all day has 12:06-12:08 and 12:09-12:10 in the record. No warning was shown afterward.
+- Without a relay, 180 presses held it up from 12:01 until after 12:03, and a lamp that the screen had
+  on throughout was credited with one minute of the two. It takes a large greenhouse and a long press:
+  the panel caught up 15 s after 20 presses, and with 200 beds 8 s after 200.
+
+### For the owner to decide
+I saw each of these. They may be meant, but they could hurt.
+- **Should a change to a lamp rewrite the light that it has already given?** A burned 00:00-05:00 over
+  Basil. At noon I moved it to Cress in greenhouse.json, and started the panel again. Cress, which had
+  had no light, showed "3.6 of 3.6 enough" and got no lamp, and Basil fell from 3.6 to 0.0. That's right
+  for mending a slip in the file, but wrong for moving a lamp. NOTES.md mentions only renaming.
+- **Should the schedule start earlier, in case the day is duller than it expects?** Take one price
+  all day, a target of 10, a `daylight_percent` of 100, a lamp of 200 µmol/m²/s and dark hours of
+  20:00-04:00. The lamp alone could give 11.5. On 15 February it waits until 08:25, and under each of ten
+  overcast skies the bed ended 0.5 or 0.6 short. The shortfall is shown, and NOTES.md allows it.
+- **Should Ctrl-Z suspend a panel that has a relay?** It does, and the orders run out within two minutes,
+  so the lamps stay off until someone types `fg`. The panel says nothing of that, before or after, and
+  README.md doesn't mention the key.
