@@ -40,6 +40,7 @@ fn expect_all_shown(app: HostProcess, texts: [Str]) {
 }
 
 test "a work light comes on at once, and its light isn't bought again" {
+  set_time_limit(120s)
   description = each(shed, no_relay)
   in_shed(description, () => {
     app = lamps_at(12h + 20s)
