@@ -1,5 +1,6 @@
 // These tests take lamps out of service in the real main, on a simulated machine.
-import server/scenarios { power_loss, read_file, set_disk_fault, write_file }
+import server/scenarios { power_loss, read_file, remove_file, set_disk_fault, write_file }
+import ./relay_scenes { expect_orders }
 import ./scenes { expect_shown, open, words_on }
 import ./two_lamps { by_hand, in_shed, press, run_until, set_clock, start_panel, with_relay }
 
@@ -84,6 +85,41 @@ test "a damaged file is reported and left alone, and is taken up once it's mende
     expect_shown(app, "2 lamps out of service")
     expect not words_on(app).contains("damaged")
     expect read_file(record) == `{"out_of_service":["B","A"]}` + "\n"
+  })
+}
+
+test "a restart on a damaged list takes every lamp out, until that's mended or removed" {
+  description = each(by_hand, with_relay)
+  in_shed(description, () => {
+    first = start_panel()
+    first.type_text("loq")
+    expect first.wait_for_exit(1s) == 0
+    cut_short = `{"out_of_service":["A"`
+    write_file(record, cut_short)
+
+    app = start_panel()
+    if description == with_relay { expect_orders([]) }
+    press(app, "l", "A Basil 0 min out of service B Cress 0 min out of service")
+    expect_shown(app, "Basil by 3.6, Cress by 1.8 mol")
+    expect_shown(app, "lamps/service.json is damaged. Every lamp was taken out, to be safe.")
+    expect not app.terminal_output().contains("on until")
+
+    if each(true, false) {
+      press(app, "\x1b[Bols", "Lamp 16:00-21:00 300 25.00 B, over Cress ↑↓")
+      press(app, "sl\x1b[A", "A Basil 0 min out of service B Cress 0 min on at 16:00")
+    }
+
+    run_until(1m)
+    expect read_file(record) == cut_short
+    if each(true, false) {
+      write_file(record, `{"out_of_service":["A"]}`)
+      expect_shown(app, "A Basil 0 min out of service B Cress 0 min on at 16:00")
+    } else {
+      remove_file(record)
+      expect_shown(app, "A Basil 0 min on until 05:00 B Cress 0 min on at 16:00")
+    }
+
+    expect_shown(app, "Following sensor.log")
   })
 }
 
