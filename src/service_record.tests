@@ -1,3 +1,4 @@
+import file_details
 import sim
 import system { FakeDisk, FakeLog }
 import tasks
@@ -6,6 +7,7 @@ import ./samples { at, bed, house_of, lamp, midwinter }
 with Fs, Disk, FileInfo, FileControl = FakeDisk.new(), Log = FakeLog.new()
 
 const names = ["A", "B", "C"]
+const list = "lamps/service.json"
 
 data Running { record: ServiceRecord, panel: Panel }
 
@@ -22,7 +24,7 @@ fn start() -> Running {
 }
 
 fn Running.try_exchange(edit self) -> Bool {
-  @record.exchange(edit @panel, "lamps") catch io.Error(_) { return false }
+  @record.exchange(edit @panel, "lamps") catch _ { return false }
   true
 }
 
@@ -49,6 +51,64 @@ test "each lamp is as the latest key on any panel left it" (steps: List<(LampInd
     }
 
     expect running.try_exchange() and running.panel.out_of_service == expected
+  }
+}
+
+type Harm = cut_short(u8) | denied | folder_denied | is_folder | broken_link
+
+// The list is left there, but in such a state that nobody can tell what it said.
+fn spoil(harm: Harm) {
+  whole = `{"out_of_service":["A"]}`
+  match harm {
+    :cut_short(size) => Fs.write_file(list, whole[..Int(size) % whole.size])
+    :denied | :folder_denied => {
+      Fs.write_file(list, whole)
+      Fs.denied = [if harm is :denied { "{list}" } else { "lamps" }]
+    }
+    :is_folder => io.make_folders(list)
+    :broken_link => file_details.make_symlink("gone.json", list)
+  }
+}
+
+type Mishap = spoil(Harm) | mend([Bool; 3]) | remove | press(LampIndex) | restart
+
+test "a lamp is in service only on the word of the list or of the gardener" (steps: [Mishap; 10]) {
+  run_as_written()
+  io.make_folders("lamps")
+  var running = start(), pressed = Map<Text, Bool>()
+
+  // Whether each lamp is out, by the list if that can be read, and by what the panel was last told.
+  var listed: [Bool; 3]? = [false; 3], told = [false; 3]
+  for step in steps {
+    if step is :spoil(_) | :mend(_) | :remove {
+      Fs.denied = []
+      io.remove(list)
+    }
+
+    match step {
+      :spoil(harm) => {
+        spoil(harm)
+        listed = none
+      }
+      :mend(is_out) => {
+        out = Set.of([0, 1, 2].filter(index => is_out[index]).map(index => "{names[index]}"))
+        Fs.write_file(list, json.encode(Record { out_of_service: out }))
+        listed = is_out
+      }
+      :remove => listed = [false; 3]
+      :press(index) => {
+        running.panel.toggle_service(names[index])
+        pressed[names[index]] = not told[index]
+      }
+      :restart => (running, pressed, told) = (start(), Map(), [true; 3])
+    }
+
+    before = copy Fs.files
+    expect running.try_exchange() == (listed is not none)
+    told = listed else told
+    for index, name in names { told[index] = pressed.get(name) else told[index] }
+    expect names.map(name => running.panel.out_of_service.has(name)) == told
+    if listed is none { expect Fs.files == before } else { (listed, pressed) = (told, Map()) }
   }
 }
 
