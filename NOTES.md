@@ -22,6 +22,7 @@
 11. A lamp that's out of service is never scheduled.
 12. Left alone, a work light stays on until the time that its row gives, whatever the sky does.
 13. I don't buy the light of a work light a second time.
+14. No lamp comes on because the panel has lost track of which are out of service.
 
 ## Other rules
 - A spill is faint if it's less than a tenth of the light that the lamp gives its own bed. It counts
@@ -99,7 +100,8 @@
   other's changes within a minute. A saved name that no lamp has is kept, and isn't counted.
 - A change that can't be saved still takes effect. The panel says so, and keeps trying to save it.
 - If what was saved is damaged or can't be read, the panel says so and leaves the file alone. It
-  starts with every lamp in service, but one that's already running keeps its lamps as they are.
+  starts with every lamp out of service, but one that's already running keeps its lamps as they are.
+  A link that leads nowhere can't be read. A file in place of lamps/ means that nothing was saved.
 - Whenever any lamp is out, the beds' page says how many, beside the keys, so it takes no row from
   the beds. Where room is short, the first keys give way.
 - A demo starts with every lamp in service, and saves nothing.

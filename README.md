@@ -73,7 +73,8 @@ For a real greenhouse, give it a folder:
   - `"relay": true` has the panel give orders to a relay. It's false if left out.
 - **lamps/** is where the panel records each day's lamp minutes, so a restart doesn't buy them again.
   The lamps that are out of service are in lamps/service.json, as in `{"out_of_service":["West"]}`.
-  If that's damaged, mend it or remove it, and the panel takes it up without a restart.
+  If that's damaged or can't be read, the panel starts with every lamp out, and o puts one back. Mend
+  it or remove it, and the panel goes by it and your changes, without a restart.
 
 `tmp/main shed --demo 2027-02-01` tries your greenhouse under a made-up sky, and saves nothing.
 
@@ -183,8 +184,8 @@ Those four stop at the lists and times. Turning them into text is only tested.
   clock that jumps. One test plays the relay from the file alone, under random keys and a disk that
   fills, and compares what it gave with the lamp record.
 - That a second panel is kept off a folder that has a relay.
-- Keeping lamps out of service through restarts, failing disks and several panels at once, and that
-  the schedule is the very one for a greenhouse without them.
+- Keeping lamps out of service through restarts, a damaged list, failing disks and several panels at
+  once, and that the schedule is the very one for a greenhouse without them.
 - The costs and all that's drawn. One test writes a greenhouse.json, switches the lamps by the
   screen's text, and checks the dark hours and the doses against that file.
 

@@ -107,7 +107,8 @@ fn Live.record_service(edit self, edit panel: Panel) {
       json.Error(_) => "lamps/{service_record.file_name} is damaged"
     }
 
-    @service_problem = "Can't {action} which lamps are in service: {why}."
+    outcome = if @service.knows_list { "" } else { " Every lamp was taken out, to be safe." }
+    @service_problem = "Can't {action} which lamps are in service: {why}.{outcome}"
   }
 }
 

@@ -13,6 +13,8 @@ data Record { out_of_service: Set<Text> }
 Record is Json { is_saved = true }
 
 pub type ServiceRecord {
+  // Until the file has been read, or found not to be there, any lamp may be named in it.
+  pub readonly knows_list: Bool = false,
   // The lamps that were out after the last exchange. Any difference since is the gardener's doing.
   seen: Set<Text> = Set(),
   // Whether each lamp that the gardener has changed is now out, until that has been saved.
@@ -32,9 +34,18 @@ pub fn ServiceRecord.exchange(edit self, edit panel: Panel, folder: Path) {
   @seen = panel.out_of_service
 
   path: Path = "{folder}/{file_name}"
-  found: List<u8>? = some(io.read(path)) catch io.Error { reason: :missing, .. } { none }
-  @seen = with_changes(names_in(found), @unsaved)
-  if not @has_seen(panel) { panel.set_out_of_service(@seen) }
+  listed = names_at(path) catch e {
+    // If there's a file in place of the folder, there's no list.
+    if e is io.Error(io.Error { reason: :not_folder, .. }) { @knows_list = true }
+    if not @knows_list {
+      @go_by(Set.of(panel.house.lamps.map(lamp => lamp.name)), edit panel)
+    }
+
+    fail e
+  }
+
+  @knows_list = true
+  @go_by(listed, edit panel)
   if @is_saved() { return }
 
   io.make_folders(folder)
@@ -44,6 +55,17 @@ pub fn ServiceRecord.exchange(edit self, edit panel: Panel, folder: Path) {
   })
 
   @unsaved.clear()
+}
+
+// These lamps are out, and no others, except for the gardener's changes.
+fn ServiceRecord.go_by(edit self, take listed: Set<Text>, edit panel: Panel) {
+  @seen = with_changes(listed, @unsaved)
+  if not @has_seen(panel) { panel.set_out_of_service(@seen) }
+}
+
+// A link that leads nowhere is a list that can't be read, and not one that has been removed.
+fn names_at(path: Path) -> Set<Text> {
+  if io.stat_no_follow(path) is none { Set() } else { names_in(io.read(path)) }
 }
 
 fn names_in(file: [u8]?) -> Set<Text> {

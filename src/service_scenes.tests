@@ -74,17 +74,22 @@ test "a damaged file is reported and left alone, and is taken up once it's mende
     write_file(record, damaged)
     app = start_panel()
     expect_shown(app, "Can't read which lamps are in service: lamps/service.json is damaged.")
-    expect not words_on(app).contains("out of service")
+    expect_shown(app, "2 lamps out of service")
 
-    press(app, "lol", "Can't save which lamps are in service: lamps/service.json is damaged.")
+    // A is put back and taken out again, and B is put back.
+    press(
+      app,
+      "loo\x1b[Bol",
+      "Can't save which lamps are in service: lamps/service.json is damaged.",
+    )
     run_until(2m)
     expect_shown(app, "1 lamp out of service")
     expect read_file(record) == damaged
 
-    write_file(record, `{"out_of_service":["B"]}`)
-    expect_shown(app, "2 lamps out of service")
-    expect not words_on(app).contains("damaged")
-    expect read_file(record) == `{"out_of_service":["B","A"]}` + "\n"
+    write_file(record, `{"out_of_service":["Gone","B"]}`)
+    expect_shown(app, "Following sensor.log")
+    press(app, "l", "A Basil 0 min out of service ▸ B Cress 0 min on at 16:00")
+    expect read_file(record) == `{"out_of_service":["Gone","A"]}` + "\n"
   })
 }
 
@@ -130,6 +135,13 @@ test "damage to the file doesn't put a running panel's lamp back" {
     write_file(record, "oops")
     expect_shown(app, "is damaged")
     expect_shown(app, "1 lamp out of service")
+  })
+}
+
+test "a file in place of lamps/ is no list, so it takes no lamp out" {
+  in_shed(by_hand, () => {
+    write_file("shed/lamps", "")
+    press(start_panel(), "l", "A Basil 0 min on until 05:00 B Cress 0 min on at 16:00")
   })
 }
 
