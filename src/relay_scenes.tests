@@ -171,6 +171,70 @@ test "when the clock goes back, no lamp is named until it has caught up" {
   })
 }
 
+test "a clock that goes back to yesterday lights no lamp, and credits none" {
+  in_shed(with_relay, () => {
+    app = start_panel()
+    run_until(6h)
+    before = all_files()
+    set_clock(-23h)
+    wait(300ms)
+    press(app, "l\x1b[Bb", "A Basil 300 min off ▸ B Cress 0 min on at 16:00")
+    for minute in 0..=10 {
+      set_clock(-23h + 1m * minute)
+      wait(300ms)
+      expect all_files() == before
+    }
+
+    expect_orders([])
+    expect_shown(app, "14 January 2027 01:10 The clock went back")
+    expect_shown(app, "no lamp is scheduled before 06:00 on 15 January 2027.")
+
+    set_clock(6h + 10m)
+    press(app, "l", "3.6 of 3.6 enough")
+    press(app, "s", "Lamp 16:00-21:00 300 25.00 B, over Cress ↑↓")
+    expect not words_on(app).contains("went back")
+  })
+}
+
+test "a clock that's put back across midnight holds the lamps until it has caught up" {
+  in_shed(with_relay, () => {
+    app = start_panel()
+    run_until(10m + 30s)
+    for minute in -50..10 {
+      set_clock(1m * minute + 30s)
+      wait(300ms)
+      expect_orders([])
+    }
+
+    press(app, "l", "The clock went back")
+    expect_shown(app, "A Basil 10 min on at 00:10")
+    run_until(10m)
+    expect_orders([("A", "00:12")])
+    run_until(5h)
+    expect_shown(app, "A Basil 300 min off")
+    expect read_file("shed/lamps/2027-01-14.json") is none
+  })
+}
+
+test "a clock that strayed to a later date holds the lamps until a restart" {
+  in_shed(with_relay, () => {
+    first = start_panel()
+    run_until(10m + 30s)
+    set_clock(36h)
+    expect_shown(first, "16 January 2027 12:00")
+    set_clock(15m)
+    expect_shown(first, "15 January 2027 00:15 The clock went back")
+    expect_shown(first, "If the clock is right now, restart the panel.")
+    expect_orders([])
+    first.type_text("q")
+    expect first.wait_for_exit(1s) == 0
+
+    // The orders for 00:10 and 00:11 had been given before the jump.
+    press(start_panel(), "l", "A Basil 12 min on until 05:00")
+    expect_orders([("A", "00:17")])
+  })
+}
+
 test "when the clock jumps forward, a lamp is credited with just its last order" {
   in_shed(with_relay, () => {
     app = start_panel()
