@@ -45,6 +45,9 @@ pub type Panel {
   }
   // The schedule and the shortfalls are never out of date.
   claim identical(@outlook, Outlook.of(@house, @day, @out_of_service, @work_lights))
+  // The panel's time never goes back, whatever the clock does. So no minute that's before the latest
+  // which it has seen is ever scheduled.
+  claim every method { is_no_earlier(@day, old @day) }
   // The dark hours, the spill and the prices stay as they were read.
   claim every method { differs_only_in_targets(@house, old @house) }
   claim every method except [adjust_target] { identical(@house, old @house) }
@@ -55,6 +58,10 @@ spec fn differs_only_in_targets(house: Greenhouse, before: Greenhouse) -> Bool {
     and house.has_relay == before.has_relay
     and house.beds.size == before.beds.size
     and every at, bed in house.beds { bed == Bed { ..before.beds[at], target: bed.target } }
+}
+
+spec fn is_no_earlier(day: Day, before: Day) -> Bool {
+  day.date > before.date or (day.date == before.date and day.now >= before.now)
 }
 
 // Nothing differs but the time and the lamps' minutes.

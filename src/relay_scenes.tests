@@ -423,3 +423,49 @@ test "whatever is pressed or fails, the record has just the minutes that the rel
       == "\{\"burned\":\{\"A\":{first},\"B\":{second}}}\n"
   })
 }
+
+// Where the clock is set to, from the latest time that it has shown.
+data Setting { day: DayAway, minutes: i8 }
+
+table DayAway | days: Int {
+  same        | 0
+  next        | 1
+  last        | -1
+  long_ago    | -20_000
+}
+
+fn records() -> Map<Text, List<u8>> { all_files().filter((path, _) => path != orders_file) }
+
+// Both lamps are needed at every hour, so any minute that's taken for the present lights them.
+test "wherever the clock is set, the lamps are on only at the latest time that it has shown" (
+  settings: [Setting; 4],
+  has_relay: Bool,
+) {
+  needy = (if has_relay { with_relay } else { by_hand })
+    .replace(`"05:00-00:00"`, "")
+    .replace(`"target": 3.6`, `"target": 400`)
+    .replace(`"target": 1.8`, `"target": 400`)
+  in_shed(needy, () => {
+    var latest = 0
+    app = start_panel()
+    app.type_text("l")
+    for setting in settings {
+      minute = latest + 1440 * setting.day.days + setting.minutes
+      before = records()
+      set_clock(1m * minute)
+      wait(300ms)
+      is_behind = minute < latest
+      latest = max(latest, minute)
+      if is_behind { app.type_text("b") }
+      wait(300ms)
+
+      shown = words_on(app)
+      expect shown.contains("The clock went back") == is_behind
+      for text in ["on until", "goes off"] { expect shown.contains(text) == not is_behind }
+      expect not shown.contains("work light until")
+      expect (read_file(orders_file) else "").contains(`"A"`) == (has_relay and not is_behind)
+
+      if is_behind { expect records() == before }
+    }
+  })
+}
