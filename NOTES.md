@@ -22,7 +22,8 @@
 11. A lamp that's out of service is never scheduled.
 12. Left alone, a work light stays on until the time that its row gives, whatever the sky does.
 13. I don't buy the light of a work light a second time.
-14. No lamp comes on because the panel has lost track of which are out of service.
+14. No lamp comes on because the panel has lost track of which are out of service, or because the
+    clock went back while it ran.
 
 ## Other rules
 - A spill is faint if it's less than a tenth of the light that the lamp gives its own bed. It counts
@@ -69,9 +70,8 @@
   Each bed's own row has its shortfall too, in full: the bars give way to large numbers.
 - If the clock jumps forward, lamps get credit only for the minute that was on the screen, or with
   a relay for the one or two minutes of their last order.
-- When the clock goes back, the later time is believed, so no lamp is scheduled or credited until it
-  has caught up. One that strayed to tomorrow stops the lamps tomorrow morning. The panel says so. To
-  clear it, quit, take the false minutes out of that day's file in lamps/, and start again.
+- While the clock is behind, even on an earlier date, the panel keeps the later day on the screen,
+  and the countdowns run from the clock's time. From 100 hours up they give only the time of day.
 - The panel keeps no readings of its own. After a restart it has only those in sensor.log.
 - If sensor.log or the lamp record can't be used, the panel carries on and says so. It never saves
   over a damaged record.

@@ -76,6 +76,13 @@ For a real greenhouse, give it a folder:
   If that's damaged or can't be read, the panel starts with every lamp out, and o puts one back. Mend
   it or remove it, and the panel goes by it and your changes, without a restart.
 
+If the clock goes back, even to an earlier date, a running panel believes the later time. It says so,
+and schedules and credits no lamp until the clock has caught up. A clock that strayed to a later date
+and was put right looks the same, so restart the panel then. A restart believes the clock's date, so
+put that right first, or the lamps may burn at the wrong hours. Minutes that were credited at a false
+time stay in that date's file in lamps/, and on that date no lamp is scheduled before the last of
+them. To clear that, quit, take them out of the file, and start again.
+
 `tmp/main shed --demo 2027-02-01` tries your greenhouse under a made-up sky, and saves nothing.
 
 ## What a relay must do
@@ -125,7 +132,7 @@ wrong clock can still light a bed at night, and a wrong reading can leave one sh
 - One lasts for 30 minutes, or just until midnight or the dark hours if those come sooner. None
   starts on a lamp that's out of service, or while the clock is behind.
 - It's scheduled for every minute until it ends. That time changes only if it's asked for again, its
-  lamp is taken out, or the date changes, and each of those ends it.
+  lamp is taken out, or a new day starts, and each of those ends it.
 - Its light is in each bed's estimate, spill included, so the rule above against needless minutes
   keeps it from being bought twice.
 - The key, telling the panel which minute it was pressed in, and the time in the lamp's row are only
@@ -137,6 +144,8 @@ wrong clock can still light a bed at night, and a wrong reading can leave one sh
 - Without a relay, when the panel notices that a minute is over, it credits just the lamps that its
   schedule then has in that minute. That it notices in time, and that the minute was on the screen,
   are only tested.
+- A running panel's date and minute never go back, and being told an earlier date changes nothing.
+  The warning, and that the screen shows no lamp as on meanwhile, are only tested.
 - Taking in the lamp record adds just the minutes that are read from it. A reading or a new target
   changes no lamp's credit, and a new day starts with none.
 - A lamp's entry in the record covers just its minutes, and putting it there leaves the other

@@ -9,6 +9,10 @@ pub type Minute = Int where 0 <= it < minutes_in_day
 // The instant at which a minute starts, or the end of the day.
 pub type Time = Int where 0 <= it <= minutes_in_day
 
+// The minute that the clock shows, counted from the start of the panel's day. It's negative if the
+// clock has gone back to an earlier date.
+pub type ClockMinute = Int where it < minutes_in_day
+
 pub fn minute_of(moment: Moment) -> Minute {
   shown = time.time_of_day(moment)
   shown.hour * 60 + shown.minute
@@ -97,6 +101,10 @@ pub Span is FromText {
 }
 
 pub fn time_text(at: Time) -> Text { "{(at / 60).zero_pad(2)}:{(at % 60).zero_pad(2)}" }
+
+pub fn date_text(date: time.Date) -> Text {
+  "{date.day} {time.month_names[date.month - 1]} {date.year}"
+}
 
 fn read_time(text: Str) -> Time? {
   (hours, some(minutes)) = text.cut(':') else return none

@@ -1,7 +1,7 @@
 // Works out what the lamps do next.
 import time
 import ./burn { Burn }
-import ./clock { Minute, Span, Time, is_whole_run, minutes_in_day }
+import ./clock { ClockMinute, Minute, Span, Time, is_whole_run, minutes_in_day }
 import ./greenhouse { Lamp }
 import ./hours { intrudes }
 import ./panel { Panel }
@@ -82,7 +82,7 @@ pub spec fn stays_until(burn: Burn, now: Int, end: Int) -> Bool {
 pub data Switch { lamp: Size, at: Time, goes_off: Bool, others: Size }
 
 // The large countdown runs to the next time that any lamp goes on or off.
-pub fn next_switch(burns: [Burn], now: Minute) -> Switch? {
+pub fn next_switch(burns: [Burn], now: ClockMinute) -> Switch? {
   // A gardener who leaves every lamp alone until it runs out misses nothing.
   claim every burn in burns {
     match result {
@@ -111,7 +111,7 @@ pub fn next_switch(burns: [Burn], now: Minute) -> Switch? {
   var next: Switch? = none
   for lamp, burn in burns {
     at = switch_time(burn, now) else continue
-    own = Switch { lamp, at, goes_off: burn.minutes.has(now), others: 0 }
+    own = Switch { lamp, at, goes_off: burn.minutes.any(lit => lit == now), others: 0 }
     next = if next is some(so_far) { first_of(so_far, own) } else { own }
   }
 
@@ -127,7 +127,7 @@ fn first_of(listed_first: Switch, other: Switch) -> Switch {
 }
 
 // When this lamp next goes on or off. One that burns to the end of the day goes off then.
-fn switch_time(burn: Burn, now: Minute) -> Time? {
+fn switch_time(burn: Burn, now: ClockMinute) -> Time? {
   claim match result {
     some(at) => now < at
       and switches_at(burn, at)
@@ -146,7 +146,7 @@ pub type Countdown = to_start(Stint) | to_end(Stint) | idle
 
 // A bed's countdown is for the lamps that hang over it. While any of them is on, it runs to
 // when the first of those goes off.
-pub fn for_bed(burns: [Burn], bed: Size, now: Minute) -> Countdown {
+pub fn for_bed(burns: [Burn], bed: Size, now: ClockMinute) -> Countdown {
   claim match result {
     :to_end(lit) =>
       is_stint_of(lit, burns) and lit.lamp.over == bed and lit.span.from <= now < lit.span.to
@@ -164,7 +164,7 @@ pub fn for_bed(burns: [Burn], bed: Size, now: Minute) -> Countdown {
   // A gardener who leaves the bed's lamps on until the time that's shown keeps none on too long.
   claim if result is :to_end(lit) {
     every burn in burns {
-      if burn.lamp.over == bed and burn.minutes.has(now) {
+      if burn.lamp.over == bed and is_on(burn, now) {
         every minute: Minute {
           if now <= minute < lit.span.to { burn.minutes.has(minute) }
         }
@@ -178,18 +178,20 @@ pub fn for_bed(burns: [Burn], bed: Size, now: Minute) -> Countdown {
 }
 
 // The next stint to start after this minute.
-fn next_to_start(stints: [Stint], now: Minute) -> Stint? {
+fn next_to_start(stints: [Stint], now: ClockMinute) -> Stint? {
   stints.filter(stint => stint.span.from > now).min_by(stint => stint.span.from)
 }
 
 // Of the stints that are under way in this minute, the one that ends first.
-fn first_to_end(stints: [Stint], now: Minute) -> Stint? {
-  stints.filter(stint => stint.span.covers(now)).min_by(stint => stint.span.to)
+fn first_to_end(stints: [Stint], now: ClockMinute) -> Stint? {
+  stints.filter(stint => stint.span.from <= now < stint.span.to).min_by(stint => stint.span.to)
 }
 
-// The time from `now` until a time of that day, such as 2:05:09. It's rounded up to the second.
-pub fn time_left(now: Moment, until: clock.Time) -> Text {
-  left = time.date(now).start_of_day() + 1m * until - now
+// The time from `now` until a time on this date, such as 2:05:09. It's rounded up to the second. A
+// clock that has gone back by days can leave more hours than a countdown's two digits hold.
+pub fn time_left(now: Moment, date: time.Date, until: clock.Time) -> Text? {
+  left = date.start_of_day() + 1m * until - now
   seconds = left.micros().ceil_div(1_000_000)
+  if seconds / 3600 > 99 { return none }
   "{seconds / 3600}:{(seconds / 60 % 60).zero_pad(2)}:{(seconds % 60).zero_pad(2)}"
 }

@@ -34,14 +34,16 @@ test "a tie goes to the lamp that's listed first, whichever went on first" {
   expect next_switch(burns, 14) is none
 }
 
-expect time_left(at(midwinter, 0), 1440) == "24:00:00"
-expect time_left(at(midwinter, 0) + 51s, 126) == "2:05:09"
-expect time_left(at(midwinter, 10) - 1ms, 10) == "0:00:01"
+expect time_left(at(midwinter, 0), midwinter, 1440) == "24:00:00"
+expect time_left(at(midwinter, 0) + 51s, midwinter, 126) == "2:05:09"
+expect time_left(at(midwinter, 10) - 1ms, midwinter, 10) == "0:00:01"
+expect time_left(at(midwinter, 0) - 100h + 1s, midwinter, 0) == "99:59:59"
+expect time_left(at(midwinter, 0) - 100h, midwinter, 0) is none
 
 test "the time left is rounded up to the second" (now: Minute, wait: Minute, early: u32) {
   until = min(now + 1 + wait, 1440)
   micros = Int(early) % 60_000_000
-  text = time_left(at(midwinter, now) + 1us * micros, until)
+  text = time_left(at(midwinter, now) + 1us * micros, midwinter, until) else panic("it fits")
   [hours, minutes, seconds] = text.split(':').map(part => part.to_int() else panic("it's a number"))
     else panic("it has three parts")
   expect minutes < 60 and seconds < 60 and text.size == "{hours}:00:00".size

@@ -2,13 +2,14 @@
 import extra/term_ui as ui
 import extra/tui { Frame, Run, Style }
 import ./burn { cost }
-import ./clock { minute_of, time_text }
+import ./clock { time_text }
 import ./countdown { Switch, time_left }
 import ./panel { Panel }
 import ./styles { good, lamp, muted, run, strong, sun }
 
 // This is wide enough for 24:00:00.
 const digits_width = 27
+const no_time = "-:--:--"
 
 table glyph(char: Char) -> [Str; 3] {
   '0'  => ["┏━┓", "┃ ┃", "┗━┛"]
@@ -26,11 +27,14 @@ table glyph(char: Char) -> [Str; 3] {
 }
 
 pub fn show(panel: Panel, now: Moment) {
-  next = countdown.next_switch(panel.outlook.schedule, minute_of(now))
+  next = countdown.next_switch(panel.outlook.schedule, panel.day.minute_at(now))
   is_short = panel.outlook.doses.any(dose => dose.shortfall() > 0)
   (digits, style) = match next {
-    some(switch) => (time_left(now, switch.at), if switch.goes_off { lamp } else { sun })
-    none => ("-:--:--", if is_short { muted } else { good })
+    some(switch) => (
+      time_left(now, panel.day.date, switch.at) else no_time,
+      if switch.goes_off { lamp } else { sun },
+    )
+    none => (no_time, if is_short { muted } else { good })
   }
 
   bold = Style { ..style, bold: true }
@@ -94,9 +98,12 @@ fn draw(edit frame: Frame, text: Str, style: Style) {
 
 // What the lamps that hang over this bed do next.
 pub fn for_bed(panel: Panel, bed: Size, now: Moment) -> Run {
-  match countdown.for_bed(panel.outlook.schedule, bed, minute_of(now)) {
+  match countdown.for_bed(panel.outlook.schedule, bed, panel.day.minute_at(now)) {
     :to_end(lit) => run("on until {time_text(lit.span.to)}", lamp)
-    :to_start(next) => run("on in {time_left(now, next.span.from)}", strong)
+    :to_start(next) => match time_left(now, panel.day.date, next.span.from) {
+      some(left) => run("on in {left}", strong)
+      none => run("on at {time_text(next.span.from)}", strong)
+    }
     :idle => run("off", muted)
   }
 }

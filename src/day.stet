@@ -2,7 +2,7 @@
 // burned.
 import time
 import ./burn { Burn, has_gained, is_for }
-import ./clock { Minute, Time }
+import ./clock { Minute, Time, minutes_in_day }
 import ./greenhouse { Greenhouse }
 import ./sensor { Reading, Readings, slot_of }
 import ./sky { ClearSky }
@@ -32,6 +32,11 @@ pub fn Day.new(house: Greenhouse, date: time.Date, now: Time) -> Day {
     readings: Readings.new(),
     burned: house.lamps.map(lamp => Burn { lamp, minutes: [] }),
   }
+}
+
+// The minute of this time, counted from the day's start. It's outside the day on any other date.
+pub fn Day.minute_at(self, moment: Moment) -> Int {
+  time.days_between(@date, time.date(moment)) * minutes_in_day + clock.minute_of(moment)
 }
 
 pub fn Day.pass_to(edit self, now: Time) {

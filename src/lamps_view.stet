@@ -1,7 +1,7 @@
 // Lists the lamps, with what each has burned today and what it does next.
 import extra/term_ui as ui
 import extra/tui { Run, Style }
-import ./clock { minute_of, time_text }
+import ./clock { ClockMinute, time_text }
 import ./countdown
 import ./panel { Panel }
 import ./styles { alarm, muted, plain, run, strong }
@@ -42,8 +42,9 @@ pub fn show(panel: Panel, selected: Size, now: Moment, columns: Size, rows: Size
 fn state(panel: Panel, lamp: Size, now: Moment) -> Run {
   if panel.out_of_service.has(panel.house.lamps[lamp].name) { return run("out of service", alarm) }
   work_end = panel.work_lights.end_of(lamp)
-  match countdown.next_switch(panel.outlook.schedule[lamp..lamp + 1], minute_of(now)) {
-    some(next) if next.goes_off and minute_of(now) < work_end =>
+  minute = ClockMinute(panel.day.minute_at(now))
+  match countdown.next_switch(panel.outlook.schedule[lamp..lamp + 1], minute) {
+    some(next) if next.goes_off and minute < work_end =>
       run("work light until {time_text(work_end)}", styles.lamp)
     some(next) if next.goes_off => run("on until {time_text(next.at)}", styles.lamp)
     some(next) => run("on at {time_text(next.at)}", strong)

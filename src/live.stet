@@ -47,10 +47,10 @@ pub fn Live.stop(edit self, edit panel: Panel) -> Text? {
 // The plants can't wait for a broken sensor or a full disk, so the panel carries on, and says
 // what's wrong.
 pub fn Live.update(edit self, edit panel: Panel, now: Moment) {
-  is_new_day = time.date(now) != panel.day.date
-  end: Time = if is_new_day { minutes_in_day } else { clock.minute_of(now) }
+  // On an earlier date none of the panel's day has gone by, and on a later one all of it has.
+  end: Time = panel.day.minute_at(now).clamp(0, minutes_in_day)
   @count_lamplight(edit panel, now, end)
-  if is_new_day { @catch_up(edit panel) }
+  if end == minutes_in_day { @catch_up(edit panel) }
 
   @now = now
   panel.move_to(now)
@@ -96,7 +96,13 @@ fn Live.catch_up(edit self, edit panel: Panel) {
 }
 
 // Whether the clock has gone back. Until it catches up, the screen shows no lamp as on.
-fn Live.is_behind(self, panel: Panel) -> Bool { clock.minute_of(@now) < panel.day.now }
+fn Live.is_behind(self, panel: Panel) -> Bool { panel.day.minute_at(@now) < panel.day.now }
+
+fn Live.clock_warning(self, panel: Panel) -> Text {
+  start = "The clock went back, so no lamp is scheduled before {time_text(panel.day.now)}"
+  if time.date(@now) == panel.day.date { return "{start}." }
+  "{start} on {clock.date_text(panel.day.date)}. If the clock is right now, restart the panel."
+}
 
 fn Live.record_service(edit self, edit panel: Panel) {
   @service_problem = none
@@ -143,10 +149,7 @@ fn Live.read_log(edit self, edit panel: Panel) {
 pub fn Live.problems(self, panel: Panel) -> List<Text> {
   var problems = List<Text>()
   if @relay?.problem is some(problem) { problems.push(problem) }
-  if @is_behind(panel) {
-    problems.push("The clock went back, so no lamp is scheduled before {time_text(panel.day.now)}.")
-  }
-
+  if @is_behind(panel) { problems.push(@clock_warning(panel)) }
   if @log_problem is some(problem) { problems.push(problem) }
   if @record_problem is some(problem) { problems.push(problem) }
   if @service_problem is some(problem) { problems.push(problem) }

@@ -1,7 +1,7 @@
 // The panel's state. Every change goes through here, and revises the outlook before it returns.
 import time
 import ./burn { Burn, has_gained, is_for }
-import ./clock { Minute, Time, minutes_in_day }
+import ./clock { ClockMinute, Minute, Time, minutes_in_day }
 import ./day { Day }
 import ./greenhouse { Bed, Greenhouse, Moles }
 import ./hours { intrudes }
@@ -45,8 +45,8 @@ pub type Panel {
   }
   // The schedule and the shortfalls are never out of date.
   claim identical(@outlook, Outlook.of(@house, @day, @out_of_service, @work_lights))
-  // The panel's time never goes back, whatever the clock does. So no minute that's before the latest
-  // which it has seen is ever scheduled.
+  // The panel's time never goes back, whatever the clock does. So no minute that's before the
+  // latest which it has seen is ever scheduled.
   claim every method { is_no_earlier(@day, old @day) }
   // The dark hours, the spill and the prices stay as they were read.
   claim every method { differs_only_in_targets(@house, old @house) }
@@ -114,16 +114,20 @@ pub fn Panel.new(take house: Greenhouse, now: Moment) -> Panel {
   }
 }
 
-// Moves on to this time, which starts a new day if it's on another date.
+// Moves on to this time, which starts a new day if it's on a later date. An earlier time changes
+// nothing.
 pub fn Panel.move_to(edit self, now: Moment) {
   claim if time.date(now) == (old @day).date {
     has_passed_to(@day, old @day, old @outlook.schedule, clock.minute_of(now))
       and identical(@work_lights, old @work_lights)
+  } else if time.date(now) < (old @day).date {
+    identical(self, old self)
   } else {
     is_new_at(@day, now) and @work_lights.ends.size == 0
   }
 
   date = time.date(now)
+  if date < @day.date { return }
   if date == @day.date { return @pass_to(clock.minute_of(now)) }
 
   @pass_to(minutes_in_day)
@@ -250,7 +254,7 @@ pub fn Panel.toggle_service(edit self, lamp: Str) {
 
 // Makes a lamp a work light, or ends the one that it is. None starts while the clock, which shows
 // `now`, is behind the day, since the lamp couldn't come on.
-pub fn Panel.toggle_work_light(edit self, lamp: Size, now: Minute) {
+pub fn Panel.toggle_work_light(edit self, lamp: Size, now: ClockMinute) {
   require lamp < @house.lamps.size
   claim identical(@day, old @day)
   claim every other: Size {
@@ -268,7 +272,7 @@ pub fn Panel.toggle_work_light(edit self, lamp: Size, now: Minute) {
   if @work_lights.end_of(lamp) > @day.now {
     @work_lights.ends.swap_remove(lamp)
   } else if now == @day.now and not @out_of_service.has(@house.lamps[lamp].name) {
-    @work_lights.ends[lamp] = work_light.end_from(now, @house.lamps[lamp], @house.beds)
+    @work_lights.ends[lamp] = work_light.end_from(Minute(now), @house.lamps[lamp], @house.beds)
   }
 
   @outlook = Outlook.of(@house, @day, @out_of_service, @work_lights)

@@ -55,13 +55,13 @@ test "a clock that's set back doesn't turn received light into forecast" {
   var panel = Panel.new(one_bed(50), at(march, 12 * 60))
   panel.run_until(13 * 60, 50)
   before = copy panel.outlook
-  panel.move_to(at(march, 12 * 60))
+  panel.move_to(at(march, 12 * 60) - each(0h, 13h, 22h, 24h * 36_500))
   expect panel.outlook == before
 }
 
-test "a jump to another date starts that day, with no yesterday" {
+test "a jump to a later date starts that day, with no yesterday" {
   var panel = Panel.new(one_bed(5), at(midwinter, 600))
-  panel.move_to(at(midwinter, 600) + 24h * each(-1, 2, 36_500))
+  panel.move_to(at(midwinter, 600) + 24h * each(2, 36_500))
   expect panel.day.date != midwinter and panel.day.now == 600 and panel.yesterday is none
 }
 

@@ -230,17 +230,37 @@ test "a slow clock that's put right earns the lamps no minute that was never sho
   })
 }
 
+test "on an earlier date, the countdowns run to when the clock will have caught up" {
+  in_shed(() => {
+    app = open("shed")
+    expect_shown(app, "on until 10:00")
+    (jump, shown) = each((-24h + 30m, "on in 23:29:"), (-24h * 400, "on at 09:00"))
+    move_clock(jump)
+    expect_shown(app, shown)
+    expect_shown(app, "until lamp North is needed, at 09:00")
+  })
+}
+
 test "a clock that strays to another date and back loses none of the day's light" {
   in_shed(() => {
     write_file(record, `{"burned":{"North":["05:00-05:10"]}}`)
     write_file("shed/sensor.log", "2027-03-01T08:50:00Z 1000\n")
     app = open("shed")
     expect_shown(app, "daylight 0.6 ▓ lamps 1.0")
-    stray = each(24h, -24h)
-    move_clock(stray)
-    expect_shown(app, "daylight 0.0 ▓ lamps 0.0")
-    move_clock(-stray)
-    expect_shown(app, "daylight 0.6 ▓ lamps 1.1")
+    if each(true, false) {
+      move_clock(24h)
+      expect_shown(app, "daylight 0.0 ▓ lamps 0.0")
+      move_clock(-24h)
+      expect_shown(app, "restart the panel")
+      app.type_text("q")
+      expect_shown(open("shed"), "daylight 0.6 ▓ lamps 1.1")
+    } else {
+      move_clock(-24h)
+      expect_shown(app, "The clock went back")
+      move_clock(24h)
+      expect_shown(app, "on until 10:00")
+      expect_shown(app, "daylight 0.6 ▓ lamps 1.0")
+    }
   })
 }
 

@@ -15,7 +15,7 @@ pub fn show(panel: Panel, now: Moment) {
   ui.label(line("When", "Minutes", "Cost in kr", "Lamp"), style: muted)
   ui.scroll_list("stints", all.size, index => {
     stint = all[index]
-    is_on = stint.span.covers(clock.minute_of(now))
+    is_on = stint.span.from <= panel.day.minute_at(now) < stint.span.to
     ui.label(describe(stint, panel), style: if is_on { lamp } else { plain })
   })
 }

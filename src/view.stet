@@ -68,7 +68,7 @@ pub fn show(edit panel: Panel, edit cursor: Cursor, now: Moment, status: Run) {
 
         notes = refusal(cursor) + part_shown("Lamps", shown, panel.house.lamps.size)
         footer(["↑↓ lamp", "o take out or put back", "b work light", "l beds", "q quit"], notes)
-        lamp_keys(edit panel, edit cursor, clock.minute_of(now))
+        lamp_keys(edit panel, edit cursor, now)
         if ui.is_pressed(:char('l')) or ui.is_pressed(:escape) { cursor.page = :beds }
       }
     }
@@ -84,28 +84,27 @@ fn bed_keys(edit panel: Panel, edit selected: Size) {
   if ui.is_pressed(:char('-')) { panel.adjust_target(selected, -target_step) }
 }
 
-fn lamp_keys(edit panel: Panel, edit cursor: Cursor, now: clock.Minute) {
+fn lamp_keys(edit panel: Panel, edit cursor: Cursor, now: Moment) {
   if panel.house.lamps.is_empty() { return }
   edit selected = cursor.lamp
   if ui.is_pressed(:up) { selected = max(selected - 1, 0) }
   if ui.is_pressed(:down) { selected = min(selected + 1, panel.house.lamps.size - 1) }
   if ui.is_pressed(:char('o')) { panel.toggle_service(panel.house.lamps[selected].name) }
   if ui.is_pressed(:char('b')) {
-    panel.toggle_work_light(selected, now)
+    panel.toggle_work_light(selected, panel.day.minute_at(now))
     cursor.refused = selected
   }
 
-  is_dark = not may_burn(panel.house.lamps[selected], panel.house.beds, now)
+  is_dark = not may_burn(panel.house.lamps[selected], panel.house.beds, clock.minute_of(now))
   if not is_dark or cursor.refused != selected { cursor.refused = none }
 }
 
 fn heading(panel: Panel, now: Moment) {
-  date = time.date(now)
-  month = time.month_names[date.month - 1]
+  date = clock.date_text(time.date(now))
   ui.row(gap: 2, () => {
     ui.label("Enough Light for Today", style: strong)
     ui.label(panel.house.name, style: muted, width: :fill)
-    ui.label("{date.day} {month} {date.year}  {time_text(clock.minute_of(now))}", style: strong)
+    ui.label("{date}  {time_text(clock.minute_of(now))}", style: strong)
   })
 }
 
