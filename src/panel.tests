@@ -265,3 +265,86 @@ test "the rest of the schedule is what the old rules give once a work light is o
   finished.add_burns([minutes])
   expect working.outlook.schedule[0].minutes == minutes + finished.outlook.schedule[0].minutes
 }
+
+// A greenhouse with one lamp and no daylight, in which many minutes have the same price.
+data Shed { is_dear: [Bool; 24], is_flat: Bool, tenths_of_mole: u8 }
+
+fn Shed.house(self) -> Greenhouse {
+  var prices = samples.flat_prices
+  for hour, is_dear in @is_dear {
+    if is_dear and not @is_flat { prices[hour] = 20 }
+  }
+
+  indoors = Bed { ..bed("a", Moles.units(Int(@tenths_of_mole) % 40)), daylight_percent: 0 }
+  house_of([indoors], [lamp("A", 100, [100])], prices)
+}
+
+// Whether the lamp is on now, though it could wait for a later minute that's no dearer. It needn't
+// wait for its last three hours.
+fn Panel.is_on_early(self) -> Bool {
+  (minutes, now) = (@outlook.schedule[0].minutes, Minute(@day.now))
+  end = if now < 21 * 60 { 21 * 60 } else { 1440 }
+  minutes.has(now) and List.filled_by(end - now, step => Minute(now + step)).any(later => {
+    @house.prices[later / 60] <= @house.prices[now / 60] and not minutes.has(later)
+  })
+}
+
+// Each panel credits its own schedule with a minute, and then takes up the other's from the record.
+fn pass_together(edit first: Panel, edit second: Panel) {
+  first.pass_to(first.day.now + 1)
+  second.pass_to(first.day.now)
+  first.add_burns([second.day.burned[0].minutes])
+  second.add_burns([first.day.burned[0].minutes])
+}
+
+// The last is b again while the relay's orders can't be replaced, so that they run for a minute
+// more.
+type Ending = runs_out | b_again | out_and_back | orders_outlast_it
+type Pressed = Int where 0 <= it < 1400
+
+test "however a work light ends, neither its panel nor another keeps the lamp on for it" (
+  shed: Shed,
+  pressed: Pressed,
+  lasts: u8,
+  ending: Ending,
+) {
+  var panel = Panel.new(shed.house(), at(march, pressed)), other = copy panel
+  if panel.outlook.schedule[0].minutes.has(pressed) { return }
+  panel.toggle_work_light(0, pressed)
+  for _ in 0..(if ending is :runs_out { 30 } else { Int(lasts) % 30 }) {
+    // Once the other rules have needed a minute, the lamp carries on like any that's burning.
+    if other.outlook.schedule[0].minutes.has(Minute(other.day.now)) {
+      expect not other.is_on_early()
+      return
+    }
+
+    pass_together(edit panel, edit other)
+  }
+
+  now = Minute(panel.day.now)
+  if ending is :b_again | :orders_outlast_it { panel.toggle_work_light(0, now) }
+  if ending is :out_and_back {
+    for _ in 0..2 { panel.toggle_service("A") }
+  }
+
+  expect not panel.is_on_early() and not other.is_on_early()
+  if ending is :orders_outlast_it and not panel.outlook.schedule[0].minutes.has(now) {
+    panel.add_burns([[now]])
+    expect not panel.is_on_early()
+  }
+}
+
+test "a lamp that was on by the schedule carries on after a work light, as if it had burned anyway" (
+  shed: Shed,
+  pressed: Pressed,
+) {
+  var panel = Panel.new(shed.house(), at(march, pressed))
+  panel.add_burns([[pressed]])
+  if not panel.outlook.schedule[0].minutes.has(pressed + 1) { return }
+  panel.toggle_work_light(0, pressed + 1)
+  for minute in pressed + 2..=pressed + 31 { panel.pass_to(minute) }
+
+  var restarted = Panel.new(shed.house(), at(march, pressed + 31))
+  restarted.add_burns([panel.day.burned[0].minutes])
+  expect panel.outlook == restarted.outlook
+}
