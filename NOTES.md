@@ -24,6 +24,7 @@
 13. I don't buy the light of a work light a second time.
 14. No lamp comes on because the panel has lost track of which are out of service, or because the
     clock went back while it ran.
+15. Short of a restart, an ended work light never keeps a lamp on.
 
 ## Other rules
 - A spill is faint if it's less than a tenth of the light that the lamp gives its own bed. It counts
@@ -76,7 +77,8 @@
 - If sensor.log or the lamp record can't be used, the panel carries on and says so. It never saves
   over a damaged record.
 - The lamp record goes by a lamp's name, so renaming a lamp drops its light from that day's doses.
-- Without a relay, two panels on one folder count a minute that either of them scheduled, once.
+- Without a relay, two panels on one folder count a minute that either of them scheduled, once. Each
+  carries on only the lamps that its own schedule had on, since the other's may be work lights.
 - A wrong option or greenhouse.json exits with 2, no terminal with 1, and Ctrl-C with 130.
 
 ### With a relay
@@ -115,7 +117,8 @@
   and another panel on the folder learns only of the minutes that it has burned.
 - Its minutes are part of the schedule, and its light counts like any lamp's, spill included. The
   rest of the schedule buys only what's still lacking.
-- It counts as a burning lamp. So if a bed needs more light at that price, the lamp carries on when
-  the work light ends, even if b ended it.
+- However it ends, a lamp that was off before is then planned like any that has gone off, so it stays
+  on only if the other rules need that minute. One that was on by the schedule when b was pressed
+  counts as burning, and carries on. A panel that's started afterward can't tell which it was.
 - While the clock is behind, b starts no work light. One that was on is off like every lamp, and its
   row says when it goes on again, for the minutes that it has left.

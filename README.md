@@ -51,6 +51,7 @@ Build it with `stet build`. Then, in a terminal of 80 by 24 or more, start a dem
 A work light comes on at once, whatever it costs, and the rest of the schedule buys only what's still
 lacking. It keeps the dark hours of every bed that it reaches: it ends when they begin, and b is
 refused during them. It also ends at midnight, if the lamp is taken out of service, or if you quit.
+A lamp that was off before then goes off again, unless the schedule needs it in that very minute.
 
 For a real greenhouse, give it a folder:
 
@@ -135,8 +136,8 @@ wrong clock can still light a bed at night, and a wrong reading can leave one sh
   lamp is taken out, or a new day starts, and each of those ends it.
 - Its light is in each bed's estimate, spill included, so the rule above against needless minutes
   keeps it from being bought twice.
-- The key, telling the panel which minute it was pressed in, and the time in the lamp's row are only
-  tested.
+- The key, telling the panel which minute it was pressed in, the time in the lamp's row, and that the
+  lamp goes off afterward are only tested.
 
 **Counting the light**
 - Each minute's daylight is either measured or forecast, never both. Lamp light counts as received

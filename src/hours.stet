@@ -54,12 +54,20 @@ pub spec fn is_cheapest_first(minutes: [Minute], prices: [Price; 24]) -> Bool {
 // 3. The lamp's last hours come last, so that there's time to catch up if the sky does worse.
 // 4. Of those, the very last are any just after the lamp went off. Otherwise it would come on again
 //    for a minute each time the forecast sank a little.
-pub fn by_preference(open: [Minute], prices: [Price; 24], last_burned: Minute?) -> List<Minute> {
+//
+// A lamp that `has_gone_off` isn't burning, even if it was until this very minute.
+pub fn by_preference(
+  open: [Minute],
+  prices: [Price; 24],
+  last_burned: Minute?,
+  has_gone_off: Bool = false,
+) -> List<Minute> {
   claim is_permutation(result, open)
   claim is_cheapest_first(result, prices)
 
   first = open.first() else return []
-  is_burning = last_burned is some(last) and first == last + 1
+  has_just_burned = last_burned is some(last) and first == last + 1
+  is_burning = has_just_burned and not has_gone_off
   run_end = if is_burning { end_of_run(open, prices, first - 1) } else { 0 }
   rest_end = if last_burned is some(last) { last + 1 + minutes_of_rest } else { 0 }
 
@@ -67,8 +75,11 @@ pub fn by_preference(open: [Minute], prices: [Price; 24], last_burned: Minute?) 
   open.sorted_by(minute => {
     price = prices[minute / 60].units
 
-    // A burning lamp that needs only some of the cheaper minutes will have gone off before them.
-    follows_on = is_burning and price >= prices[first / 60].units
+    // A lamp takes no rest if it won't use this minute without staying on now. One that needs only
+    // some of the cheaper minutes will have gone off before them.
+    present_price = prices[first / 60].units
+    follows_on = has_just_burned
+      and (price > present_price or (price == present_price and (is_burning or first < reserve)))
     if minute < run_end {
       (price, 1, Int(minute))
     } else if minute < reserve {

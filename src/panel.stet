@@ -41,7 +41,7 @@ pub type Panel {
     }
   }
   claim every method except [toggle_work_light, set_out_of_service, toggle_service, move_to] {
-    identical(@work_lights, old @work_lights)
+    identical(@work_lights.ends, (old @work_lights).ends)
   }
   // The schedule and the shortfalls are never out of date.
   claim identical(@outlook, Outlook.of(@house, @day, @out_of_service, @work_lights))
@@ -119,7 +119,7 @@ pub fn Panel.new(take house: Greenhouse, now: Moment) -> Panel {
 pub fn Panel.move_to(edit self, now: Moment) {
   claim if time.date(now) == (old @day).date {
     has_passed_to(@day, old @day, old @outlook.schedule, clock.minute_of(now))
-      and identical(@work_lights, old @work_lights)
+      and identical(@work_lights.ends, (old @work_lights).ends)
   } else if time.date(now) < (old @day).date {
     identical(self, old self)
   } else {
@@ -156,6 +156,7 @@ pub fn Panel.pass_to(edit self, now: Time) {
     if burn.minutes.has(shown) { @day.add_burn(lamp, shown) }
   }
 
+  @work_lights.note_off(@outlook.schedule, shown)
   @day.pass_to(now)
   @outlook = Outlook.of(@house, @day, @out_of_service, @work_lights)
 }
@@ -166,6 +167,7 @@ pub fn Panel.skip_to(edit self, now: Time) {
   claim @day.burned == (old @day).burned
 
   if now <= @day.now { return }
+  @work_lights.note_off(@outlook.schedule, Minute(@day.now))
   @day.pass_to(now)
   @outlook = Outlook.of(@house, @day, @out_of_service, @work_lights)
 }
@@ -181,6 +183,7 @@ pub fn Panel.add_burns(edit self, by_lamp: [List<Minute>]) {
   claim @day.now == (old @day).now
     or (@day.now > (old @day).now and any minutes in by_lamp { minutes.has(@day.now - 1) })
 
+  shown = @day.now
   for lamp, minutes in by_lamp {
     invariant every at, burn in @day.burned {
       has_gained(burn, (old @day).burned[at], if at < lamp { by_lamp[at] } else { [] })
@@ -196,6 +199,7 @@ pub fn Panel.add_burns(edit self, by_lamp: [List<Minute>]) {
     }
   }
 
+  if @day.now > shown { @work_lights.note_off(@outlook.schedule, Minute(shown)) }
   @outlook = Outlook.of(@house, @day, @out_of_service, @work_lights)
 }
 
@@ -272,6 +276,7 @@ pub fn Panel.toggle_work_light(edit self, lamp: Size, now: ClockMinute) {
   if @work_lights.end_of(lamp) > @day.now {
     @work_lights.ends.swap_remove(lamp)
   } else if now == @day.now and not @out_of_service.has(@house.lamps[lamp].name) {
+    @work_lights.note_off(@outlook.schedule, Minute(now))
     @work_lights.ends[lamp] = work_light.end_from(Minute(now), @house.lamps[lamp], @house.beds)
   }
 

@@ -140,7 +140,8 @@ pub fn all_available(
       open_minutes(lamp, house.beds, from)
     }
 
-    burns.push(Burn { lamp, minutes: by_preference(open, house.prices, last) })
+    has_gone_off = work_lights.otherwise_off.has(at)
+    burns.push(Burn { lamp, minutes: by_preference(open, house.prices, last, has_gone_off) })
   }
 
   burns

@@ -87,3 +87,17 @@ test "during and after a work light, its neighbors too do as the schedule said" 
   from: Minute = 12 * 60 + rng.below(10 * 60)
   expect surprises(house, from, from + 90, [rng.below(house.lamps.size)]) == []
 }
+
+// The lamp's last three hours, in which it rests once it has gone off, begin at 21:00.
+test "left alone, a lamp does just what was scheduled as its work light began" {
+  var prices = flat_prices
+  prices[22] = each(10, 20)
+  prices[23] = prices[22]
+  house = house_of([indoor_bed("Mint", each(0.4, 0.5, 1.1))], [lamp("A", 100, [167])], prices)
+  pressed: Minute = 20 * 60 + each(0, 20, 29, 30, 80)
+  var panel = Panel.new(house, at(midwinter, pressed))
+  panel.toggle_work_light(0, pressed)
+  promised = panel.outlook.schedule[0].minutes.sorted()
+  for minute in pressed + 1..=1440 { panel.pass_to(minute) }
+  expect panel.day.burned[0].minutes == promised
+}

@@ -522,15 +522,15 @@ test "b makes the chosen lamp a work light, which shows on every page" {
   expect lamp_rows(screen_of(edit panel, "lb")) == ["▸ A Mint 0 min off"]
 }
 
-test "a lamp that's needed at that price carries on after its work light, however that ends" {
+test "a lamp that's needed later at that price goes off after its work light, however that ends" {
   var panel = two_lamps_at(12)
   shown = screen_of(edit panel, "l{down}b")
   expect lamp_rows(shown)[1] == "▸ B Cress 0 min work light until 12:30"
-  expect shown.contains("until lamp B goes off, at 17:00")
+  expect shown.contains("until lamp B goes off, at 12:30")
 
   (end, keys) = each((750, "l"), (730, "l{down}b{up}"))
   for minute in 721..=end { panel.move_to(at(midwinter, minute)) }
-  expect lamp_rows(screen_of(edit panel, keys))[1] == "B Cress {end - 720} min on until 17:00"
+  expect lamp_rows(screen_of(edit panel, keys))[1] == "B Cress {end - 720} min on at 16:{end - 720}"
 }
 
 test "a work light's row gives the time at which the dark hours end it" {
