@@ -91,6 +91,37 @@ test "a reading that's corrected or deleted no longer counts" {
   })
 }
 
+// The panel starts at noon, with these lines in the log.
+fn open_at_noon(log: Str) -> HostProcess {
+  write_file("shed/sensor.log", log)
+  move_clock(3h)
+  open("shed")
+}
+
+test "a reading is corrected and deleted, wherever it is in the log" {
+  in_shed(() => {
+    (wrong, other) = ("2027-03-01T10:30:00Z 4000\n", "2027-03-01T11:05:00Z 10\n")
+    text = each(other + wrong, wrong + other)
+    app = open_at_noon(text)
+    expect_shown(app, "daylight 3.6")
+    write_file("shed/sensor.log", text.replace("4000", "1000"))
+    expect_shown(app, "daylight 0.9")
+    write_file("shed/sensor.log", other)
+    expect_shown(app, "daylight 0.0")
+  })
+}
+
+test "a correction leaves the readings from before a rotation" {
+  in_shed(() => {
+    app = open_at_noon("2027-03-01T10:30:00Z 4000\n")
+    expect_shown(app, "daylight 3.6")
+    write_file("shed/sensor.log", "2027-03-01T11:05:00Z 1000\n")
+    expect_shown(app, "daylight 4.5")
+    write_file("shed/sensor.log", "2027-03-01T11:05:00Z 0\n")
+    expect_shown(app, "daylight 3.6")
+  })
+}
+
 test "only daylight for which the sensor was silent is reported as missing" {
   in_shed(() => {
     // The sky starts to glow some time after 08:00. A reading of zero is still a reading.
