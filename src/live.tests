@@ -1,6 +1,8 @@
 import system { FakeDisk, FakeLog }
+import tasks
 import ./greenhouse
 import ./samples { at, bed, house_of, midwinter }
+import ./sensor { Reading }
 
 with Fs, Disk, FileInfo, FileControl = FakeDisk.new(), Log = FakeLog.new()
 
@@ -60,6 +62,68 @@ test "rotating the log, at any line, changes nothing" (lights: [u8?; 8], rotatio
 
   write_log(lines)
   expect running.panel.outlook.daylight == start().panel.outlook.daylight
+}
+
+// A line for one of the first four minutes after noon, today or yesterday. All are of one length.
+data Line { is_today: Bool, third_of_minute: Third, light: u8 }
+type Third = Int where 0 <= it < 12
+
+fn Line.reading(self) -> Reading {
+  noon = at(midwinter, if @is_today { 720 } else { -720 })
+  Reading { at: noon + 20s * @third_of_minute, light: @light }
+}
+
+fn Line.text(self) -> Text { "{@reading().at} {Int(@light).zero_pad(3)}\n" }
+
+type Edit = add(Line) | insert(u8, Line) | change(u8, Line) | delete(u8) | new_file([Line?; 3])
+
+// The readings that the panel should have, by the words of NOTES.md.
+data Model { has: List<Reading> = [], rotated: List<Reading> = [], ever: List<Reading> = [] }
+
+fn Model.see(edit self, before: [Line], after: [Line]) {
+  log = after.filter(line => line.is_today).map(line => line.reading())
+  first = log.first() else return
+  had = before.count(line => line.is_today)
+  if had > 0 and after.first_items(before.size) == before {
+    @has.extend(log[had..])
+  } else if @ever.all(earlier => earlier.at < first.at) {
+    @rotated = @has
+    @has.extend(log)
+  } else {
+    @has = log + @rotated.filter(kept => log.all(reading => kept.at < reading.at))
+  }
+
+  @ever.extend(log)
+}
+
+test "however the log is edited, the panel has its readings and the earlier rotated ones" (
+  edits: [Edit; 12],
+) {
+  run_as_written()
+  write_log([])
+  var running = start(), model = Model {}, lines = List<Line>()
+  for edit_made in edits {
+    before = copy lines
+    match edit_made {
+      :add(line) => lines.push(line)
+      :insert(place, line) => lines.insert(Int(place) % (lines.size + 1), line)
+      :change(place, line) => if lines.size > 0 { lines[Int(place) % lines.size] = line }
+      :delete(place) => if lines.size > 0 { _ = lines.remove(Int(place) % lines.size) }
+      :new_file(written) => lines = written.filter_map(line => line)
+    }
+
+    // Time passes between edits, so that each gives the file a new time.
+    _ = tasks.sleep(1s)
+    text = lines.map(line => line.text()).join("")
+    if edit_made is :new_file(_) { io.save("shed/sensor.log", text) } else { write_log([text]) }
+    running.live.update(edit running.panel, one_pm)
+
+    model.see(before, lines)
+    var expected = Panel.new(running.panel.house, one_pm)
+    expected.add_readings(model.has)
+    expect running.panel.outlook.daylight.measured[720..740]
+      == expected.outlook.daylight.measured[720..740]
+  }
 }
 
 type NearMidnight = Int where -20 <= it < 20
