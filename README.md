@@ -64,6 +64,10 @@ For a real greenhouse, give it a folder:
   and the daylight in µmol/m²/s. Put the sensor where the lamps don't reach it. Rotate the log
   before dawn, because the panel keeps no readings of its own. If it's restarted after a later
   rotation, the daylight that was in the old log counts as dark, and the lamps buy it again.
+  You can correct or delete lines while the panel runs. It takes a changed log for a rotated one only
+  if its first reading of the day is later than all that it has had. So cutting lines off the top is
+  a correction, and their light is lost. Deleting every reading of the day looks like a rotation, and
+  their light stays until a restart.
 - **greenhouse.json** is read at the start. Its times are Iceland's, which is UTC.
   - `latitude` and `longitude` are degrees north and east.
   - `prices` are kr/kWh for each hour from midnight, and can't be negative.
@@ -185,9 +189,9 @@ Those four stop at the lists and times. Turning them into text is only tested.
 - The sun's position and the cloud forecast. They're checked against the time of noon and rough
   seasonal totals, and not against a real sensor.
 - Reading the files, turning readings into minutes, and following the clock. Each bed's daylight is
-  compared with a plain model, on readings that come late, early or from another day. After
-  sensor.log is corrected, the panel is compared with one that has just started, but only for a log
-  that's in order of time and keeps its first line.
+  compared with a plain model, on readings that come late, early or from another day. So
+  are its readings as sensor.log is edited and rotated, with lines in any order. If the log has over a
+  megabyte of earlier days, an edit in place among those can be missed when the log grows with it.
 - Keeping the lamp record through a kill, a power cut or a failing disk, even during a save, and
   with several panels saving at once.
 - The relay's file, through a whole day, signals, kills, power cuts, a slow or failing disk and a

@@ -50,9 +50,7 @@ pub fn Day.add_reading(edit self, reading: Reading) {
   if slot_of(reading.at, @date) is some(slot) { @readings.add(slot, reading.light) }
 }
 
-pub fn Day.forget_readings(edit self, from: Moment) {
-  if slot_of(from, @date) is some(slot) { @readings.forget(slot) }
-}
+pub fn Day.forget_readings(edit self) { @readings = Readings.new() }
 
 // Records that a lamp burned in this minute, which is therefore over.
 pub fn Day.add_burn(edit self, lamp: Size, minute: Minute) {

@@ -141,7 +141,7 @@ fn Live.read_log(edit self, edit panel: Panel) {
   }
 
   @log_problem = none
-  if news.replaces_from is some(from) { panel.forget_readings(from) }
+  if news.is_correction { panel.forget_readings() }
   panel.add_readings(news.readings)
 }
 

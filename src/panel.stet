@@ -212,12 +212,11 @@ pub fn Panel.add_readings(edit self, readings: [Reading]) {
   @outlook = Outlook.of(@house, @day, @out_of_service, @work_lights)
 }
 
-// Forgets the readings from the minute of this time on.
-pub fn Panel.forget_readings(edit self, from: Moment) {
+pub fn Panel.forget_readings(edit self) {
   claim @day.date == (old @day).date and @day.now == (old @day).now
   claim @day.burned == (old @day).burned
 
-  @day.forget_readings(from)
+  @day.forget_readings()
   @outlook = Outlook.of(@house, @day, @out_of_service, @work_lights)
 }
 

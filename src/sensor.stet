@@ -44,10 +44,6 @@ pub fn Readings.add(edit self, slot: Slot, light: Light) {
   @tallies[lead_in + slot] = Tally { total: total + light, count: count + 1 }
 }
 
-pub fn Readings.forget(edit self, from: Slot) {
-  for edit tally in @tallies[lead_in + from..] { tally = Tally {} }
-}
-
 // The light in a minute, or none if the sensor was silent.
 pub fn Readings.light_in(self, minute: Minute) -> Light? {
   recent = @tallies[minute..lead_in + minute + 1]

@@ -4,6 +4,9 @@ import io
 import time
 import ./sensor { Reading, slot_of }
 
+// Checking this much of the file again takes about a millisecond.
+const cheap_to_check = 1 << 20
+
 pub type SensorLog {
   // The day whose readings are wanted.
   pub readonly date: time.Date,
@@ -11,21 +14,31 @@ pub type SensorLog {
   pub readonly bad_line: Int? = none,
   // Whether the file has had a reading for that day yet.
   has_begun: Bool = false,
-  // The time of the latest reading that was returned, from this file or one that it replaced.
-  latest: Moment? = none,
+  // The screen copies its state for each event, so this is shared and not copied.
+  history: Frozen<History> = Frozen.of(History {}),
   // How much has been read, which is always whole lines.
   offset: Size = 0,
   line_count: Int = 0,
-  // A checksum of what has been read, from the last reading before the day's first one.
-  checked_from: Size = 0,
   checksum: u32 = 0,
+  // The offset and the checksum just before the last reading that precedes the day's first one.
+  before_day: (Size, u32) = (0, 0),
+  // The file as it was when it was last read.
+  stat: io.Stat? = none,
+}
+
+// The day's readings, from this file and those that it replaced.
+type History {
+  // Those that count now, and those that did when the log was last rotated.
+  counted: List<Reading> = [],
+  rotated: List<Reading> = [],
+  // The time of the latest that there has been.
+  latest: Moment? = none,
 }
 
 pub fn SensorLog.new(date: time.Date) -> SensorLog { SensorLog { date } }
 
-// If the file has been rewritten, these readings take the place of all those from `replaces_from`
-// on. A rotated file starts after the readings that came before it, so it replaces none.
-pub data News { readings: List<Reading>, replaces_from: Moment? }
+// After a correction, these readings take the place of all those that came before.
+pub data News { readings: List<Reading>, is_correction: Bool = false }
 
 // Returns the day's readings that have been added since the last call. After a failure, the next
 // call starts from the same place.
@@ -33,9 +46,15 @@ pub fn SensorLog.read_new(edit self, path: Path) -> News {
   file = io.open(path)
 
   // Reading a pipe or a device could freeze the screen.
-  if file.stat().kind is not :file { fail file.error(:not_file) }
+  stat = file.stat()
+  if stat.kind is not :file { fail file.error(:not_file) }
 
-  var log = if @is_still_in(file) { copy self } else { SensorLog { date: @date, latest: @latest } }
+  var log = if @is_still_in(file, stat) {
+    copy self
+  } else {
+    SensorLog { date: @date, history: @history }
+  }
+
   had_begun = log.has_begun
 
   // What follows the last line break is left for later, since "1" may be the start of "150".
@@ -47,19 +66,37 @@ pub fn SensorLog.read_new(edit self, path: Path) -> News {
     unread = copy chunk[end + 1..]
   })
 
-  replaces_from = match (readings.first()?.at, @latest) {
-    (some(first), some(latest)) if not had_begun and first <= latest => some(first)
-    else => none
-  }
-
+  log.stat = stat
   self = log
-  News { readings, replaces_from }
+  if readings.is_empty() { return News { readings } }
+  @history.edit_value((edit history) => history.take_in(readings, is_whole_file: not had_begun))
 }
 
-// Whether the day's lines are as they were read. If not, the file has been rotated or rewritten.
-fn SensorLog.is_still_in(self, file: io.File) -> Bool {
-  var checksum: u32 = 0
-  file.read_with(at: @checked_from, max_bytes: @offset - @checked_from, chunk => {
+// A rotated file starts after all the readings that came before it, and any other was corrected.
+fn History.take_in(edit self, readings: [Reading], is_whole_file: Bool) -> News {
+  require readings.size > 0
+
+  is_correction = is_whole_file and @latest is some(latest) and readings[0].at <= latest
+  if is_correction {
+    earliest = readings.map(reading => reading.at).min() else panic("there's a reading")
+    @counted = @rotated.filter(reading => reading.at < earliest)
+  } else if is_whole_file {
+    @rotated = @counted
+  }
+
+  @counted.extend(readings)
+  for reading in readings { @latest = max(@latest else reading.at, reading.at) }
+  News { readings: if is_correction { @counted } else { readings }, is_correction }
+}
+
+// Whether the lines are as they were read. If not, the file has been rotated or rewritten. If the
+// earlier days' lines are very many, they're taken on trust while the same file only grows.
+fn SensorLog.is_still_in(self, file: io.File, stat: io.Stat) -> Bool {
+  has_grown = @stat is some(last) and stat.is_same_file(last) and stat.size > last.size
+  trusts_earlier_days = @stat == stat or (has_grown and @before_day.0 > cheap_to_check)
+  (from, start) = if trusts_earlier_days { @before_day } else { (0, 0) }
+  var checksum = start
+  file.read_with(at: from, max_bytes: @offset - from, chunk => {
     checksum = crc32(checksum, chunk)
   })
 
@@ -72,12 +109,11 @@ fn SensorLog.take_line(edit self, line: [u8], edit readings: List<Reading>) {
     none => if not line.trim().is_empty() { @bad_line = @line_count }
     some(reading) if slot_of(reading.at, @date) is not none => {
       @has_begun = true
-      @latest = max(@latest else reading.at, reading.at)
       readings.push(reading)
     }
     some(reading) if reading.at < @date.start_of_day() and not @has_begun => {
       @bad_line = none
-      (@checked_from, @checksum) = (@offset, 0)
+      @before_day = (@offset, @checksum)
     }
     some(_) => {}
   }

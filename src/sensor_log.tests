@@ -1,4 +1,5 @@
 import system { FakeDisk }
+import tasks
 import ./greenhouse { Light }
 import ./samples { midwinter }
 
@@ -24,7 +25,9 @@ test "a file that's been replaced is read from its start, whatever its size" {
   var log = SensorLog.new(midwinter)
   expect log.after_writing(first) == [10]
   expect log.after_writing("2026-12-21T12:01:00Z 20\n") == [20]
-  expect log.after_writing(second + second) == [150, 150]
+
+  // That was a rotation. This is a correction, so its news has all the readings that still count.
+  expect log.after_writing(second + second) == [10, 150, 150]
   expect log.after_writing("").is_empty()
   expect log.after_writing(first) == [10]
 }
@@ -33,6 +36,20 @@ test "an edit that keeps a line's length is noticed, even if the file has grown 
   var log = SensorLog.new(midwinter)
   expect log.after_writing(first + second) == [10, 150]
   expect log.after_writing(first.replace(" 10", " 20") + second + second) == [20, 150, 150]
+}
+
+test "a line whose date is put right is noticed, even above another day's" {
+  var log = SensorLog.new(midwinter)
+  text = "2026-12-20T11:00:00Z 7\n" + "2026-12-20T23:00:00Z 0\n".repeat(each(1, 50_000)) + first
+  expect log.after_writing(text) == [10]
+  _ = tasks.sleep(1s)
+  expect log.after_writing(text.replace("20T11", "21T11")) == [7, 10]
+}
+
+test "a line that's put above others that are all alike is noticed" {
+  var log = SensorLog.new(midwinter)
+  text = first.replace("21T", "20T").repeat(9)
+  expect log.after_writing(text).is_empty() and log.after_writing(first + text) == [10]
 }
 
 test "other days are left out, and so are their bad lines" {
