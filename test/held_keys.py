@@ -1,6 +1,6 @@
 #!/usr/bin/env python3
-"""Holds a key in the built program, with a relay and 500 beds, for which a revision is slow."""
-import datetime, fcntl, json, os, pty, select, struct, subprocess, termios, time
+"""Holds keys in the built program, with a relay and 500 beds, for which a revision is slow."""
+import fcntl, json, os, pty, select, struct, subprocess, termios, time
 
 BEDS = 500
 
@@ -26,10 +26,9 @@ def write_greenhouse():
                    "relay": True, "beds": beds, "lamps": lamps}, file)
 
 
-def orders():
-    with open("house/lamps/orders.json") as file:
-        return {lamp: datetime.datetime.strptime(stamp, "%Y-%m-%dT%H:%M:00%z").timestamp()
-                for lamp, stamp in json.load(file)["on_until"].items()}
+def saved(name):
+    with open(f"house/lamps/{name}") as file:
+        return json.load(file)
 
 
 class Panel:
@@ -67,6 +66,16 @@ try:
     panel.hold("+", 200)
     panel.press("l", "o take out or put back")
     panel.press("l", "of 104.0")
-    assert "L0" in orders()
+    assert "L0" in saved("orders.json")["on_until"]
+
+    # No other key may cost a revision for each press either.
+    panel.hold("-", 101)
+    panel.press("l", "o take out or put back")
+    panel.hold("b", 100)
+    panel.hold("o", 101)
+    panel.press("l", "of 53.5")
+    panel.press("q", "\x1b[?1049l")  # It gives the screen back.
+    assert saved("service.json") == {"out_of_service": ["L0"]}
 finally:
     panel.child.kill()
+    panel.child.wait()
