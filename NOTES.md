@@ -29,6 +29,7 @@
 14. No lamp comes on because the panel has lost track of which are out of service, or because the
     clock went back while it ran.
 15. Short of a restart, an ended work light never keeps a lamp on.
+16. No key that I hold lets a needed lamp's order run out.
 
 ## Other rules
 - A spill is faint if it's less than a tenth of the light that the lamp gives its own bed. It counts
@@ -71,6 +72,7 @@
 - A lamp is credited with a whole minute if it's on as that minute ends, even if a key or a late
   reading changed the schedule partway through. With a relay that goes by the saved orders, and
   without one by the schedule.
+- Every press of a held key counts. Those that come during a revision are carried out together.
 - Whenever some beds are off the screen, the beds' page says which are shown, as in "Beds 1-5 of 8".
 - The warning counts every short bed, but names only as many as fit in two rows, the worst first.
   Each bed's own row has its shortfall too, in full: the bars give way to large numbers.

@@ -197,6 +197,7 @@ Those four stop at the lists and times. Turning them into text is only tested.
 - The relay's file, through a whole day, signals, kills, power cuts, a slow or failing disk and a
   clock that jumps. One test plays the relay from the file alone, under random keys and a disk that
   fills, and compares what it gave with the lamp record.
+- That the clock and the orders go on while a key is held, and that every press counts.
 - That a second panel is kept off a folder that has a relay.
 - Keeping lamps out of service through restarts, a damaged list, failing disks and several panels at
   once, and that the schedule is the very one for a greenhouse without them.
@@ -204,6 +205,6 @@ Those four stop at the lists and times. Turning them into text is only tested.
   screen's text, and checks the dark hours and the doses against that file.
 
 The proofs cover calls that return, and don't rule out a panic: arithmetic and indexes are checked
-at run time where they aren't proved. The largest test has 200 beds, for which a revision takes
-about 0.1 s. With 500 it takes about 2 s, so the screen lags and the orders are that late. A lamp
-that's on stays on meanwhile, since its order runs a minute further.
+at run time where they aren't proved. With 200 beds a revision takes about 0.1 s. The largest test
+has 500, for which it takes up to about 2 s, so the screen lags and the orders are that late, even
+while a key is held. A lamp that's on stays on meanwhile, since its order runs a minute further.

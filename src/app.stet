@@ -21,7 +21,9 @@ pub fn App.begin(edit self) {
 }
 
 pub fn App.stop(edit self) {
-  if edit @source is :live(live) and live.stop(edit @panel) is some(problem) {
+  :live(live) = edit @source else return
+  @cursor.held.release(edit @panel, live.now)
+  if live.stop(edit @panel) is some(problem) {
     Log.line("enough-light: {system.unquoted_line(problem)}")
   }
 }
@@ -33,12 +35,12 @@ pub fn App.show(edit self) {
       view.show(edit @panel, edit @cursor, demo.now, demo_view.status(demo))
     }
     :live(live) => {
-      if ui.every("live", live_tick) { live.tick(edit @panel) }
+      if ui.every("live", live_tick) { tick(edit live, edit @panel, edit @cursor) }
 
-      // A work light counts from the present minute, which may have begun since the timer's last
-      // beat.
-      ui.intercept_keys(event => {
-        if event is :key(:char('b'), _) and live.has_minute_changed() { live.tick(edit @panel) }
+      // The timer waits for as long as keys keep coming, and the orders can't. A key also belongs
+      // to the present minute, which may have begun since the timer's last beat.
+      ui.intercept_keys(_ => {
+        if live.has_minute_changed() { tick(edit live, edit @panel, edit @cursor) }
         false
       })
 
@@ -55,4 +57,10 @@ pub fn App.show(edit self) {
       if live.has_change_to_save(@panel) { live.tick(edit @panel) }
     }
   }
+}
+
+// The keys that have been pressed count before the time moves on.
+fn tick(edit live: Live, edit panel: Panel, edit cursor: Cursor) {
+  cursor.held.release(edit panel, live.now)
+  live.tick(edit panel)
 }

@@ -37,6 +37,25 @@ test "a change is saved even if q comes right after it" {
   })
 }
 
+test "a change is saved even if Ctrl-C comes right after it" {
+  in_shed(by_hand, () => {
+    app = start_panel()
+    app.type_text(each("lo", "looo", "lo\x1b[Boo") + "\x03")
+    expect app.wait_for_exit(1s) == 130 and read_file(record) == `{"out_of_service":["A"]}` + "\n"
+  })
+}
+
+// The panel's timer hasn't had a beat since the clock was set.
+test "o in a minute's first instant leaves the credit for the minute before" {
+  in_shed(each(by_hand, with_relay), () => {
+    app = start_panel()
+    set_clock(1m)
+    press(app, "lo", "A Basil 1 min out of service")
+    set_clock(2m)
+    press(app, "o", "A Basil 1 min on until 05:00")
+  })
+}
+
 test "two panels follow each other's changes, even while the clock is behind" {
   in_shed(by_hand, () => {
     set_clock(1h)

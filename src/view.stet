@@ -6,6 +6,7 @@ import ./clock { time_text }
 import ./countdown_view
 import ./dose_view
 import ./greenhouse { Moles }
+import ./held_key { Action, HeldKey }
 import ./hours { may_burn }
 import ./lamps_view
 import ./panel { Panel }
@@ -24,6 +25,9 @@ const fixed_rows = 6
 
 const target_step: Moles = 0.5
 
+// A timer of any length but zero waits for the keys that came during the last revision.
+const key_pause = 1ms
+
 pub type Page = beds | schedule | lamps
 
 // What the gardener is looking at.
@@ -33,10 +37,13 @@ pub data Cursor {
   lamp: Size = 0,
   // The lamp on which b was pressed in dark hours, until those end or another is chosen.
   refused: Size? = none,
+  held: HeldKey = HeldKey.new(),
 }
 
 // `status` says where the readings come from, or what has gone wrong.
 pub fn show(edit panel: Panel, edit cursor: Cursor, now: Moment, status: Run) {
+  if cursor.held.is_down() and ui.every("held", key_pause) { cursor.held.release(edit panel, now) }
+
   ui.column(padding: (1, 0), () => {
     heading(panel, now)
     ui.text(status.text, style: status.style)
@@ -51,7 +58,7 @@ pub fn show(edit panel: Panel, edit cursor: Cursor, now: Moment, status: Run) {
 
         notes = lamps_out(panel) + part_shown("Beds", shown, panel.house.beds.size)
         footer(["↑↓ bed", "+/- target", "s schedule", "l lamps", "q quit"], notes)
-        bed_keys(edit panel, edit cursor.bed)
+        bed_keys(edit panel, edit cursor, now)
         if ui.is_pressed(:char('s')) { cursor.page = :schedule }
         if ui.is_pressed(:char('l')) { cursor.page = :lamps }
       }
@@ -77,11 +84,17 @@ pub fn show(edit panel: Panel, edit cursor: Cursor, now: Moment, status: Run) {
   if ui.is_pressed(:char('q')) { ui.quit() }
 }
 
-fn bed_keys(edit panel: Panel, edit selected: Size) {
+fn bed_keys(edit panel: Panel, edit cursor: Cursor, now: Moment) {
+  edit selected = cursor.bed
   if ui.is_pressed(:up) { selected = max(selected - 1, 0) }
   if ui.is_pressed(:down) { selected = min(selected + 1, panel.house.beds.size - 1) }
-  if ui.is_pressed(:char('+')) { panel.adjust_target(selected, target_step) }
-  if ui.is_pressed(:char('-')) { panel.adjust_target(selected, -target_step) }
+  if ui.is_pressed(:char('+')) {
+    cursor.held.press(:adjust_target(selected, target_step), edit panel, now)
+  }
+
+  if ui.is_pressed(:char('-')) {
+    cursor.held.press(:adjust_target(selected, -target_step), edit panel, now)
+  }
 }
 
 fn lamp_keys(edit panel: Panel, edit cursor: Cursor, now: Moment) {
@@ -89,9 +102,12 @@ fn lamp_keys(edit panel: Panel, edit cursor: Cursor, now: Moment) {
   edit selected = cursor.lamp
   if ui.is_pressed(:up) { selected = max(selected - 1, 0) }
   if ui.is_pressed(:down) { selected = min(selected + 1, panel.house.lamps.size - 1) }
-  if ui.is_pressed(:char('o')) { panel.toggle_service(panel.house.lamps[selected].name) }
+  if ui.is_pressed(:char('o')) {
+    cursor.held.press(:toggle_service(selected), edit panel, now)
+  }
+
   if ui.is_pressed(:char('b')) {
-    panel.toggle_work_light(selected, panel.day.minute_at(now))
+    cursor.held.press(:toggle_work_light(selected), edit panel, now)
     cursor.refused = selected
   }
 

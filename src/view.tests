@@ -15,6 +15,12 @@ fn screen_of(edit panel: Panel, keys: Str = "", size: (Int, Int) = (80, 24)) -> 
   now = at(panel.day.date, panel.day.now)
   var cursor = Cursor {}, session = ui.Session.new(size)
   session.send_keys(keys)
+  _ = render(edit session, edit panel, edit cursor, now)
+  session.advance(key_pause)
+  render(edit session, edit panel, edit cursor, now)
+}
+
+fn render(edit session: ui.Session, edit panel: Panel, edit cursor: Cursor, now: Moment) -> Text {
   frame = session.render((edit provider) => with ui.View = edit provider {
     show(edit panel, edit cursor, now, styles.run("status"))
   })
@@ -554,4 +560,36 @@ test "b is refused in dark hours, and the page says why until another lamp is ch
 
   keys = each("l", "lb{down}", "lb{down}{up}", "l{down}{down}b")
   expect not screen_of(edit panel, keys).contains("dark hours")
+}
+
+table Held | key: Str {
+  plus     | "+"
+  minus    | "-"
+  o        | "o"
+  b        | "b"
+  l        | "l"
+  down     | "\x1b[B"
+  up       | "\x1b[A"
+}
+
+// The targets are near both ends of their range, and one lamp is on and the other off.
+test "presses that come together do just what they would one at a time" (holds: [(Held, u8); 8]) {
+  beds = [indoor("Basil", 431), indoor("Cress", 1)]
+  house = house_of(beds, [lamp("A", 1000, [200, 0]), lamp("B", 500, [0, 100])])
+  now = at(midwinter, 20 * 60)
+  keys = holds.flat_map(((held, count)) => List.filled(1 + Int(count) % 5, "{held.key}"))
+  var together = Panel.new(house, now), apart = copy together
+  shown = screen_of(edit together, keys.join(""))
+
+  var cursor = Cursor {}, session = ui.Session.new((80, 24))
+  for key in keys {
+    session.send_keys(key)
+    _ = render(edit session, edit apart, edit cursor, now)
+    cursor.held.release(edit apart, now)
+  }
+
+  expect shown == render(edit session, edit apart, edit cursor, now)
+  expect together.house.beds == apart.house.beds and together.outlook == apart.outlook
+  expect together.out_of_service == apart.out_of_service
+  expect together.work_lights.ends == apart.work_lights.ends
 }

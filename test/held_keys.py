@@ -6,11 +6,12 @@ BEDS = 500
 
 
 def write_greenhouse():
-    """This is as at 12:06, whatever the time: the dark hours and the prices move with the clock."""
+    """The dark hours and the prices move with the clock, so that it's as at noon, or easier."""
     late = time.gmtime().tm_hour - 12
+    day_end = [f"{24 + late}:00-00:00"] if late < 0 else []
     beds = [
         {"name": f"B{i}", "target": 4 + i % 6, "daylight_percent": 70,
-         "dark": [f"{(21 + i % 3 + late) % 24:02}:00-{(2 + i % 4 + late) % 24:02}:00"]}
+         "dark": [f"{(21 + i % 3 + late) % 24:02}:00-{(2 + i % 4 + late) % 24:02}:00", *day_end]}
         for i in range(BEDS)
     ]
     lamps = [
