@@ -1,9 +1,6 @@
 # Notes
 
 ## Open questions about the spec
-- **Should a work light be allowed in dark hours?** It was asked for as 30 minutes from now, with no
-  word on them, and SPEC.md says that no scheduled lamp intrudes on them. I kept the dark: b is
-  refused in the dark hours of any bed that the lamp reaches, and a work light ends when they begin.
 - **Should a reading that I've deleted still help to tell a rotation from a correction?** I was asked
   to tell them as before, so it does. Say that a line was stamped 23:00 by mistake, and then deleted.
   A rotation at noon that day looks like a correction, so the morning's light is now lost, and the

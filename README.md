@@ -47,6 +47,7 @@ Build it with `stet build`. Then, in a terminal of 80 by 24 or more, start a dem
 | b | On the page of lamps, makes the chosen one a work light for 30 minutes, or ends that |
 | ← → Space w | In a demo, changes the speed, pauses, and changes the weather |
 | q | Quits |
+| Ctrl-Z | Suspends the panel. A relay's orders then run out within two minutes, and the lamps stay off until you type `fg` |
 
 A work light comes on at once, whatever it costs, and the rest of the schedule buys only what's still
 lacking. It keeps the dark hours of every bed that it reaches: it ends when they begin, and b is
@@ -74,7 +75,9 @@ For a real greenhouse, give it a folder:
   - A bed has a `target` in mol/m² a day, the `daylight_percent` of the sensor's light that reaches
     it, and its `dark` hours, which may be `[]`.
   - A lamp has its `watts`, the bed that it hangs `over`, the `light` that it gives that bed in
-    µmol/m²/s, and its `spill` on any others.
+    µmol/m²/s, and its `spill` on any others. If you move or change a lamp and restart, the minutes
+    that it has burned that day are counted again as if it had always been so. A bed can then show
+    light that it never had, so make such changes before the lamp's first minute of the day.
   - `"relay": true` has the panel give orders to a relay. It's false if left out.
 - **lamps/** is where the panel records each day's lamp minutes, so a restart doesn't buy them again.
   The lamps that are out of service are in lamps/service.json, as in `{"out_of_service":["West"]}`.
