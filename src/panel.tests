@@ -312,12 +312,10 @@ test "however a work light ends, neither its panel nor another keeps the lamp on
   if panel.outlook.schedule[0].minutes.has(pressed) { return }
   panel.toggle_work_light(0, pressed)
   for _ in 0..(if ending is :runs_out { 30 } else { Int(lasts) % 30 }) {
-    // Once the other rules have needed a minute, the lamp carries on like any that's burning.
-    if other.outlook.schedule[0].minutes.has(Minute(other.day.now)) {
-      expect not other.is_on_early()
-      return
-    }
+    expect not other.is_on_early()
 
+    // Once the other rules have needed a minute, the lamp carries on like any that's burning.
+    if other.outlook.schedule[0].minutes.has(Minute(other.day.now)) { return }
     pass_together(edit panel, edit other)
   }
 
