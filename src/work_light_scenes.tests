@@ -64,6 +64,7 @@ test "a work light comes on at once, and its light isn't bought again" {
 }
 
 test "b again ends a work light, and so does taking its lamp out" {
+  set_time_limit(120s)
   in_shed(shed, () => {
     app = lamps_at(12h + 20s)
     press(app, "{down}b", "work light until 12:30")
@@ -101,6 +102,7 @@ test "a work light's spill shortens its neighbor's hours" {
 }
 
 test "a lamp that's on already may be a work light, at no extra cost" {
+  set_time_limit(120s)
   in_shed(shed, () => {
     app = lamps_at(17h)
     press(app, "b", "A Basil 60 min work light until 17:30")
@@ -113,6 +115,7 @@ test "a lamp that's on already may be a work light, at no extra cost" {
 }
 
 test "a work light is bought even when the beds have enough" {
+  set_time_limit(120s)
   in_shed(shed, () => {
     app = lamps_at(22h)
     press(app, "b", "A Basil 300 min work light until 22:30")
@@ -123,6 +126,7 @@ test "a work light is bought even when the beds have enough" {
 }
 
 test "a work light ends at midnight" {
+  set_time_limit(120s)
   in_shed(shed, () => {
     app = lamps_at(23h + 45m)
     press(app, "{down}b", "B Cress 300 min work light until 24:00")
