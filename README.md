@@ -192,9 +192,9 @@ Those four stop at the lists and times. Turning them into text is only tested.
 - The sun's position and the cloud forecast. They're checked against the time of noon and rough
   seasonal totals, and not against a real sensor.
 - Reading the files, turning readings into minutes, and following the clock. Each bed's daylight is
-  compared with a plain model, on readings that come late, early or from another day. So
-  are its readings as sensor.log is edited and rotated, with lines in any order. If the log has over a
-  megabyte of earlier days, an edit in place among those can be missed when the log grows with it.
+  compared with a plain model, on readings that come late, early or from another day, and as
+  sensor.log is edited and rotated, with lines in any order. If the log has over a megabyte of
+  earlier days, an edit in place among those can be missed when the log grows with it.
 - Keeping the lamp record through a kill, a power cut or a failing disk, even during a save, and
   with several panels saving at once.
 - The relay's file, through a whole day, signals, kills, power cuts, a slow or failing disk and a
