@@ -1,11 +1,5 @@
 # Notes
 
-## Open questions about the spec
-- **Should a reading that I've deleted still help to tell a rotation from a correction?** I was asked
-  to tell them as before, so it does. Say that a line was stamped 23:00 by mistake, and then deleted.
-  A rotation at noon that day looks like a correction, so the morning's light is now lost, and the
-  lamps buy it again. Going by just the readings that still count would avoid that.
-
 ## Rules that must always hold
 1. No lamp is scheduled in the dark hours of any bed that it reaches, even if it only spills there.
 2. Light that I've already received is never counted again as forecast, or as planned lamp light.
@@ -55,9 +49,10 @@
 - A reading from -10 to 0 is darkness. One below that or above 5,000 is skipped and reported, as is
   a line that makes no sense. A line is read only once it has its line break.
 - If sensor.log is changed or replaced, and its first reading of the day is later than all that the
-  panel has had, it was rotated, and the earlier readings stay. Otherwise it was corrected, and the
-  panel has just its readings, in any order, and those that it had at the last rotation which are
-  earlier than all of them. A log with no reading of the day changes nothing until it gets one.
+  panel has had, even any that were deleted, it was rotated, and the earlier readings stay. Otherwise
+  it was corrected, and the panel has just its readings, in any order, and those that it had at the
+  last rotation which are earlier than all of them. A log with no reading of the day changes nothing
+  until it gets one.
 - Each day starts by assuming half of a clear sky's light. The forecast then follows the clouds,
   recent ones most, up to 120% of clear.
 - Among minutes at one price, a burning lamp carries on. Otherwise it waits as long as it can, but
