@@ -8,24 +8,17 @@ import server/scenarios {
   write_file,
 }
 import ./clock { Minute, minute_of, spans_of }
-import ./scenes { expect_shown, open, words_on }
-import ./two_lamps { by_hand, in_shed, press, run_until, set_clock, start_panel, with_relay }
+import ./scene_helpers {
+  all_files, expect_all_shown, expect_orders, expect_shown, in_shed, open, orders_file, press,
+  run_until, set_clock, start_panel, words_on,
+}
+import ./two_lamps { by_hand, with_relay }
 
 with scenarios
 
 const refusal = CommandResult {
   exit_code: 1,
   stderr: "enough-light: another panel is running on this folder\n",
-}
-
-pub fn all_files() -> Map<Text, List<u8>> { main_host().edit_disk(disk => copy disk.files) }
-
-const orders_file = "shed/lamps/orders.json"
-
-// The orders name just these lamps, each with a time such as "00:02" on this day of January.
-pub fn expect_orders(lamps: [(Str, Str)], day: Int = 15) {
-  entries = lamps.map(((name, until)) => "\"{name}\":\"2027-01-{day}T{until}:00Z\"")
-  expect read_file(orders_file) == "\{\"on_until\":\{{entries.join(",")}}}\n"
 }
 
 test "a second panel is refused, a demo isn't, and neither changes a file" {
@@ -87,9 +80,7 @@ test "the orders follow the schedule through the day, and the beds get their lig
     run_until(16h)
     expect_orders([("B", "16:02")])
     run_until(21h)
-    for text in ["3.6 of 3.6 enough", "1.8 of 1.8 enough", "75 kr so far, 0 kr to come"] {
-      expect_shown(app, text)
-    }
+    expect_all_shown(app, ["3.6 of 3.6 enough", "1.8 of 1.8 enough", "75 kr so far, 0 kr to come"])
   })
 }
 
@@ -97,9 +88,7 @@ test "without a relay the day ends the same, and there are no orders" {
   in_shed(by_hand, () => {
     app = start_panel()
     run_until(21h)
-    for text in ["3.6 of 3.6 enough", "1.8 of 1.8 enough", "75 kr so far, 0 kr to come"] {
-      expect_shown(app, text)
-    }
+    expect_all_shown(app, ["3.6 of 3.6 enough", "1.8 of 1.8 enough", "75 kr so far, 0 kr to come"])
 
     app.type_text("q")
     expect app.wait_for_exit(1s) == 0 and read_file(orders_file) is none
@@ -137,7 +126,7 @@ test "a lamp that's taken out loses its order at once, and gets one when it's pu
     press(app, "l", "A Basil 60 min on until 05:00 B Cress 0 min on at 16:00")
     press(app, "o", "A Basil 60 min out of service")
     expect_orders([])
-    for text in ["Basil by 2.9 mol", "until lamp B is needed, at 16:00"] { expect_shown(app, text) }
+    expect_all_shown(app, ["Basil by 2.9 mol", "until lamp B is needed, at 16:00"])
 
     run_until(2h)
     press(app, "o", "A Basil 60 min on until 05:00")

@@ -1,12 +1,12 @@
 // These tests run the real main on a simulated machine, whose clock starts at 09:00 on 1 March
 // 2027.
 import sim
-import extra/tui
 import server/scenarios {
-  CommandResult, HostProcess, becomes_true, move_clock, power_loss, read_file, run_command,
-  set_disk_fault, start_command, wait, write_file,
+  CommandResult, HostProcess, move_clock, power_loss, read_file, run_command, set_disk_fault, wait,
+  write_file,
 }
 import ./main
+import ./scene_helpers { expect_shown, open, words_on }
 
 with scenarios
 
@@ -23,20 +23,6 @@ const mint = `
 fn in_shed(scene: fn()) {
   files: [(Str, [u8]); 2] = [("shed/greenhouse.json", mint), ("shed/sensor.log", "")]
   scenarios.run(main.main, autostart: false, files: files, scene)
-}
-
-pub fn open(arguments: Str) -> HostProcess { start_command(arguments, has_terminal: true) }
-
-// A message may wrap, so this joins the screen's words with single spaces.
-pub fn words_on(app: HostProcess) -> Text {
-  var pane = tui.Pane.new(80, 24, 0)
-  _ = pane.push(app.terminal_output().bytes)
-  pane.frame(0).text().words().list().join(" ")
-}
-
-pub fn expect_shown(app: HostProcess, text: Str) {
-  _ = becomes_true(2s, () => words_on(app).contains(text))
-  expect words_on(app).contains(text)
 }
 
 test "with no folder it shows a demo, whose keys work, and q quits" {

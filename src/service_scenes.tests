@@ -1,8 +1,10 @@
 // These tests take lamps out of service in the real main, on a simulated machine.
 import server/scenarios { power_loss, read_file, remove_file, set_disk_fault, write_file }
-import ./relay_scenes { expect_orders }
-import ./scenes { expect_shown, open, words_on }
-import ./two_lamps { by_hand, in_shed, press, run_until, set_clock, start_panel, with_relay }
+import ./scene_helpers {
+  expect_all_shown, expect_orders, expect_shown, in_shed, open, press, run_until, set_clock,
+  start_panel, words_on,
+}
+import ./two_lamps { by_hand, with_relay }
 
 with scenarios
 
@@ -18,10 +20,7 @@ test "a lamp stays out through a restart and midnight, and what it burned still 
     expect read_file(record) == `{"out_of_service":["A"]}` + "\n"
 
     second = start_panel()
-    for text in ["1 lamp out of service", "10 kr so far", "Basil by 2.9 mol"] {
-      expect_shown(second, text)
-    }
-
+    expect_all_shown(second, ["1 lamp out of service", "10 kr so far", "Basil by 2.9 mol"])
     expect not second.terminal_output().contains("on until")
     set_clock(24h)
     expect_shown(second, "Basil by 3.6 mol")

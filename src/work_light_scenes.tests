@@ -1,8 +1,10 @@
 // These tests switch on work lights in the real main, on a simulated machine.
 import server/scenarios { HostProcess, wait }
-import ./relay_scenes { all_files, expect_orders }
-import ./scenes { expect_shown, open, words_on }
-import ./two_lamps { by_hand, in_shed, press, run_until, set_clock, start_panel, with_relay }
+import ./scene_helpers {
+  all_files, expect_all_shown, expect_orders, expect_shown, in_shed, open, press, run_until,
+  set_clock, start_panel, words_on,
+}
+import ./two_lamps { by_hand, with_relay }
 
 with scenarios
 
@@ -33,10 +35,6 @@ fn lamps_at(time: Duration) -> HostProcess {
   run_until(time)
   press(app, "l", "b work light")
   app
-}
-
-fn expect_all_shown(app: HostProcess, texts: [Str]) {
-  for text in texts { expect_shown(app, text) }
 }
 
 test "a work light comes on at once, and its light isn't bought again" {
