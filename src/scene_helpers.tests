@@ -1,5 +1,5 @@
-// Helpers for the scenes, which run the real main on a simulated machine. Its clock starts at
-// 00:00:00 on 15 January 2027, and every time that these helpers take is counted from then.
+// Helpers for the scenes, which run the real main on a simulated machine. Every time that they
+// take is counted from 00:00:00 on 15 January 2027.
 import time
 import extra/tui
 import server/scenarios {
@@ -9,10 +9,11 @@ import ./main
 
 const midnight = time.Date { year: 2027, month: 1, day: 15 }.start_of_day()
 
-pub fn in_shed(description: Str, scene: fn()) {
+// Plays a scene, with this greenhouse.json and an empty sensor.log in the folder shed.
+pub fn in_shed(description: Str, from: Duration = 0s, scene: fn()) {
   files: [(Str, [u8]); 2] = [("shed/greenhouse.json", description), ("shed/sensor.log", "")]
   scenarios.run(main.main, autostart: false, files: files, () => {
-    set_clock(0s)
+    set_clock(from)
     scene()
   })
 }

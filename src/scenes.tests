@@ -1,32 +1,15 @@
-// These tests run the real main on a simulated machine, whose clock starts at 09:00 on 1 March
-// 2027.
+// These tests run the real main on a simulated machine, for the demo, the log and the lamp record.
 import sim
 import server/scenarios {
-  CommandResult, HostProcess, move_clock, power_loss, read_file, run_command, set_disk_fault, wait,
-  write_file,
+  CommandResult, move_clock, power_loss, read_file, run_command, set_disk_fault, wait, write_file,
 }
-import ./main
-import ./scene_helpers { expect_shown, open, words_on }
+import ./scene_helpers { expect_shown, in_shed, open, run_until, words_on }
+import ./sheds { mint }
 
 with scenarios
 
-// The lamp gives 0.1 mol/m² a minute, and electricity is cheap from 09:00 to 10:00.
-const mint = `
-  {
-    "name": "Shed", "latitude": 64, "longitude": -21,
-    "prices": [9,9,9,9,9,9,9,9,9,1,9,9,9,9,9,9,9,9,9,9,9,9,9,9],
-    "beds": [{ "name": "Mint", "target": 30, "daylight_percent": 100, "dark": ["20:00-04:00"] }],
-    "lamps": [{ "name": "North", "watts": 1000, "over": "Mint", "light": 1667 }]
-  }
-  `
-
-fn in_shed(scene: fn()) {
-  files: [(Str, [u8]); 2] = [("shed/greenhouse.json", mint), ("shed/sensor.log", "")]
-  scenarios.run(main.main, autostart: false, files: files, scene)
-}
-
 test "with no folder it shows a demo, whose keys work, and q quits" {
-  in_shed(() => {
+  in_shed(mint, from: 9h, () => {
     app = open("")
     expect_shown(app, "until lamp West is needed, at 04:00")
     app.type_text("w\x1b[C")
@@ -41,7 +24,7 @@ test "with no folder it shows a demo, whose keys work, and q quits" {
 }
 
 test "a demo can show your own greenhouse on any date, and Ctrl-C isn't a success" {
-  in_shed(() => {
+  in_shed(mint, from: 9h, () => {
     app = open("shed --demo 2027-12-21")
     expect_shown(app, "Mint")
     expect_shown(app, "21 December 2027")
@@ -51,10 +34,10 @@ test "a demo can show your own greenhouse on any date, and Ctrl-C isn't a succes
 }
 
 test "the panel follows the sensor's log, and says what it couldn't use" {
-  in_shed(() => {
+  in_shed(mint, from: 9h, () => {
     app = open("shed")
     expect_shown(app, "min of daylight, which count as dark")
-    write_file("shed/sensor.log", "2027-03-01T08:50:00Z 1000\nERR\n")
+    write_file("shed/sensor.log", "2027-01-15T08:50:00Z 1000\nERR\n")
     expect_shown(app, "daylight 0.6")
     expect_shown(app, "Sensor 1000 µmol/m²/s")
     expect_shown(app, "Skipped line 2 of sensor.log")
@@ -62,33 +45,27 @@ test "the panel follows the sensor's log, and says what it couldn't use" {
 }
 
 test "a reading that's corrected or deleted no longer counts" {
-  in_shed(() => {
-    text = "2027-03-01T08:15:00Z 0\n2027-03-01T08:30:00Z 5000\n2027-03-01T08:45:00Z 0\n"
+  in_shed(mint, from: 9h, () => {
+    text = "2027-01-15T08:15:00Z 0\n2027-01-15T08:30:00Z 5000\n2027-01-15T08:45:00Z 0\n"
     write_file("shed/sensor.log", text)
     app = open("shed")
     expect_shown(app, "daylight 4.5")
     (wrong, right, shown) = each(
       ("5000", "500", "daylight 0.4"),
       ("5000", "1000", "daylight 0.9"),
-      ("2027-03-01T08:30:00Z 5000\n", "", "daylight 0.0"),
+      ("2027-01-15T08:30:00Z 5000\n", "", "daylight 0.0"),
     )
     write_file("shed/sensor.log", text.replace(wrong, right))
     expect_shown(app, shown)
   })
 }
 
-// The panel starts at noon, with these lines in the log.
-fn open_at_noon(log: Str) -> HostProcess {
-  write_file("shed/sensor.log", log)
-  move_clock(3h)
-  open("shed")
-}
-
 test "a reading is corrected and deleted, wherever it is in the log" {
-  in_shed(() => {
-    (wrong, other) = ("2027-03-01T10:30:00Z 4000\n", "2027-03-01T11:05:00Z 10\n")
+  in_shed(mint, from: 12h, () => {
+    (wrong, other) = ("2027-01-15T10:30:00Z 4000\n", "2027-01-15T11:05:00Z 10\n")
     text = each(other + wrong, wrong + other)
-    app = open_at_noon(text)
+    write_file("shed/sensor.log", text)
+    app = open("shed")
     expect_shown(app, "daylight 3.6")
     write_file("shed/sensor.log", text.replace("4000", "1000"))
     expect_shown(app, "daylight 0.9")
@@ -98,42 +75,43 @@ test "a reading is corrected and deleted, wherever it is in the log" {
 }
 
 test "a correction leaves the readings from before a rotation" {
-  in_shed(() => {
-    app = open_at_noon("2027-03-01T10:30:00Z 4000\n")
+  in_shed(mint, from: 12h, () => {
+    write_file("shed/sensor.log", "2027-01-15T10:30:00Z 4000\n")
+    app = open("shed")
     expect_shown(app, "daylight 3.6")
-    write_file("shed/sensor.log", "2027-03-01T11:05:00Z 1000\n")
+    write_file("shed/sensor.log", "2027-01-15T11:05:00Z 1000\n")
     expect_shown(app, "daylight 4.5")
-    write_file("shed/sensor.log", "2027-03-01T11:05:00Z 0\n")
+    write_file("shed/sensor.log", "2027-01-15T11:05:00Z 0\n")
     expect_shown(app, "daylight 3.6")
   })
 }
 
 test "only daylight for which the sensor was silent is reported as missing" {
-  in_shed(() => {
+  in_shed(mint, from: 9h, () => {
     // The sky starts to glow some time after 08:00. A reading of zero is still a reading.
-    readings = ["08:00", "08:15", "08:30", "08:45"].map(stamp => "2027-03-01T{stamp}:00Z 0\n")
+    readings = ["08:00", "08:15", "08:30", "08:45"].map(stamp => "2027-01-15T{stamp}:00Z 0\n")
     write_file("shed/sensor.log", readings.join(""))
     app = open("shed")
     expect_shown(app, "Following sensor.log")
-    pass_minutes(2)
+    run_until(9h + 2m)
     expect_shown(app, "No readings for 2 min of daylight")
   })
 }
 
 test "the panel runs without its log, and says so until it's back" {
-  in_shed(() => {
+  in_shed(mint, from: 9h, () => {
     write_file("bare/greenhouse.json", mint)
     app = open("bare")
     expect_shown(app, "Can't read the sensor")
     expect_shown(app, "on until 10:00")
-    write_file("bare/sensor.log", "2027-03-01T08:50:00Z 1000\n")
+    write_file("bare/sensor.log", "2027-01-15T08:50:00Z 1000\n")
     expect_shown(app, "daylight 0.6")
     expect not words_on(app).contains("Can't read")
   })
 }
 
 test "a clock that goes back is reported, and no lamp is shown as on meanwhile" {
-  in_shed(() => {
+  in_shed(mint, from: 9h, () => {
     app = open("shed")
     expect_shown(app, "on until 10:00")
     move_clock(-6h)
@@ -143,20 +121,19 @@ test "a clock that goes back is reported, and no lamp is shown as on meanwhile" 
 }
 
 test "the sensor isn't called silent just because it's past midnight" {
-  in_shed(() => {
-    write_file("shed/sensor.log", "2027-03-01T23:55:00Z 3\n")
-    move_clock(14h + 59m)
+  in_shed(mint, from: 23h + 59m, () => {
+    write_file("shed/sensor.log", "2027-01-15T23:55:00Z 3\n")
     app = open("shed")
     expect_shown(app, "Sensor 3 ")
-    pass_minutes(1)
-    expect_shown(app, "2 March 2027 00:00")
+    run_until(24h)
+    expect_shown(app, "16 January 2027 00:00")
     expect_shown(app, "Sensor 3 ")
   })
 }
 
 test "a new day takes up the readings that are already in the log" {
-  in_shed(() => {
-    write_file("shed/sensor.log", "2027-03-02T08:50:00Z 1000\n")
+  in_shed(mint, from: 9h, () => {
+    write_file("shed/sensor.log", "2027-01-16T08:50:00Z 1000\n")
     app = open("shed")
     expect_shown(app, "daylight 0.0")
     move_clock(24h)
@@ -164,35 +141,27 @@ test "a new day takes up the readings that are already in the log" {
   })
 }
 
-const record = "shed/lamps/2027-03-01.json"
-
-// Lets minutes pass, with one beat of the panel's timer in each.
-fn pass_minutes(count: Int) {
-  for _ in 0..count {
-    move_clock(1m)
-    wait(300ms)
-  }
-}
+const record = "shed/lamps/2027-01-15.json"
 
 test "lamp light outlasts a kill or a power cut, and none is counted for the time that the panel was off" {
-  in_shed(() => {
+  in_shed(mint, from: 9h, () => {
     first = open("shed")
     expect_shown(first, "lamps 0.0")
-    pass_minutes(3)
+    run_until(9h + 3m)
     expect_shown(first, "lamps 0.3")
     if each(true, false) { first.signal(:kill) } else { power_loss() }
-    pass_minutes(2)
+    run_until(9h + 5m)
 
     second = open("shed")
     expect_shown(second, "lamps 0.3")
-    pass_minutes(1)
+    run_until(9h + 6m)
     expect_shown(second, "lamps 0.4")
     expect read_file(record) == `{"burned":{"North":["09:00-09:03","09:05-09:06"]}}` + "\n"
   })
 }
 
 test "a restart never shows a plan that was made before the files were read" {
-  in_shed(() => {
+  in_shed(mint, from: 9h, () => {
     write_file(record, `{"burned":{"North":["04:00-09:00"]}}`)
     app = open("shed")
     expect_shown(app, "Enough light for today")
@@ -201,17 +170,17 @@ test "a restart never shows a plan that was made before the files were read" {
 }
 
 test "two panels on one folder count each minute once" {
-  in_shed(() => {
+  in_shed(mint, from: 9h, () => {
     panels = [open("shed"), open("shed")]
     for app in panels { expect_shown(app, "lamps 0.0") }
-    pass_minutes(3)
+    run_until(9h + 3m)
     for app in panels { expect_shown(app, "lamps 0.3") }
     expect read_file(record) == `{"burned":{"North":["09:00-09:03"]}}` + "\n"
   })
 }
 
 test "a panel that's stuck at any point of a save doesn't freeze another" {
-  in_shed(() => {
+  in_shed(mint, from: 9h, () => {
     (_, second) = sim.pause_at_file_operation(
       each(1..=25),
       1m,
@@ -226,7 +195,7 @@ test "a panel that's stuck at any point of a save doesn't freeze another" {
 }
 
 test "a restart with a slow clock doesn't plan minutes that have already burned" {
-  in_shed(() => {
+  in_shed(mint, from: 9h, () => {
     write_file(record, `{"burned":{"North":["09:00-09:30"],"Old":["05:00-06:00"]}}`)
     app = open("shed")
     expect_shown(app, "lamps 3.0")
@@ -236,11 +205,11 @@ test "a restart with a slow clock doesn't plan minutes that have already burned"
 }
 
 test "a slow clock that's put right earns the lamps no minute that was never shown" {
-  in_shed(() => {
+  in_shed(mint, from: 9h, () => {
     write_file(record, `{"burned":{"North":["09:00-09:30"]}}`)
     app = open("shed")
     expect_shown(app, "on in 0:29:")
-    (jump, shown) = each((1h, "1 March 2027 10:00"), (24h, "2 March 2027 09:00"))
+    (jump, shown) = each((1h, "15 January 2027 10:00"), (24h, "16 January 2027 09:00"))
     move_clock(jump)
     expect_shown(app, shown)
     expect read_file(record) == `{"burned":{"North":["09:00-09:30"]}}` + "\n"
@@ -248,7 +217,7 @@ test "a slow clock that's put right earns the lamps no minute that was never sho
 }
 
 test "on an earlier date, the countdowns run to when the clock will have caught up" {
-  in_shed(() => {
+  in_shed(mint, from: 9h, () => {
     app = open("shed")
     expect_shown(app, "on until 10:00")
     (jump, shown) = each((-24h + 30m, "on in 23:29:"), (-24h * 400, "on at 09:00"))
@@ -259,9 +228,9 @@ test "on an earlier date, the countdowns run to when the clock will have caught 
 }
 
 test "a clock that strays to another date and back loses none of the day's light" {
-  in_shed(() => {
+  in_shed(mint, from: 9h, () => {
     write_file(record, `{"burned":{"North":["05:00-05:10"]}}`)
-    write_file("shed/sensor.log", "2027-03-01T08:50:00Z 1000\n")
+    write_file("shed/sensor.log", "2027-01-15T08:50:00Z 1000\n")
     app = open("shed")
     expect_shown(app, "daylight 0.6 ▓ lamps 1.0")
     if each(true, false) {
@@ -282,32 +251,31 @@ test "a clock that strays to another date and back loses none of the day's light
 }
 
 test "the day's last minute is recorded, and its total is shown the next day" {
-  in_shed(() => {
+  in_shed(mint, from: 23h + 58m, () => {
     write_file("shed/greenhouse.json", mint.replace("20:00-04:00", "00:00-04:00"))
-    move_clock(14h + 58m)
     app = open("shed")
     expect_shown(app, "23:58")
-    pass_minutes(2)
+    run_until(24h)
     expect_shown(app, "yesterday 0.2")
     expect read_file(record) == `{"burned":{"North":["23:58-24:00"]}}` + "\n"
   })
 }
 
 test "yesterday's total has the daylight that was logged while the panel slept" {
-  in_shed(() => {
+  in_shed(mint, from: 9h, () => {
     app = open("shed")
     expect_shown(app, "lamps 0.0")
-    write_file("shed/sensor.log", "2027-03-01T12:00:00Z 1000\n")
+    write_file("shed/sensor.log", "2027-01-15T12:00:00Z 1000\n")
     move_clock(24h)
     expect_shown(app, "yesterday 1.0")
   })
 }
 
 test "yesterday's total has all that's in that day's files, however early the panel last looked" {
-  in_shed(() => {
+  in_shed(mint, from: 9h, () => {
     // The sky is enough for this target, so the panel adds no lamp minute of its own.
     write_file("shed/greenhouse.json", mint.replace(`"target": 30`, `"target": 0`))
-    lines = ["08:00", "13:00", "23:55"].map(stamp => "2027-03-01T{stamp}:00Z 1000\n")
+    lines = ["08:00", "13:00", "23:55"].map(stamp => "2027-01-15T{stamp}:00Z 1000\n")
     write_file("shed/sensor.log", lines[..each(0..=3)].join(""))
     wakes = each(15h, 38h)
     waited = each(0h, 14h + 59m)
@@ -323,16 +291,16 @@ test "yesterday's total has all that's in that day's files, however early the pa
 }
 
 test "a damaged record is reported and left alone, and is taken up once it's mended" {
-  in_shed(() => {
+  in_shed(mint, from: 9h, () => {
     damaged = each("oops", `{"burnt":{"North":["05:00-05:10"]}}`, `{"burned":{"North":["05:00"]}}`)
     write_file(record, damaged)
     app = open("shed")
-    expect_shown(app, "lamps/2027-03-01.json is damaged")
-    pass_minutes(1)
+    expect_shown(app, "lamps/2027-01-15.json is damaged")
+    run_until(9h + 1m)
     expect read_file(record) == damaged
 
     write_file(record, `{"burned":{"North":["05:00-05:10"]}}`)
-    pass_minutes(1)
+    run_until(9h + 2m)
     expect_shown(app, "lamps 1.2")
     expect not words_on(app).contains("damaged")
   })
@@ -341,9 +309,9 @@ test "a damaged record is reported and left alone, and is taken up once it's men
 const long_folder = "home/gudrun/greenhouses/hveragerdi/north-house"
 
 test "a missing log doesn't hide a damaged record" {
-  in_shed(() => {
+  in_shed(mint, from: 9h, () => {
     write_file("{long_folder}/greenhouse.json", mint)
-    write_file("{long_folder}/lamps/2027-03-01.json", "oops")
+    write_file("{long_folder}/lamps/2027-01-15.json", "oops")
     app = open(long_folder)
     expect_shown(app, "Can't read the sensor")
     expect_shown(app, "is damaged, so earlier lamp light isn't counted.")
@@ -351,7 +319,7 @@ test "a missing log doesn't hide a damaged record" {
 }
 
 test "whichever problems come together, all are shown in full, and so is a shortfall" {
-  in_shed(() => {
+  in_shed(mint, from: 9h, () => {
     write_file("{long_folder}/greenhouse.json", mint.replace(`"target": 30`, `"target": 300`))
     var expected: List<Text> = ["which count as dark.", "will fall short: Mint by", "q quit"]
     if each(true, false) {
@@ -363,7 +331,7 @@ test "whichever problems come together, all are shown in full, and so is a short
 
     match each("none", "damaged", "blocked") {
       "damaged" => {
-        write_file("{long_folder}/lamps/2027-03-01.json", "oops")
+        write_file("{long_folder}/lamps/2027-01-15.json", "oops")
         expected.push("so earlier lamp light isn't counted.")
       }
       "blocked" => {
@@ -385,20 +353,20 @@ test "whichever problems come together, all are shown in full, and so is a short
 }
 
 test "a full disk is reported, and the record catches up afterward" {
-  in_shed(() => {
+  in_shed(mint, from: 9h, () => {
     app = open("shed")
     expect_shown(app, "lamps 0.0")
     set_disk_fault(:full)
-    pass_minutes(2)
+    run_until(9h + 2m)
     expect_shown(app, "Can't keep the lamp record")
     set_disk_fault(:ok)
-    pass_minutes(1)
+    run_until(9h + 3m)
     expect read_file(record) == `{"burned":{"North":["09:00-09:03"]}}` + "\n"
   })
 }
 
 test "it says why it can't start" {
-  in_shed(() => {
+  in_shed(mint, from: 9h, () => {
     expect run_command("nowhere").exit_code == 2
     expect run_command("shed --demo soon").exit_code == 2
     expect run_command("shed").stderr.contains("can't use the terminal")

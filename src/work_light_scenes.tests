@@ -4,7 +4,7 @@ import ./scene_helpers {
   all_files, expect_all_shown, expect_orders, expect_shown, in_shed, open, press, run_until,
   set_clock, start_panel, words_on,
 }
-import ./two_lamps { by_hand, with_relay }
+import ./sheds { by_hand, with_relay }
 
 with scenarios
 
