@@ -1,4 +1,4 @@
-// Small greenhouses for tests.
+// Small greenhouses, times and keys for tests.
 import time
 import ./clock { Span }
 import ./greenhouse { Bed, Greenhouse, Lamp, Light, Moles, Price, Watts }
@@ -6,6 +6,10 @@ import ./greenhouse { Bed, Greenhouse, Lamp, Light, Moles, Price, Watts }
 pub const midwinter = time.Date { year: 2026, month: 12, day: 21 }
 
 pub fn at(date: time.Date, minute: Int) -> Moment { date.start_of_day() + 1m * minute }
+
+// What a terminal sends for the arrow keys.
+pub const up = "\x1b[A"
+pub const down = "\x1b[B"
 
 pub const flat_prices: [Price; 24] = [10; 24]
 

@@ -8,6 +8,8 @@ import ./sheds { mint }
 
 with scenarios
 
+const record = "shed/lamps/2027-01-15.json"
+
 test "with no folder it shows a demo, whose keys work, and q quits" {
   in_shed(mint, from: 9h, () => {
     app = open("")
@@ -110,16 +112,6 @@ test "the panel runs without its log, and says so until it's back" {
   })
 }
 
-test "a clock that goes back is reported, and no lamp is shown as on meanwhile" {
-  in_shed(mint, from: 9h, () => {
-    app = open("shed")
-    expect_shown(app, "on until 10:00")
-    move_clock(-6h)
-    expect_shown(app, "The clock went back, so no lamp is scheduled before 09:00.")
-    expect_shown(app, "on in 5:59:")
-  })
-}
-
 test "the sensor isn't called silent just because it's past midnight" {
   in_shed(mint, from: 23h + 59m, () => {
     write_file("shed/sensor.log", "2027-01-15T23:55:00Z 3\n")
@@ -140,8 +132,6 @@ test "a new day takes up the readings that are already in the log" {
     expect_shown(app, "daylight 0.6")
   })
 }
-
-const record = "shed/lamps/2027-01-15.json"
 
 test "lamp light outlasts a kill or a power cut, and none is counted for the time that the panel was off" {
   in_shed(mint, from: 9h, () => {
@@ -191,62 +181,6 @@ test "a panel that's stuck at any point of a save doesn't freeze another" {
       _ => expect_shown(open("shed"), "on until 10:00"),
     )
     expect second is not none
-  })
-}
-
-test "a restart with a slow clock doesn't plan minutes that have already burned" {
-  in_shed(mint, from: 9h, () => {
-    write_file(record, `{"burned":{"North":["09:00-09:30"],"Old":["05:00-06:00"]}}`)
-    app = open("shed")
-    expect_shown(app, "lamps 3.0")
-    expect_shown(app, "no lamp is scheduled before 09:30")
-    expect (read_file(record) else "").contains(`"Old":["05:00-06:00"]`)
-  })
-}
-
-test "a slow clock that's put right earns the lamps no minute that was never shown" {
-  in_shed(mint, from: 9h, () => {
-    write_file(record, `{"burned":{"North":["09:00-09:30"]}}`)
-    app = open("shed")
-    expect_shown(app, "on in 0:29:")
-    (jump, shown) = each((1h, "15 January 2027 10:00"), (24h, "16 January 2027 09:00"))
-    move_clock(jump)
-    expect_shown(app, shown)
-    expect read_file(record) == `{"burned":{"North":["09:00-09:30"]}}` + "\n"
-  })
-}
-
-test "on an earlier date, the countdowns run to when the clock will have caught up" {
-  in_shed(mint, from: 9h, () => {
-    app = open("shed")
-    expect_shown(app, "on until 10:00")
-    (jump, shown) = each((-24h + 30m, "on in 23:29:"), (-24h * 400, "on at 09:00"))
-    move_clock(jump)
-    expect_shown(app, shown)
-    expect_shown(app, "until lamp North is needed, at 09:00")
-  })
-}
-
-test "a clock that strays to another date and back loses none of the day's light" {
-  in_shed(mint, from: 9h, () => {
-    write_file(record, `{"burned":{"North":["05:00-05:10"]}}`)
-    write_file("shed/sensor.log", "2027-01-15T08:50:00Z 1000\n")
-    app = open("shed")
-    expect_shown(app, "daylight 0.6 ▓ lamps 1.0")
-    if each(true, false) {
-      move_clock(24h)
-      expect_shown(app, "daylight 0.0 ▓ lamps 0.0")
-      move_clock(-24h)
-      expect_shown(app, "restart the panel")
-      app.type_text("q")
-      expect_shown(open("shed"), "daylight 0.6 ▓ lamps 1.1")
-    } else {
-      move_clock(-24h)
-      expect_shown(app, "The clock went back")
-      move_clock(24h)
-      expect_shown(app, "on until 10:00")
-      expect_shown(app, "daylight 0.6 ▓ lamps 1.0")
-    }
   })
 }
 

@@ -1,9 +1,6 @@
 import ./greenhouse { Greenhouse }
-import ./samples { at, bed, house_of, lamp, midwinter }
+import ./samples { at, bed, down, house_of, lamp, midwinter, up }
 import ./sensor { Reading }
-
-const down = "\x1b[B"
-const up = "\x1b[A"
 
 // Returns the text on the screen after these keys are typed at this minute of a midwinter day.
 fn screen(house: Greenhouse, minute: Int, keys: Str = "", size: (Int, Int) = (80, 24)) -> Text {

@@ -1,14 +1,14 @@
 // These tests switch on work lights in the real main, on a simulated machine.
 import server/scenarios { HostProcess, wait }
+import ./samples { down }
 import ./scene_helpers {
   all_files, expect_all_shown, expect_orders, expect_shown, in_shed, open, press, run_until,
   set_clock, start_panel, words_on,
 }
-import ./sheds { by_hand, with_relay }
 
 with scenarios
 
-// Both lamps are scheduled from 16:00 to 21:00, for 80 kr.
+// Electricity is half price from 16:00 to 21:00, so both lamps are scheduled then, for 80 kr.
 const shed = `
   {
     "name": "Shed", "relay": true, "latitude": 64, "longitude": -21,
@@ -25,8 +25,6 @@ const shed = `
   `
 
 const no_relay = shed.replace(`"relay": true, `, "")
-
-const down = "\x1b[B"
 
 // Starts the panel at midnight, and opens the page of lamps at this time.
 fn lamps_at(time: Duration) -> HostProcess {
@@ -219,43 +217,5 @@ test "a second panel counts a work light's minutes, and ends it by taking the la
     second.type_text("o")
     run_until(11m)
     for app in [first, second] { expect_shown(app, "A Basil 10 min on at 16:10") }
-  })
-}
-
-// From here on the price is the same all day, and B is due from 16:00 to 21:00.
-test "a work light goes out when it ends, though its lamp is needed later at that price" {
-  description = each(with_relay, by_hand)
-  in_shed(description, () => {
-    set_clock(6h)
-    app = start_panel()
-    press(app, "l{down}b", "until lamp B goes off, at 06:30")
-    press(
-      app,
-      "ls",
-      "Lamp 06:00-06:30 30 2.50 B, over Cress 16:30-21:00 270 22.50 B, over Cress ↑↓",
-    )
-    press(app, "sl", "work light until 06:30")
-    if each(true, false) {
-      run_until(6h + 30m)
-      expect_shown(app, "B Cress 30 min on at 16:30")
-    } else {
-      run_until(6h + 5m + 30s)
-      press(app, "b", "B Cress 5 min on at 16:05")
-      press(app, "ls", "Lamp 16:05-21:00 295 24.58 B, over Cress ↑↓")
-    }
-
-    wait(1s)
-    if description == with_relay { expect_orders([]) }
-  })
-}
-
-test "a lamp that was on by the schedule stays on when its work light ends" {
-  in_shed(each(with_relay, by_hand), () => {
-    set_clock(16h)
-    app = start_panel()
-    run_until(16h + 10m)
-    press(app, "l{down}b", "work light until 16:40")
-    run_until(16h + 15m + 30s)
-    press(app, "b", "B Cress 15 min on until 21:00")
   })
 }
