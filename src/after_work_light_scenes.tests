@@ -3,7 +3,7 @@
 import server/scenarios { wait }
 import ./samples { down }
 import ./scene_helpers {
-  expect_orders, expect_shown, in_shed, press, run_until, set_clock, start_panel,
+  expect_all_shown, expect_orders, expect_shown, in_shed, press, run_until, set_clock, start_panel,
 }
 import ./sheds { by_hand, with_relay }
 
@@ -43,5 +43,18 @@ test "a lamp that was on by the schedule stays on when its work light ends" {
     press(app, "l{down}b", "work light until 16:40")
     run_until(16h + 15m + 30s)
     press(app, "b", "B Cress 15 min on until 21:00")
+  })
+}
+
+test "a work light that runs into its lamp's hours is followed by a pause" {
+  in_shed(with_relay, () => {
+    app = start_panel()
+    run_until(15h + 50m)
+    press(app, "l{down}bls", "15:50-16:20 30 2.50 B, over Cress 16:30-21:00 270 22.50 B, over")
+    run_until(16h + 20m)
+    expect_orders([])
+    press(app, "sl", "B Cress 30 min on at 16:30")
+    run_until(21h)
+    expect_all_shown(app, ["B Cress 300 min off", "75 kr so far, 0 kr to come"])
   })
 }

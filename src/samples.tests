@@ -10,6 +10,8 @@ pub fn at(date: time.Date, minute: Int) -> Moment { date.start_of_day() + 1m * m
 // What a terminal sends for the arrow keys.
 pub const up = "\x1b[A"
 pub const down = "\x1b[B"
+pub const right = "\x1b[C"
+pub const left = "\x1b[D"
 
 pub const flat_prices: [Price; 24] = [10; 24]
 

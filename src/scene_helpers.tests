@@ -65,6 +65,11 @@ pub fn press(app: HostProcess, keys: Str, expected: Str) {
   expect_shown(app, expected)
 }
 
+pub fn quit(app: HostProcess) {
+  app.type_text("q")
+  expect app.wait_for_exit(1s) == 0
+}
+
 pub fn all_files() -> Map<Text, List<u8>> { main_host().edit_disk(disk => copy disk.files) }
 
 pub const orders_file = "shed/lamps/orders.json"

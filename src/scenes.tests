@@ -1,10 +1,15 @@
 // These tests run the real main on a simulated machine, for the demo, the log and the lamp record.
 import sim
 import server/scenarios {
-  CommandResult, move_clock, power_loss, read_file, run_command, set_disk_fault, wait, write_file,
+  CommandResult, move_clock, power_loss, read_file, remove_file, run_command, set_disk_fault, wait,
+  write_file,
 }
-import ./scene_helpers { expect_shown, in_shed, open, run_until, words_on }
-import ./sheds { mint }
+import ./samples { down, left, right }
+import ./scene_helpers {
+  expect_all_shown, expect_shown, in_shed, open, press, quit, run_until, set_clock, start_panel,
+  words_on,
+}
+import ./sheds { mint, with_relay }
 
 with scenarios
 
@@ -14,9 +19,9 @@ test "with no folder it shows a demo, whose keys work, and q quits" {
   in_shed(mint, from: 9h, () => {
     app = open("")
     expect_shown(app, "until lamp West is needed, at 04:00")
-    app.type_text("w\x1b[C")
+    app.type_text("w{right}")
     expect_shown(app, "Demo at 1200×, clear sky")
-    app.type_text("\x1b[D")
+    app.type_text(left)
     expect_shown(app, "Demo at 300×")
     app.type_text(" ")
     expect_shown(app, "Demo paused")
@@ -32,6 +37,42 @@ test "a demo can show your own greenhouse on any date, and Ctrl-C isn't a succes
     expect_shown(app, "21 December 2027")
     app.type_text("\x03")
     expect app.wait_for_exit(1s) == 130
+  })
+}
+
+test "a demo's speed stops at both ends, and its weather comes round again" {
+  in_shed(with_relay, () => {
+    app = open("shed --demo 2027-01-15")
+    press(app, left.repeat(3) + "ww", "Demo at 1×, overcast sky.")
+    press(app, right.repeat(5) + "w", "Demo at 3600×, changing sky.")
+  })
+}
+
+test "a page ignores the other pages' keys, and Esc goes back to the beds" {
+  in_shed(with_relay, () => {
+    app = start_panel()
+    press(app, "s", "↑↓ scroll s beds")
+    app.type_text("l+")
+    wait(1s)
+    expect_shown(app, "↑↓ scroll s beds")
+    press(app, "\x1b", "↑↓ bed +/- target")
+    press(app, "l", "↑↓ lamp")
+    app.type_text("s+")
+    wait(1s)
+    expect_all_shown(app, ["↑↓ lamp", ", 75 kr to come"])
+    press(app, "l", "0.0 of 3.6 on course")
+  })
+}
+
+test "a new target lasts through midnight, but not through a restart" {
+  in_shed(with_relay, () => {
+    first = start_panel()
+    run_until(10m)
+    press(first, "{down}++", "0.0 of 2.8 on course")
+    run_until(24h)
+    press(first, "s", "13:13-21:00 467 38.92 B, over Cress")
+    quit(first)
+    press(start_panel(), "s", "16:00-21:00 300 25.00 B, over Cress")
   })
 }
 
@@ -52,12 +93,12 @@ test "a reading that's corrected or deleted no longer counts" {
     write_file("shed/sensor.log", text)
     app = open("shed")
     expect_shown(app, "daylight 4.5")
-    (wrong, right, shown) = each(
+    (wrong, mended, shown) = each(
       ("5000", "500", "daylight 0.4"),
       ("5000", "1000", "daylight 0.9"),
       ("2027-01-15T08:30:00Z 5000\n", "", "daylight 0.0"),
     )
-    write_file("shed/sensor.log", text.replace(wrong, right))
+    write_file("shed/sensor.log", text.replace(wrong, mended))
     expect_shown(app, shown)
   })
 }
@@ -85,6 +126,21 @@ test "a correction leaves the readings from before a rotation" {
     expect_shown(app, "daylight 4.5")
     write_file("shed/sensor.log", "2027-01-15T11:05:00Z 0\n")
     expect_shown(app, "daylight 3.6")
+  })
+}
+
+test "a deleted reading still helps to tell a rotation from a correction" {
+  sunny_basil = with_relay.replace(`3.6, "daylight_percent": 0`, `3.6, "daylight_percent": 100`)
+  in_shed(sunny_basil, from: 12h, () => {
+    morning = "2027-01-15T10:30:00Z 4000\n"
+    write_file("shed/sensor.log", morning + "2027-01-15T23:00:00Z 5\n")
+    app = start_panel()
+    expect_shown(app, "daylight 3.6")
+    write_file("shed/sensor.log", morning)
+    wait(1s)
+    expect_shown(app, "daylight 3.6")
+    write_file("shed/sensor.log", "2027-01-15T11:05:00Z 1000\n")
+    expect_shown(app, "daylight 0.9")
   })
 }
 
@@ -156,6 +212,23 @@ test "a restart never shows a plan that was made before the files were read" {
     app = open("shed")
     expect_shown(app, "Enough light for today")
     expect not app.terminal_output().contains("on until")
+  })
+}
+
+test "after a restart, a lamp's minutes count by its present name and light" {
+  in_shed(with_relay, () => {
+    first = start_panel()
+    run_until(6h)
+    quit(first)
+
+    write_file("shed/greenhouse.json", with_relay.replace(`"light": 200`, `"light": 100`))
+    dimmed = start_panel()
+    expect_all_shown(dimmed, ["1.8 of 3.6 short 1.8", "Electricity 50 kr so far"])
+    quit(dimmed)
+
+    write_file("shed/greenhouse.json", with_relay.replace(`"name": "A"`, `"name": "C"`))
+    expect_all_shown(start_panel(), ["0.0 of 3.6 short 3.6", "Electricity 0 kr so far"])
+    expect (read_file(record) else "").contains(`"A":["00:00-05:00"]`)
   })
 }
 
@@ -286,6 +359,32 @@ test "whichever problems come together, all are shown in full, and so is a short
   })
 }
 
+test "problems are shown in a fixed order, and each goes once it's mended" {
+  in_shed(with_relay, from: 1h, () => {
+    app = start_panel()
+    write_file(record, "oops")
+    write_file("shed/lamps/service.json", "oops")
+    remove_file("shed/sensor.log")
+    run_until(1h + 1m)
+    set_clock(30m)
+    clock = "The clock went back, so no lamp is scheduled before 01:01."
+    sensor = `Can't read the sensor: "shed/sensor.log": no such file or folder.`
+    lamps = "lamps/2027-01-15.json is damaged, so earlier lamp light isn't counted."
+    service = "Can't read which lamps are in service: lamps/service.json is damaged."
+    expect_shown(app, "00:30 {clock} {sensor} {lamps} {service}")
+
+    write_file("shed/sensor.log", "")
+    remove_file("shed/lamps/service.json")
+    expect_shown(app, "00:30 {clock} {lamps}")
+    expect not words_on(app).contains("Can't")
+
+    remove_file(record)
+    set_clock(1h + 2m)
+    expect_shown(app, "Following sensor.log")
+    expect read_file(record) == `{"burned":{"A":["01:00-01:01"],"B":[]}}` + "\n"
+  })
+}
+
 test "a full disk is reported, and the record catches up afterward" {
   in_shed(mint, from: 9h, () => {
     app = open("shed")
@@ -296,6 +395,19 @@ test "a full disk is reported, and the record catches up afterward" {
     set_disk_fault(:ok)
     run_until(9h + 3m)
     expect read_file(record) == `{"burned":{"North":["09:00-09:03"]}}` + "\n"
+  })
+}
+
+test "a record that couldn't be saved gets a last try as the panel quits" {
+  in_shed(mint, from: 9h, () => {
+    app = start_panel()
+    set_disk_fault(:full)
+    run_until(9h + 2m)
+    set_disk_fault(:ok)
+    wait(1s)
+    expect_shown(app, "Can't keep the lamp record")
+    quit(app)
+    expect read_file(record) == `{"burned":{"North":["09:00-09:02"]}}` + "\n"
   })
 }
 

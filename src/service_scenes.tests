@@ -1,5 +1,6 @@
 // These tests take lamps out of service in the real main, on a simulated machine.
 import server/scenarios { power_loss, read_file, remove_file, set_disk_fault, write_file }
+import ./samples { down }
 import ./scene_helpers {
   expect_all_shown, expect_orders, expect_shown, in_shed, open, press, run_until, set_clock,
   start_panel, words_on,
@@ -143,6 +144,20 @@ test "a restart on a damaged list takes every lamp out, until that's mended or r
     }
 
     expect_shown(app, "Following sensor.log")
+  })
+}
+
+test "a lamp that was put back stays a work light when the list is mended to name it" {
+  in_shed(with_relay, from: 6h, () => {
+    write_file(record, "oops")
+    app = start_panel()
+    press(app, "l{down}b", "▸ B Cress 0 min out of service")
+    press(app, "o", "▸ B Cress 0 min on at 16:00")
+    press(app, "b", "▸ B Cress 0 min work light until 06:30")
+    run_until(6h + 10m)
+    write_file(record, `{"out_of_service":["B"]}`)
+    expect_shown(app, "A Basil 0 min off ▸ B Cress 10 min work light until 06:30")
+    expect read_file(record) == `{"out_of_service":[]}` + "\n"
   })
 }
 
