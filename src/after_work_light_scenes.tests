@@ -3,7 +3,7 @@
 import server/scenarios { wait }
 import ./samples { down }
 import ./scene_helpers {
-  expect_all_shown, expect_orders, expect_shown, in_shed, press, run_until, set_clock, start_panel,
+  expect_all_shown, expect_orders, expect_shown, in_shed, press, run_until, start_panel,
 }
 import ./sheds { by_hand, with_relay }
 
@@ -11,8 +11,7 @@ with scenarios
 
 test "a work light goes out when it ends, though its lamp is needed later at that price" {
   description = each(with_relay, by_hand)
-  in_shed(description, () => {
-    set_clock(6h)
+  in_shed(description, from: 6h, () => {
     app = start_panel()
     press(app, "l{down}b", "until lamp B goes off, at 06:30")
     press(
@@ -36,8 +35,7 @@ test "a work light goes out when it ends, though its lamp is needed later at tha
 }
 
 test "a lamp that was on by the schedule stays on when its work light ends" {
-  in_shed(each(with_relay, by_hand), () => {
-    set_clock(16h)
+  in_shed(each(with_relay, by_hand), from: 16h, () => {
     app = start_panel()
     run_until(16h + 10m)
     press(app, "l{down}b", "work light until 16:40")

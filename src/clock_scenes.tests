@@ -1,8 +1,9 @@
 // These tests run the real main on a simulated machine whose clock is slow, goes back or jumps.
 import server/scenarios { move_clock, read_file, wait, write_file }
+import ./samples { down }
 import ./scene_helpers {
-  all_files, expect_orders, expect_shown, in_shed, open, orders_file, press, run_until, set_clock,
-  start_panel, words_on,
+  all_files, expect_orders, expect_shown, in_shed, open, orders_file, press, quit, run_until,
+  set_clock, start_panel, words_on,
 }
 import ./sheds { by_hand, mint, with_relay }
 
@@ -77,7 +78,7 @@ test "a clock that goes back to yesterday lights no lamp, and credits none" {
     before = all_files()
     set_clock(-23h)
     wait(300ms)
-    press(app, "l\x1b[Bb", "A Basil 300 min off ▸ B Cress 0 min on at 16:00")
+    press(app, "l{down}b", "A Basil 300 min off ▸ B Cress 0 min on at 16:00")
     for minute in 0..=10 {
       set_clock(-23h + 1m * minute)
       wait(300ms)
@@ -135,8 +136,7 @@ test "a clock that strayed to a later date holds the lamps until a restart" {
     expect_shown(first, "15 January 2027 00:15 The clock went back")
     expect_shown(first, "If the clock is right now, restart the panel.")
     expect_orders([])
-    first.type_text("q")
-    expect first.wait_for_exit(1s) == 0
+    quit(first)
 
     // The orders for 00:10 and 00:11 had been given before the jump.
     press(start_panel(), "l", "A Basil 12 min on until 05:00")

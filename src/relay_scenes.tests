@@ -8,8 +8,9 @@ import server/scenarios {
   write_file,
 }
 import ./clock { Minute, minute_of, spans_of }
+import ./samples { down, up }
 import ./scene_helpers {
-  all_files, expect_all_shown, expect_orders, expect_shown, in_shed, open, orders_file, press,
+  all_files, expect_all_shown, expect_orders, expect_shown, in_shed, open, orders_file, press, quit,
   run_until, set_clock, start_panel, words_on,
 }
 import ./sheds { by_hand, with_relay }
@@ -30,8 +31,8 @@ test "a second panel is refused, a demo isn't, and neither changes a file" {
 
     demo = open("shed --demo 2027-01-15")
     press(demo, "lo", "out of service")
-    demo.type_text("q")
-    expect demo.wait_for_exit(1s) == 0 and all_files() == before
+    quit(demo)
+    expect all_files() == before
     expect_orders([("A", "00:07")])
   })
 }
@@ -90,8 +91,8 @@ test "without a relay the day ends the same, and there are no orders" {
     run_until(21h)
     expect_all_shown(app, ["3.6 of 3.6 enough", "1.8 of 1.8 enough", "75 kr so far, 0 kr to come"])
 
-    app.type_text("q")
-    expect app.wait_for_exit(1s) == 0 and read_file(orders_file) is none
+    quit(app)
+    expect read_file(orders_file) is none
   })
 }
 
@@ -137,7 +138,7 @@ test "a lamp that's taken out loses its order at once, and gets one when it's pu
 
 test "a new target reaches the orders within a second" {
   in_shed(with_relay, () => {
-    start_panel().type_text("\x1b[B" + "+".repeat(14))
+    start_panel().type_text(down + "+".repeat(14))
     wait(1s)
     expect_orders([("A", "00:02"), ("B", "00:02")])
   })
@@ -150,7 +151,7 @@ test "an order ends at midnight, and the new day's follow" {
     expect_orders([("B", "00:00")], day: 16)
     run_until(24h)
     expect_orders([("A", "00:02"), ("B", "00:02")], day: 16)
-    press(app, "\x1b[B", "yesterday 8.6")
+    press(app, "{down}", "yesterday 8.6")
     expect read_file("shed/lamps/2027-01-15.json")
       == `{"burned":{"A":["00:00-05:00"],"B":["00:00-24:00"]}}` + "\n"
   })
@@ -186,8 +187,7 @@ test "a minute that ends just before q is recorded" {
   in_shed(with_relay, () => {
     app = start_panel()
     set_clock(1m)
-    app.type_text("q")
-    expect app.wait_for_exit(1s) == 0
+    quit(app)
     press(start_panel(), "l", "A Basil 1 min")
   })
 }
@@ -214,8 +214,7 @@ test "a panel that can't switch the lamps off says so as it quits" {
   in_shed(with_relay, () => {
     app = start_panel()
     set_disk_fault(:full)
-    app.type_text("q")
-    expect app.wait_for_exit(1s) == 0
+    quit(app)
     expect app.stderr().contains("enough-light: Can't switch the lamps: ")
     expect_orders([("A", "00:02")])
   })
@@ -261,8 +260,7 @@ test "a panel that can't use lamps/ at first takes the lock later, unless anothe
     expect_orders([("A", "00:02")])
     [second] = panels.filter(app => words_on(app).contains("Can't switch the lamps: another panel"))
       else panic("just one has the lock")
-    second.type_text("q")
-    expect second.wait_for_exit(1s) == 0
+    quit(second)
     expect_orders([("A", "00:02")])
   })
 }
@@ -302,8 +300,8 @@ test "whatever is pressed or fails, the record has just the minutes that the rel
       minute += passed
       match step {
         :next_minute | :jump => set_clock(1m * minute)
-        :toggle_a => app.type_text("\x1b[Ao")
-        :toggle_b => app.type_text("\x1b[Bo")
+        :toggle_a => app.type_text("{up}o")
+        :toggle_b => app.type_text("{down}o")
         :work_light => app.type_text("b")
         :fill_disk => set_disk_fault(:full, optional: true)
         :free_disk => set_disk_fault(:ok)
@@ -313,8 +311,7 @@ test "whatever is pressed or fails, the record has just the minutes that the rel
     }
 
     set_disk_fault(:ok)
-    app.type_text("q")
-    expect app.wait_for_exit(1s) == 0
+    quit(app)
     [first, second] = given.map(minutes => json.encode(spans_of(minutes))) else panic("two lamps")
     expect read_file("shed/lamps/2027-01-15.json")
       == "\{\"burned\":\{\"A\":{first},\"B\":{second}}}\n"

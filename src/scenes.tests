@@ -25,8 +25,7 @@ test "with no folder it shows a demo, whose keys work, and q quits" {
     expect_shown(app, "Demo at 300×")
     app.type_text(" ")
     expect_shown(app, "Demo paused")
-    app.type_text("q")
-    expect app.wait_for_exit(1s) == 0
+    quit(app)
   })
 }
 

@@ -1,8 +1,8 @@
 // These tests take lamps out of service in the real main, on a simulated machine.
 import server/scenarios { power_loss, read_file, remove_file, set_disk_fault, write_file }
-import ./samples { down }
+import ./samples { down, up }
 import ./scene_helpers {
-  expect_all_shown, expect_orders, expect_shown, in_shed, open, press, run_until, set_clock,
+  expect_all_shown, expect_orders, expect_shown, in_shed, open, press, quit, run_until, set_clock,
   start_panel, words_on,
 }
 import ./sheds { by_hand, with_relay }
@@ -40,7 +40,7 @@ test "a change is saved even if q comes right after it" {
 test "a change is saved even if Ctrl-C comes right after it" {
   in_shed(by_hand, () => {
     app = start_panel()
-    app.type_text(each("lo", "looo", "lo\x1b[Boo") + "\x03")
+    app.type_text(each("lo", "looo", "lo{down}oo") + "\x03")
     expect app.wait_for_exit(1s) == 130 and read_file(record) == `{"out_of_service":["A"]}` + "\n"
   })
 }
@@ -57,15 +57,14 @@ test "o in a minute's first instant leaves the credit for the minute before" {
 }
 
 test "two panels follow each other's changes, even while the clock is behind" {
-  in_shed(by_hand, () => {
-    set_clock(1h)
+  in_shed(by_hand, from: 1h, () => {
     (first, second) = (start_panel(), start_panel())
     set_clock(each(1h, 30m))
     first.type_text("lol")
-    second.type_text("l\x1b[Bol")
+    second.type_text("l{down}ol")
     for app in [first, second] { expect_shown(app, "2 lamps out of service") }
 
-    second.type_text("l\x1b[Aol")
+    second.type_text("l{up}ol")
     expect_shown(first, "1 lamp out of service")
     expect read_file(record) == `{"out_of_service":["B"]}` + "\n"
   })
@@ -98,7 +97,7 @@ test "a damaged file is reported and left alone, and is taken up once it's mende
     // A is put back and taken out again, and B is put back.
     press(
       app,
-      "loo\x1b[Bol",
+      "loo{down}ol",
       "Can't save which lamps are in service: lamps/service.json is damaged.",
     )
     run_until(2m)
@@ -129,8 +128,8 @@ test "a restart on a damaged list takes every lamp out, until that's mended or r
     expect not app.terminal_output().contains("on until")
 
     if each(true, false) {
-      press(app, "\x1b[Bols", "Lamp 16:00-21:00 300 25.00 B, over Cress ↑↓")
-      press(app, "sl\x1b[A", "A Basil 0 min out of service B Cress 0 min on at 16:00")
+      press(app, "{down}ols", "Lamp 16:00-21:00 300 25.00 B, over Cress ↑↓")
+      press(app, "sl{up}", "A Basil 0 min out of service B Cress 0 min on at 16:00")
     }
 
     run_until(1m)
@@ -183,8 +182,8 @@ test "a demo starts with every lamp in service, and saves nothing" {
     write_file(record, `{"out_of_service":["A"]}`)
     demo = open("shed --demo 2027-01-15")
     press(demo, "l", "on until 05:00")
-    press(demo, "\x1b[Bol", "1 lamp out of service")
-    demo.type_text("q")
-    expect demo.wait_for_exit(1s) == 0 and read_file(record) == `{"out_of_service":["A"]}`
+    press(demo, "{down}ol", "1 lamp out of service")
+    quit(demo)
+    expect read_file(record) == `{"out_of_service":["A"]}`
   })
 }

@@ -2,7 +2,7 @@
 import server/scenarios { HostProcess, wait }
 import ./samples { down }
 import ./scene_helpers {
-  all_files, expect_all_shown, expect_orders, expect_shown, in_shed, open, press, run_until,
+  all_files, expect_all_shown, expect_orders, expect_shown, in_shed, open, press, quit, run_until,
   set_clock, start_panel, words_on,
 }
 
@@ -144,8 +144,7 @@ test "two lamps may be work lights at once, and a restart forgets them but not t
     expect_orders([("A", "12:12"), ("B", "12:12")])
     expect_shown(first, "until lamp A goes off, at 12:30")
     run_until(12h + 20m + 30s)
-    first.type_text("q")
-    expect first.wait_for_exit(1s) == 0
+    quit(first)
 
     set_clock(12h + 25m)
     press(start_panel(), "l", "A Basil 20 min on at 16:20 B Cress 10 min on at 16:10")
@@ -159,8 +158,8 @@ test "a demo has work lights too, and changes no file" {
     demo = open("shed --demo 2027-01-15")
     press(demo, " lb", "A Basil 0 min work light until 00:30")
     expect_shown(demo, ", 85 kr to come")
-    demo.type_text("q")
-    expect demo.wait_for_exit(1s) == 0 and all_files() == before
+    quit(demo)
+    expect all_files() == before
   })
 }
 
