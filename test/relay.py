@@ -1,16 +1,17 @@
 #!/usr/bin/env python3
 """Runs the built program with a relay and 200 lamps, for real locks, signals and terminals."""
-import datetime, fcntl, json, os, pty, select, signal, struct, subprocess, termios, time
+import datetime, json, os, signal, time
+from harness import Panel, write_greenhouse
 
 # No bed has dark hours or can reach its target, so every lamp is on at any time of day.
 NAMES = [f"L{i}" for i in range(200)]
-os.mkdir("shed")
-with open("shed/greenhouse.json", "w") as file:
-    json.dump({
-        "name": "Shed", "latitude": 64, "longitude": -21, "prices": [10] * 24, "relay": True,
-        "beds": [{"name": name, "target": 400, "daylight_percent": 0, "dark": []} for name in NAMES],
-        "lamps": [{"name": name, "watts": 500, "over": name, "light": 100} for name in NAMES],
-    }, file)
+write_greenhouse(
+    "shed",
+    beds=[{"name": name, "target": 400, "daylight_percent": 0, "dark": []} for name in NAMES],
+    lamps=[{"name": name, "watts": 500, "over": name, "light": 100} for name in NAMES],
+    prices=[10] * 24,
+    relay=True,
+)
 
 
 def ordered():
@@ -25,50 +26,26 @@ def ordered():
     return list(on_until)
 
 
-class Panel:
-    def __enter__(self):
-        self.terminal, theirs = pty.openpty()
-        fcntl.ioctl(theirs, termios.TIOCSWINSZ, struct.pack("HHHH", 24, 80, 0, 0))
-        self.child = subprocess.Popen([os.environ["PROGRAM"], "shed"], stdin=theirs, stdout=theirs,
-                                      stderr=subprocess.PIPE)
-        os.close(theirs)
-        return self
-
-    def __exit__(self, *_):
-        self.child.kill()
-        self.child.wait()
-
-    def wait_until(self, is_done):
-        deadline = time.monotonic() + 30
-        while not is_done():
-            assert time.monotonic() < deadline, f"it gave up with the orders at {ordered()}"
-            if select.select([self.terminal], [], [], 0.02)[0]:
-                try:
-                    os.read(self.terminal, 65536)
-                except OSError:  # The program has ended.
-                    time.sleep(0.02)
-
-    def exit_code(self):
-        self.wait_until(lambda: self.child.poll() is not None)
-        return self.child.returncode
+def wait_for_orders(panel, names):
+    panel.wait_until(lambda: ordered() == names, f"orders for just {len(names)} lamps")
 
 
-with Panel() as first:
-    first.wait_until(lambda: ordered() == NAMES)
-    with Panel() as second:
+with Panel("shed") as first:
+    wait_for_orders(first, NAMES)
+    with Panel("shed") as second:
         assert second.exit_code() == 1 and b"another panel" in second.child.stderr.read()
-    os.write(first.terminal, b"lo")
-    first.wait_until(lambda: ordered() == NAMES[1:])
+    first.type("lo")
+    wait_for_orders(first, NAMES[1:])
 
 # The first was killed.
 assert ordered() == NAMES[1:]
 os.remove("shed/lamps/orders.json")
 
 for how in ["q", "signal", "closed terminal"]:
-    with Panel() as panel:
-        panel.wait_until(lambda: ordered() == NAMES[1:])
+    with Panel("shed") as panel:
+        wait_for_orders(panel, NAMES[1:])
         if how == "q":
-            os.write(panel.terminal, b"q")
+            panel.type("q")
             assert panel.exit_code() == 0
         elif how == "signal":
             panel.child.terminate()
