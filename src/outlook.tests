@@ -1,6 +1,6 @@
 import time
 import ./clock { Span, Time }
-import ./samples { Sketch, at, bed, house_of, lamp, midwinter }
+import ./samples { Sketch, at, bed, house_of, indoor, lamp, midwinter }
 import ./sensor { Reading }
 
 // The lamp gives 0.36 mol/m² an hour, and may burn until 18:00.
@@ -78,7 +78,7 @@ fn at_noon(
 ) -> Outlook {
   var prices: [greenhouse.Price; 24] = [20; 24]
   for hour in 16..21 { prices[hour] = 10 }
-  beds = [bed("Basil", 3.6), bed("Cress", cress)].map(lit => Bed { ..lit, daylight_percent: 0 })
+  beds = [indoor("Basil", 3.6), indoor("Cress", cress)]
   lamps = [lamp("A", 1000, [200, 0]), lamp("B", 600, [spill, 100])]
   house = house_of(beds, lamps, prices)
   Outlook.of(house, Day.new(house, midwinter, 720), Set(), WorkLights { ends })

@@ -1,6 +1,6 @@
 import ./clock { Span }
 import ./greenhouse { Light }
-import ./samples { Sketch, at, bed, house_of, lamp, midwinter }
+import ./samples { Sketch, at, bed, house_of, indoor, lamp, midwinter, without_daylight }
 
 const march = time.Date { year: 2027, month: 3, day: 1 }
 
@@ -253,12 +253,12 @@ test "no work light is kept for later while its lamp is out, or the clock is beh
 }
 
 // The second panel has received the work light's minutes already, and knows nothing more of it.
-test "the rest of the schedule is what the old rules give once a work light is over" (
+test "what follows a work light is planned as if its minutes had already burned" (
   sketch: Sketch,
   now: Minute,
 ) {
   house = Greenhouse { ..sketch.house(), lamps: copy sketch.house().lamps[..1] }
-  shaded = Greenhouse { ..house, beds: house.beds.map(lit => Bed { ..lit, daylight_percent: 0 }) }
+  shaded = Greenhouse { ..house, beds: house.beds.map(lit => without_daylight(lit)) }
   var working = Panel.new(shaded, at(march, now)), finished = copy working
   working.toggle_work_light(0, now)
   minutes = List.filled_by(working.work_lights.end_of(0) - now, step => Minute(now + step))
@@ -275,8 +275,7 @@ fn Shed.house(self) -> Greenhouse {
     if is_dear and not @is_flat { prices[hour] = 20 }
   }
 
-  indoors = Bed { ..bed("a", Moles.units(Int(@tenths_of_mole) % 40)), daylight_percent: 0 }
-  house_of([indoors], [lamp("A", 100, [100])], prices)
+  house_of([indoor("a", Moles.units(Int(@tenths_of_mole) % 40))], [lamp("A", 100, [100])], prices)
 }
 
 // Whether the lamp is on now, though it could wait for a later minute that's no dearer. It needn't

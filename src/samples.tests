@@ -2,6 +2,7 @@
 import time
 import ./clock { Span }
 import ./greenhouse { Bed, Greenhouse, Lamp, Light, Moles, Price, Watts }
+import ./panel { Panel }
 
 pub const midwinter = time.Date { year: 2026, month: 12, day: 21 }
 
@@ -19,6 +20,13 @@ pub fn bed(name: Str, target: Moles, take dark: List<Span> = []) -> Bed {
   Bed { name, target, daylight_percent: 100, dark }
 }
 
+// No daylight reaches this bed, and it's dark in the hours given, such as "12:00-00:00".
+pub fn indoor(name: Str, target: Moles, dark: [Str] = []) -> Bed {
+  without_daylight(bed(name, target, dark.map(text => Span.read(text) else panic("that's a span"))))
+}
+
+pub fn without_daylight(take lit: Bed) -> Bed { Bed { ..lit, daylight_percent: 0 } }
+
 pub fn lamp(name: Str, watts: Watts, take light: List<Light>) -> Lamp {
   over = light.find_max_by(amount => amount) else panic("there's a bed")
   Lamp { name, watts, over, light }
@@ -30,6 +38,24 @@ pub fn house_of(
   prices: [Price; 24] = flat_prices,
 ) -> Greenhouse {
   Greenhouse { name: "Test", latitude: 64.0, longitude: -21.0, prices, beds, lamps }
+}
+
+// Lamp A is over Basil, and lamp B over Cress, and each may spill on the other's bed. Unless you
+// change something, A is scheduled from 00:00 to 05:00, and B from 16:00 to 21:00.
+pub fn basil_and_cress(
+  take basil: Bed = indoor("Basil", 3.6, ["05:00-00:00"]),
+  take cress: Bed = indoor("Cress", 1.8),
+  spill_of_a: Light = 0,
+  spill_of_b: Light = 0,
+) -> Greenhouse {
+  house_of([basil, cress], [lamp("A", 1000, [200, spill_of_a]), lamp("B", 500, [spill_of_b, 100])])
+}
+
+// The panel for Basil and Cress, once it has run from midnight until this hour.
+pub fn two_lamps_at(hour: Int) -> Panel {
+  var panel = Panel.new(basil_and_cress(), at(midwinter, 0))
+  for minute in 1..=60 * hour { panel.move_to(at(midwinter, minute)) }
+  panel
 }
 
 // A greenhouse to generate, with three beds and three lamps that may spill anywhere.

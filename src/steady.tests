@@ -2,11 +2,9 @@
 // reaches the beds in these tests, so the panel learns nothing new as the day goes by.
 import random
 import ./clock { Minute, Time }
-import ./greenhouse { Bed, Greenhouse, Light, Moles }
+import ./greenhouse { Greenhouse, Light, Moles }
 import ./panel { Panel }
-import ./samples { at, bed, flat_prices, house_of, lamp, midwinter }
-
-fn indoor_bed(name: Str, target: Moles) -> Bed { Bed { ..bed(name, target), daylight_percent: 0 } }
+import ./samples { at, flat_prices, house_of, indoor, lamp, midwinter }
 
 // The minutes in which the lamps weren't as the schedule had said a minute before.
 fn surprises(house: Greenhouse, from: Minute, to: Time, work_lights: [Size] = []) -> List<Minute> {
@@ -32,7 +30,7 @@ fn row_of(targets: [Moles]) -> Greenhouse {
     lamp("L{index}", 600, light)
   })
 
-  beds = List.filled_by(size, index => indoor_bed("B{index}", targets[index]))
+  beds = List.filled_by(size, index => indoor("B{index}", targets[index]))
   house_of(beds, lamps, Greenhouse.example().prices)
 }
 
@@ -70,7 +68,7 @@ test "while nothing new is learned, the lamps do as the schedule said" {
 test "what's scheduled after a work light doesn't move when it ends" {
   var prices = flat_prices
   for hour in [22, 23] { prices[hour] = 5 }
-  house = house_of([indoor_bed("Mint", 0.6)], [lamp("A", 100, [167])], prices)
+  house = house_of([indoor("Mint", 0.6)], [lamp("A", 100, [167])], prices)
   pressed: Minute = 21 * 60 + each(0, 1, 20, 29, 30, 45)
   var panel = Panel.new(house, at(midwinter, pressed))
   panel.toggle_work_light(0, pressed)
@@ -93,7 +91,7 @@ test "left alone, a lamp does just what was scheduled as its work light began" {
   var prices = flat_prices
   prices[22] = each(10, 20)
   prices[23] = prices[22]
-  house = house_of([indoor_bed("Mint", each(0.4, 0.5, 1.1))], [lamp("A", 100, [167])], prices)
+  house = house_of([indoor("Mint", each(0.4, 0.5, 1.1))], [lamp("A", 100, [167])], prices)
   pressed: Minute = 20 * 60 + each(0, 20, 29, 30, 80)
   var panel = Panel.new(house, at(midwinter, pressed))
   panel.toggle_work_light(0, pressed)

@@ -1,5 +1,7 @@
 import ./greenhouse { Greenhouse }
-import ./samples { at, bed, down, house_of, lamp, midwinter, up }
+import ./samples {
+  at, basil_and_cress, bed, down, house_of, indoor, lamp, midwinter, two_lamps_at, up,
+}
 import ./sensor { Reading }
 
 // Returns the text on the screen after these keys are typed at this minute of a midwinter day.
@@ -195,16 +197,9 @@ test "a screen of any size can be drawn" (columns: u8, rows: u8, minute: clock.M
   )
 }
 
-// No daylight reaches these beds, and they're dark in the hours given, such as "12:00-00:00".
-fn indoor(name: Str, target: Moles, dark: [Str] = []) -> greenhouse.Bed {
-  spans = dark.map(text => clock.Span.read(text) else panic("that's a span"))
-  greenhouse.Bed { ..bed(name, target, spans), daylight_percent: 0 }
-}
-
-// Lamp A is over Basil and spills on Cress, and lamp B is over Cress.
+// Basil has no dark hours, and its lamp spills on Cress.
 fn basil_and(take cress: greenhouse.Bed, spill: greenhouse.Light) -> Panel {
-  lamps = [lamp("A", 1000, [200, spill]), lamp("B", 500, [0, 100])]
-  Panel.new(house_of([indoor("Basil", 3.6), cress], lamps), at(midwinter, 0))
+  Panel.new(basil_and_cress(indoor("Basil", 3.6), cress, spill_of_a: spill), at(midwinter, 0))
 }
 
 fn minutes_of(panel: Panel) -> List<Size> { panel.outlook.schedule.map(burn => burn.minutes.size) }
@@ -253,21 +248,18 @@ fn expect_countdown(edit panel: Panel, hours: Int, caption: Str) {
 }
 
 test "the large countdown stops for a lamp that has to go off" {
-  beds = [indoor("Basil", 3.6, ["05:00-00:00"]), indoor("Cress", 1.8)]
-  house = house_of(beds, [lamp("A", 1000, [200, 0]), lamp("B", 500, [0, 100])])
   (hour, hours_left, caption) = each(
     (0, 5, "until lamp A goes off, at 05:00"),
     (5, 11, "until lamp B is needed, at 16:00"),
     (16, 5, "until lamp B goes off, at 21:00"),
   )
-  var panel = Panel.new(house, at(midwinter, 0))
-  for minute in 1..=60 * hour { panel.move_to(at(midwinter, minute)) }
+  var panel = two_lamps_at(hour)
   expect_countdown(edit panel, hours_left, caption)
 }
 
 test "a lamp that goes off is named before one that goes on in the same minute" {
-  beds = [indoor("Basil", 3.6, ["05:00-00:00"]), indoor("Cress", 1.8, ["10:00-05:00"])]
-  house = house_of(beds, [lamp("B", 500, [0, 100]), lamp("A", 1000, [200, 0])])
+  var house = basil_and_cress(cress: indoor("Cress", 1.8, ["10:00-05:00"]))
+  house.lamps.reverse()
   var panel = Panel.new(house, at(midwinter, 0))
   expect_countdown(edit panel, 5, "until lamp A goes off, at 05:00; 1 more switches")
 }
@@ -394,15 +386,6 @@ test "a bed's numbers are shown in full, however large they are" (
   expect shown.contains("yesterday {tenths(3 * count * yesterday)}\n")
 }
 
-// A is scheduled from 00:00 to 05:00, and B from 16:00 to 21:00. The day has run until this hour.
-fn two_lamps_at(hour: Int) -> Panel {
-  beds = [indoor("Basil", 3.6, ["05:00-00:00"]), indoor("Cress", 1.8)]
-  house = house_of(beds, [lamp("A", 1000, [200, 0]), lamp("B", 500, [0, 100])])
-  var panel = Panel.new(house, at(midwinter, 0))
-  for minute in 1..=60 * hour { panel.move_to(at(midwinter, minute)) }
-  panel
-}
-
 fn lamp_rows(page: Str) -> List<Text> {
   page.lines().filter(line => line.contains(" min ")).map(line => line.words().list().join(" "))
 }
@@ -436,8 +419,7 @@ test "o takes the chosen lamp out of service, and the countdown and the warning 
 test "a neighbor's spill makes up for a lamp that's out, unless it's faint and in vain" {
   (spill, minutes, price, warning) =
     each((50, 1200, 100, "Every bed will reach its target."), (9, 300, 25, "Basil by 3.5 mol"))
-  lamps = [lamp("A", 1000, [200, 0]), lamp("B", 500, [spill, 100])]
-  house = house_of([indoor("Basil", 3.6), indoor("Cress", 1.8)], lamps)
+  house = basil_and_cress(indoor("Basil", 3.6), spill_of_b: spill)
   var panel = Panel.new(house, at(midwinter, 0))
   if spill == 50 { expect minutes_of(panel) == [225, 300] }
 
@@ -571,8 +553,7 @@ table Held | key: Str {
 
 // The targets are near both ends of their range, and one lamp is on and the other off.
 test "presses that come together do just what they would one at a time" (holds: [(Held, u8); 8]) {
-  beds = [indoor("Basil", 431), indoor("Cress", 1)]
-  house = house_of(beds, [lamp("A", 1000, [200, 0]), lamp("B", 500, [0, 100])])
+  house = basil_and_cress(indoor("Basil", 431), indoor("Cress", 1))
   now = at(midwinter, 20 * 60)
   keys = holds.flat_map(((held, count)) => List.filled(1 + Int(count) % 5, "{held.key}"))
   var together = Panel.new(house, now), apart = copy together
