@@ -58,6 +58,24 @@ pub fn two_lamps_at(hour: Int) -> Panel {
   panel
 }
 
+// The lamp has to burn for an hour, and electricity is cheapest from 22:00 to 23:00.
+pub fn one_hour_of_lamp() -> Greenhouse {
+  var prices = flat_prices
+  prices[22] = 5
+  house_of([bed("Mint", 0.6)], [lamp("North", 1000, [167])], prices)
+}
+
+// Each bed has a lamp of its own, which is needed from 16:00 to 21:00.
+pub fn like_beds(count: Size) -> Greenhouse {
+  lamps = List.filled_by(count, over => {
+    lamp("L{over + 1}", 500, List.filled_by(count, on => Light(if on == over { 200 } else { 0 })))
+  })
+
+  house_of(List.filled_by(count, index => indoor("B{index + 1}", 3.6)), lamps)
+}
+
+pub type BedCount = Int where 1 <= it <= 30
+
 // A greenhouse to generate, with three beds and three lamps that may spill anywhere.
 pub data Sketch { beds: [BedSketch; 3], lamps: [LampSketch; 3], prices: [u8; 24] }
 pub data BedSketch { tenths_of_mole: u8, dark: Span? }

@@ -6,7 +6,7 @@ import ./clock { time_text }
 import ./countdown_view
 import ./dose_view
 import ./greenhouse { Moles }
-import ./held_key { Action, HeldKey }
+import ./held_key { HeldKey }
 import ./hours { may_burn }
 import ./lamps_view
 import ./panel { Panel }
@@ -26,7 +26,7 @@ const fixed_rows = 6
 const target_step: Moles = 0.5
 
 // A timer of any length but zero waits for the keys that came during the last revision.
-const key_pause = 1ms
+pub const key_pause = 1ms
 
 pub type Page = beds | schedule | lamps
 

@@ -1,0 +1,35 @@
+import extra/term_ui as ui
+import ./samples { at, basil_and_cress, down, indoor, midwinter, up }
+import ./screens { render, screen_of }
+import ./view { Cursor }
+
+table Key | sent: Str {
+  plus    | "+"
+  minus   | "-"
+  o       | "o"
+  b       | "b"
+  l       | "l"
+  down    | "\x1b[B"
+  up      | "\x1b[A"
+}
+
+// The targets are near both ends of their range, and one lamp is on and the other off.
+test "presses that come together do just what they would one at a time" (holds: [(Key, u8); 8]) {
+  house = basil_and_cress(indoor("Basil", 431), indoor("Cress", 1))
+  now = at(midwinter, 20 * 60)
+  keys = holds.flat_map(((pressed, count)) => List.filled(1 + Int(count) % 5, "{pressed.sent}"))
+  var together = Panel.new(house, now), apart = copy together
+  shown = screen_of(edit together, keys.join(""))
+
+  var cursor = Cursor {}, session = ui.Session.new((80, 24))
+  for key in keys {
+    session.send_keys(key)
+    _ = render(edit session, edit apart, edit cursor, now)
+    cursor.held.release(edit apart, now)
+  }
+
+  expect shown == render(edit session, edit apart, edit cursor, now)
+  expect together.house.beds == apart.house.beds and together.outlook == apart.outlook
+  expect together.out_of_service == apart.out_of_service
+  expect together.work_lights.ends == apart.work_lights.ends
+}
