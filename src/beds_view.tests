@@ -1,6 +1,4 @@
-import ./clock
 import ./greenhouse { Moles }
-import ./panel { Panel }
 import ./samples { BedCount, at, bed, down, house_of, indoor, lamp, like_beds, midwinter }
 import ./screens { screen, screen_of }
 import ./sensor { Reading }

@@ -4,6 +4,7 @@ import extra/tui { Run, Style }
 import ./clock { ClockMinute, time_text }
 import ./countdown
 import ./panel { Panel }
+import ./screenful { Screenful }
 import ./styles { alarm, muted, plain, run, strong }
 
 const gap = 2
@@ -12,31 +13,26 @@ const burned_title = "Burned today"
 // This is wide enough for "out of service" and "on until 05:00". A work light takes more.
 const min_state_width = 14
 
-// Returns the first lamp that it shows, and the one after its last.
-pub fn show(panel: Panel, selected: Size, now: Moment, columns: Size, rows: Size) -> (Size, Size) {
+pub fn show(panel: Panel, selected: Size, now: Moment, columns: Size, rows: Size) -> Screenful {
   lamps = panel.house.lamps
   if lamps.is_empty() {
     ui.label("This greenhouse has no lamps.", style: muted)
-    return (0, 0)
+    return Screenful {}
   }
 
-  // If the lamps don't all fit, this shows the screenful that has the selected one.
-  room = max(rows - 1, 1)
-  first = selected / room * room
-  end = min(first + room, lamps.size)
-
-  states = List.filled_by(end - first, step => state(panel, first + step, now))
+  shown = Screenful.around(selected, lamps.size, room: max(rows - 1, 1))
+  states = List.filled_by(shown.size(), step => state(panel, shown.first + step, now))
   state_width = max(states.map(next => next.text.size).max() else 0, min_state_width)
   widths = widths_of_names(panel, columns, state_width)
   if rows > 1 { row("  Lamp", "Bed", burned_title, run(""), muted, widths) }
-  for at in first..end {
+  for at in shown.first..shown.end {
     (marker, style) = if at == selected { ("▸", strong) } else { (" ", plain) }
     bed = panel.house.beds[lamps[at].over].name
     burned = "{panel.day.burned[at].minutes.size} min"
-    row("{marker} {lamps[at].name}", bed, burned, states[at - first], style, widths)
+    row("{marker} {lamps[at].name}", bed, burned, states[at - shown.first], style, widths)
   }
 
-  (first, end)
+  shown
 }
 
 fn state(panel: Panel, lamp: Size, now: Moment) -> Run {

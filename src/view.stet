@@ -1,7 +1,8 @@
 // What the screen shows, and what each key does.
 import time
 import extra/term_ui as ui
-import extra/tui { Run, Style }
+import extra/tui { Run }
+import ./beds_view
 import ./clock { time_text }
 import ./countdown_view
 import ./dose_view
@@ -11,17 +12,8 @@ import ./hours { may_burn }
 import ./lamps_view
 import ./panel { Panel }
 import ./schedule_view
-import ./styles { alarm, muted, plain, run, strong }
-import ./timeline
-
-const min_name_width = 15
-const countdown_width = 15
-
-// However long the names are, they leave this much for the rest of each row.
-const min_rest_width = 45
-
-// The rows that don't belong to a bed: the details, the smallest charts, the hours and the key.
-const fixed_rows = 6
+import ./screenful { Screenful }
+import ./styles { alarm, muted, run, strong }
 
 const target_step: Moles = 0.5
 
@@ -51,12 +43,12 @@ pub fn show(edit panel: Panel, edit cursor: Cursor, now: Moment, status: Run) {
     dose_view.warning(panel)
     match cursor.page {
       :beds => {
-        var shown: (Size, Size) = (0, 0)
+        var shown = Screenful {}
         ui.with_size((columns, rows) => {
-          shown = beds_page(panel, cursor.bed, now, columns, rows)
+          shown = beds_view.show(panel, cursor.bed, now, columns, rows)
         })
 
-        notes = lamps_out(panel) + part_shown("Beds", shown, panel.house.beds.size)
+        notes = lamps_out(panel) + part_shown("Beds", shown)
         footer(["↑↓ bed", "+/- target", "s schedule", "l lamps", "q quit"], notes)
         bed_keys(edit panel, edit cursor, now)
         if ui.is_pressed(:char('s')) { cursor.page = :schedule }
@@ -68,12 +60,12 @@ pub fn show(edit panel: Panel, edit cursor: Cursor, now: Moment, status: Run) {
         if ui.is_pressed(:char('s')) or ui.is_pressed(:escape) { cursor.page = :beds }
       }
       :lamps => {
-        var shown: (Size, Size) = (0, 0)
+        var shown = Screenful {}
         ui.with_size((columns, rows) => {
           shown = lamps_view.show(panel, cursor.lamp, now, columns, rows)
         })
 
-        notes = refusal(cursor) + part_shown("Lamps", shown, panel.house.lamps.size)
+        notes = refusal(cursor) + part_shown("Lamps", shown)
         footer(["↑↓ lamp", "o take out or put back", "b work light", "l beds", "q quit"], notes)
         lamp_keys(edit panel, edit cursor, now)
         if ui.is_pressed(:char('l')) or ui.is_pressed(:escape) { cursor.page = :beds }
@@ -124,38 +116,6 @@ fn heading(panel: Panel, now: Moment) {
   })
 }
 
-// Returns the first bed that it shows, and the one after its last.
-fn beds_page(panel: Panel, selected: Size, now: Moment, columns: Size, rows: Size) -> (Size, Size) {
-  name_width = width_of_names(panel, columns)
-
-  // Each bed takes a row for its dose, and another in the timeline if there's room for one. If the
-  // beds don't all fit, this shows the screenful that has the selected one.
-  has_timeline = rows >= fixed_rows + 2 and columns >= name_width + 24 + countdown_width
-  room = if has_timeline { (rows - fixed_rows) / 2 } else { max(rows - 1, 1) }
-  first = selected / room * room
-  end = min(first + room, panel.house.beds.size)
-
-  bar_width = max(columns - name_width - dose_view.numbers_width(panel.outlook.doses), 0)
-  for bed in first..end {
-    dose = panel.outlook.doses[bed]
-    runs = dose_view.bar(dose, bar_width) + dose_view.numbers(dose)
-    bed_row(panel, bed, selected, name_width, runs)
-  }
-
-  dose_view.details(panel, selected, columns)
-  if not has_timeline { return (first, end) }
-
-  scale = min((columns - name_width - countdown_width) / 24, 6)
-  charts(panel, now, name_width, scale, rows - fixed_rows - 2 * min(room, panel.house.beds.size))
-  for bed in first..end {
-    next = countdown_view.for_bed(panel, bed, now)
-    bed_row(panel, bed, selected, name_width, timeline.bed(panel, bed, scale) + [run(" "), next])
-  }
-
-  titled_row("", plain, name_width, timeline.key())
-  (first, end)
-}
-
 // The notes go beside the keys, so that they take no row from the beds or the lamps. Where room is
 // short, the first keys give way.
 fn footer(keys: [Str], notes: [Run]) {
@@ -168,9 +128,9 @@ fn footer(keys: [Str], notes: [Run]) {
   }))
 }
 
-fn part_shown(title: Str, shown: (Size, Size), count: Size) -> List<Run> {
-  (first, end) = shown
-  if end - first == count { [] } else { [run("{title} {first + 1}-{end} of {count}", strong)] }
+fn part_shown(title: Str, shown: Screenful) -> List<Run> {
+  if shown.size() == shown.count { return [] }
+  [run("{title} {shown.first + 1}-{shown.end} of {shown.count}", strong)]
 }
 
 fn lamps_out(panel: Panel) -> List<Run> {
@@ -184,42 +144,4 @@ fn lamps_out(panel: Panel) -> List<Run> {
 
 fn refusal(cursor: Cursor) -> List<Run> {
   if cursor.refused is none { [] } else { [run("No light in dark hours", alarm)] }
-}
-
-// The column of names has the longest one, with the marker before it and a gap after it.
-fn width_of_names(panel: Panel, columns: Size) -> Size {
-  longest = panel.house.beds.map(bed => tui.display_width(bed.name)).max() else 0
-  max(min(longest + 3, columns - min_rest_width), min_name_width)
-}
-
-// The charts grow into the rows that the beds leave spare.
-fn charts(panel: Panel, now: Moment, name_width: Size, scale: timeline.Scale, spare_rows: Size) {
-  price = panel.house.prices[clock.minute_of(now) / 60]
-  daylight = timeline.daylight(panel, scale, 2 + min(spare_rows - spare_rows / 3, 6))
-  prices = timeline.prices(panel, scale, 1 + min(spare_rows / 3, 2))
-  chart("Daylight", name_width, daylight, "")
-  chart("Price", name_width, prices, "{price} kr/kWh")
-  titled_row("", plain, name_width, timeline.hours(clock.minute_of(now), scale))
-}
-
-fn chart(title: Str, name_width: Size, rows: [List<Run>], note: Str) {
-  for at, row in rows {
-    if at < rows.size - 1 {
-      titled_row("", plain, name_width, row)
-    } else {
-      titled_row("  {title}", muted, name_width, row + [run(" {note}", muted)])
-    }
-  }
-}
-
-fn bed_row(panel: Panel, bed: Size, selected: Size, name_width: Size, take runs: List<Run>) {
-  (marker, style) = if bed == selected { ("▸", strong) } else { (" ", plain) }
-  titled_row("{marker} {panel.house.beds[bed].name}", style, name_width, runs)
-}
-
-fn titled_row(title: Str, style: Style, name_width: Size, take runs: List<Run>) {
-  ui.row(gap: 1, () => {
-    ui.label(title, style: style, width: :fixed(name_width - 1))
-    ui.styled_text(runs, wraps: false, width: :fill)
-  })
 }
