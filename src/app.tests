@@ -2,7 +2,7 @@ import json
 import system { FakeDisk, FakeLog }
 import tasks
 import time
-import ./samples { bed, house_of, lamp }
+import ./samples { bed, house_of, lamp, midwinter }
 import ./clock
 
 with Fs, Disk, FileInfo, FileControl = FakeDisk.new(), Log = FakeLog.new()
@@ -21,8 +21,8 @@ fn started() -> App {
   app
 }
 
-fn App.press(edit self, edit session: ui.Session, keys: Str) {
-  session.send_keys(keys)
+fn App.press(edit self, edit session: ui.Session, typed: Str) {
+  session.send_keys(typed)
   _ = session.render((edit provider) => with ui.View = edit provider { @show() })
 }
 
@@ -45,4 +45,16 @@ test "whichever key is held, and on whichever page, the clock and the orders go 
   }
 
   expect app.panel.day.burned[1].minutes.size == 3
+}
+
+test "in a demo too, a key's repeats are carried out once it pauses" {
+  var demo = Demo.new(midwinter, 1), session = ui.Session.new((80, 24))
+  demo.toggle_pause()
+  var app = App { panel: Panel.new(house_of([bed("a", 5)], []), demo.now), source: :demo(demo) }
+  app.press(edit session, "+++")
+  expect app.panel.house.beds[0].target == 5.5
+
+  session.advance(held_key.pause)
+  app.press(edit session, "")
+  expect app.panel.house.beds[0].target == 6.5
 }

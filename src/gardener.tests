@@ -4,12 +4,13 @@
 import random { Rng }
 import time
 import extra/term_ui as ui
+import ./cursor { Cursor, Page }
 import ./greenhouse { Greenhouse }
 import ./panel { Panel }
 import ./samples { at }
 import ./sensor { Reading }
 import ./styles
-import ./view { Cursor, Page }
+import ./view
 
 const date = time.Date { year: 2027, month: 2, day: 10 }
 
@@ -53,10 +54,10 @@ fn file_for(plots: [Plot], prices: [Int]) -> Text {
     + "\"prices\":{prices},\"beds\":[{beds.join(",")}],\"lamps\":[{lamps.join(",")}]}"
 }
 
-fn screen(edit panel: Panel, page: Page, minute: Int) -> Text {
-  var cursor = Cursor { page }, session = ui.Session.new((80, 60))
+fn screen(panel: Panel, page: Page, minute: Int) -> Text {
+  var session = ui.Session.new((80, 60))
   frame = session.render((edit provider) => with ui.View = edit provider {
-    view.show(edit panel, edit cursor, at(date, minute), styles.run("status"))
+    view.show(panel, Cursor { page }, at(date, minute), styles.run("status"))
   })
 
   frame.text()
@@ -111,9 +112,9 @@ test "following the screen keeps the dark, and gives each bed the light that's c
   house = Greenhouse.parse(file_for(plots, List.filled_by(24, _ => rng.below(4))))
   var panel = Panel.new(house, at(date, start))
   for minute in start..start + 20 {
-    schedule_page = screen(edit panel, :schedule, minute)
+    schedule_page = screen(panel, :schedule, minute)
     rows = rows_on(schedule_page)
-    beds_page = screen(edit panel, :beds, minute)
+    beds_page = screen(panel, :beds, minute)
     for lamp, plot in plots {
       own = rows.filter(row => row.lamp == lamp)
       listed = own.flat_map(row => List.filled_by(row.to - row.from, step => row.from + step))
@@ -158,7 +159,7 @@ test "work lights keep the dark, and stay on until the time in their rows" (seed
   for minute in start..start + 35 {
     pressed = rng.below(24)
     if pressed < 3 { panel.toggle_work_light(pressed, minute) }
-    page = screen(edit panel, :lamps, minute)
+    page = screen(panel, :lamps, minute)
     panel.add_readings([Reading { at: at(date, minute), light: rng.below(5000) }])
     panel.move_to(at(date, minute + 1))
 

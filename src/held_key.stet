@@ -1,8 +1,12 @@
 // A key that's held repeats faster than a large greenhouse's schedule can be revised. So a press is
 // carried out at once, but its repeats are counted, and carried out together.
+import extra/term_ui as ui
 import ./clock { ClockMinute }
 import ./greenhouse { Moles }
 import ./panel { Panel }
+
+// A timer of any length but zero waits for the keys that came during the last revision.
+pub const pause = 1ms
 
 // What a key does to the bed or the lamp at some position.
 pub type Action =
@@ -14,7 +18,8 @@ pub type HeldKey { action: Action? = none, repeats: Size = 0 }
 
 pub fn HeldKey.new() -> HeldKey { HeldKey {} }
 
-pub fn HeldKey.is_down(self) -> Bool { @action is not none }
+// Whether a key was pressed and no more are waiting, so that it's time to release it.
+pub fn HeldKey.has_paused(self) -> Bool { @action is not none and ui.every("held", pause) }
 
 pub fn HeldKey.press(edit self, action: Action, edit panel: Panel, now: Moment) {
   if @action == action {

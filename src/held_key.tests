@@ -1,7 +1,5 @@
-import extra/term_ui as ui
 import ./samples { at, basil_and_cress, down, indoor, midwinter, up }
-import ./screens { render, screen_of }
-import ./view { Cursor }
+import ./screens { Screen, screen_of }
 
 table Key | sent: Str {
   plus    | "+"
@@ -21,14 +19,9 @@ test "presses that come together do just what they would one at a time" (holds: 
   var together = Panel.new(house, now), apart = copy together
   shown = screen_of(edit together, keys.join(""))
 
-  var cursor = Cursor {}, session = ui.Session.new((80, 24))
-  for key in keys {
-    session.send_keys(key)
-    _ = render(edit session, edit apart, edit cursor, now)
-    cursor.held.release(edit apart, now)
-  }
-
-  expect shown == render(edit session, edit apart, edit cursor, now)
+  var slow = Screen.new((80, 24))
+  for key in keys { _ = slow.press(edit apart, key) }
+  expect shown == slow.press(edit apart, "")
   expect together.house.beds == apart.house.beds and together.outlook == apart.outlook
   expect together.out_of_service == apart.out_of_service
   expect together.work_lights.ends == apart.work_lights.ends

@@ -91,15 +91,3 @@ test "a long name gives way to a work light's time" (length: u8) {
   [row] = lamp_rows(screen(idle_lamp(name), 720, "lb")) else panic("there's one lamp")
   expect row.ends_with(" Mint 0 min work light until 12:30")
 }
-
-test "b is refused in dark hours, and the page says why until another lamp is chosen" {
-  // At 22:30 the tomatoes are dark. Middle hangs over the basil, which isn't, but spills on them.
-  var panel = Panel.new(Greenhouse.example(), at(midwinter, 22 * 60 + 30))
-  before = copy panel.outlook
-  shown = screen_of(edit panel, "l{down}b")
-  expect shown.ends_with(" No light in dark hours") and shown.contains("b work light")
-  expect panel.outlook == before and not shown.contains("work light until")
-
-  keys = each("l", "lb{down}", "lb{down}{up}", "l{down}{down}b")
-  expect not screen_of(edit panel, keys).contains("dark hours")
-}

@@ -1,34 +1,51 @@
 // Helpers that type keys at the panel, and return the text on its screen.
 import extra/term_ui as ui
+import ./cursor { Cursor }
 import ./greenhouse { Greenhouse }
+import ./held_key { HeldKey }
+import ./keys
 import ./panel { Panel }
 import ./samples { at, midwinter }
 import ./styles
-import ./view { Cursor }
+import ./view
 
 // Returns the text on the screen after these keys are typed at this minute of a midwinter day.
-pub fn screen(house: Greenhouse, minute: Int, keys: Str = "", size: (Int, Int) = (80, 24)) -> Text {
-  var panel = Panel.new(house, at(midwinter, minute))
-  screen_of(edit panel, keys, size)
-}
-
-pub fn screen_of(edit panel: Panel, keys: Str = "", size: (Int, Int) = (80, 24)) -> Text {
-  now = at(panel.day.date, panel.day.now)
-  var cursor = Cursor {}, session = ui.Session.new(size)
-  session.send_keys(keys)
-  _ = render(edit session, edit panel, edit cursor, now)
-  session.advance(view.key_pause)
-  render(edit session, edit panel, edit cursor, now)
-}
-
-pub fn render(
-  edit session: ui.Session,
-  edit panel: Panel,
-  edit cursor: Cursor,
-  now: Moment,
+pub fn screen(
+  house: Greenhouse,
+  minute: Int,
+  typed: Str = "",
+  size: (Int, Int) = (80, 24),
 ) -> Text {
-  frame = session.render((edit provider) => with ui.View = edit provider {
-    view.show(edit panel, edit cursor, now, styles.run("status"))
+  var panel = Panel.new(house, at(midwinter, minute))
+  screen_of(edit panel, typed, size)
+}
+
+pub fn screen_of(edit panel: Panel, typed: Str = "", size: (Int, Int) = (80, 24)) -> Text {
+  var fresh = Screen.new(size)
+  fresh.press(edit panel, typed)
+}
+
+// The view and the keys with no demo or clock behind them, so the panel's time stands still.
+pub type Screen { session: ui.Session, cursor: Cursor = Cursor {}, held: HeldKey = HeldKey.new() }
+
+pub fn Screen.new(size: (Int, Int)) -> Screen { Screen { session: ui.Session.new(size) } }
+
+// The keys come all together. This returns the screen once there has been a pause after them.
+pub fn Screen.press(edit self, edit panel: Panel, typed: Str) -> Text {
+  @session.send_keys(typed)
+  _ = @render(edit panel)
+  @session.advance(held_key.pause)
+  @render(edit panel)
+}
+
+fn Screen.render(edit self, edit panel: Panel) -> Text {
+  now = at(panel.day.date, panel.day.now)
+  frame = @session.render((edit provider) => with ui.View = edit provider {
+    if @held.has_paused() { @held.release(edit panel, now) }
+    view.show(panel, @cursor, now, styles.run("status"))
+    if keys.read(edit @cursor, panel.house, now) is some(action) {
+      @held.press(action, edit panel, now)
+    }
   })
 
   frame.text()

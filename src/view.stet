@@ -1,41 +1,20 @@
-// What the screen shows, and what each key does.
+// Draws the screen: the rows that every page has, and between them the page that the cursor is on.
 import time
 import extra/term_ui as ui
 import extra/tui { Run }
 import ./beds_view
 import ./clock { time_text }
 import ./countdown_view
+import ./cursor { Cursor }
 import ./dose_view
-import ./greenhouse { Moles }
-import ./held_key { HeldKey }
-import ./hours { may_burn }
 import ./lamps_view
 import ./panel { Panel }
 import ./schedule_view
 import ./screenful { Screenful }
 import ./styles { alarm, muted, run, strong }
 
-const target_step: Moles = 0.5
-
-// A timer of any length but zero waits for the keys that came during the last revision.
-pub const key_pause = 1ms
-
-pub type Page = beds | schedule | lamps
-
-// What the gardener is looking at.
-pub data Cursor {
-  page: Page = :beds,
-  bed: Size = 0,
-  lamp: Size = 0,
-  // The lamp on which b was pressed in dark hours, until those end or another is chosen.
-  refused: Size? = none,
-  held: HeldKey = HeldKey.new(),
-}
-
 // `status` says where the readings come from, or what has gone wrong.
-pub fn show(edit panel: Panel, edit cursor: Cursor, now: Moment, status: Run) {
-  if cursor.held.is_down() and ui.every("held", key_pause) { cursor.held.release(edit panel, now) }
-
+pub fn show(panel: Panel, cursor: Cursor, now: Moment, status: Run) {
   ui.column(padding: (1, 0), () => {
     heading(panel, now)
     ui.text(status.text, style: status.style)
@@ -50,14 +29,10 @@ pub fn show(edit panel: Panel, edit cursor: Cursor, now: Moment, status: Run) {
 
         notes = lamps_out(panel) + part_shown("Beds", shown)
         footer(["↑↓ bed", "+/- target", "s schedule", "l lamps", "q quit"], notes)
-        bed_keys(edit panel, edit cursor, now)
-        if ui.is_pressed(:char('s')) { cursor.page = :schedule }
-        if ui.is_pressed(:char('l')) { cursor.page = :lamps }
       }
       :schedule => {
         ui.column(height: :fill, () => schedule_view.show(panel, now))
         ui.label("↑↓ scroll  s beds  q quit", style: muted)
-        if ui.is_pressed(:char('s')) or ui.is_pressed(:escape) { cursor.page = :beds }
       }
       :lamps => {
         var shown = Screenful {}
@@ -67,44 +42,9 @@ pub fn show(edit panel: Panel, edit cursor: Cursor, now: Moment, status: Run) {
 
         notes = refusal(cursor) + part_shown("Lamps", shown)
         footer(["↑↓ lamp", "o take out or put back", "b work light", "l beds", "q quit"], notes)
-        lamp_keys(edit panel, edit cursor, now)
-        if ui.is_pressed(:char('l')) or ui.is_pressed(:escape) { cursor.page = :beds }
       }
     }
   })
-
-  if ui.is_pressed(:char('q')) { ui.quit() }
-}
-
-fn bed_keys(edit panel: Panel, edit cursor: Cursor, now: Moment) {
-  edit selected = cursor.bed
-  if ui.is_pressed(:up) { selected = max(selected - 1, 0) }
-  if ui.is_pressed(:down) { selected = min(selected + 1, panel.house.beds.size - 1) }
-  if ui.is_pressed(:char('+')) {
-    cursor.held.press(:adjust_target(selected, target_step), edit panel, now)
-  }
-
-  if ui.is_pressed(:char('-')) {
-    cursor.held.press(:adjust_target(selected, -target_step), edit panel, now)
-  }
-}
-
-fn lamp_keys(edit panel: Panel, edit cursor: Cursor, now: Moment) {
-  if panel.house.lamps.is_empty() { return }
-  edit selected = cursor.lamp
-  if ui.is_pressed(:up) { selected = max(selected - 1, 0) }
-  if ui.is_pressed(:down) { selected = min(selected + 1, panel.house.lamps.size - 1) }
-  if ui.is_pressed(:char('o')) {
-    cursor.held.press(:toggle_service(selected), edit panel, now)
-  }
-
-  if ui.is_pressed(:char('b')) {
-    cursor.held.press(:toggle_work_light(selected), edit panel, now)
-    cursor.refused = selected
-  }
-
-  is_dark = not may_burn(panel.house.lamps[selected], panel.house.beds, clock.minute_of(now))
-  if not is_dark or cursor.refused != selected { cursor.refused = none }
 }
 
 fn heading(panel: Panel, now: Moment) {
@@ -143,5 +83,5 @@ fn lamps_out(panel: Panel) -> List<Run> {
 }
 
 fn refusal(cursor: Cursor) -> List<Run> {
-  if cursor.refused is none { [] } else { [run("No light in dark hours", alarm)] }
+  if cursor.is_refused { [run("No light in dark hours", alarm)] } else { [] }
 }

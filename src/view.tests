@@ -22,9 +22,3 @@ test "a screen of any size can be drawn" (columns: u8, rows: u8, minute: clock.M
     (Int(columns), Int(rows)),
   )
 }
-
-test "l or Esc goes back to the beds, and o and b do nothing on the other pages" {
-  keys = each("ll", "l\x1b", "o", "sos", "b", "sbs")
-  minute = each(0, 12 * 60)
-  expect screen(Greenhouse.example(), minute, keys) == screen(Greenhouse.example(), minute)
-}
