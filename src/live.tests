@@ -1,3 +1,4 @@
+import io
 import system { FakeDisk, FakeLog }
 import tasks
 import ./greenhouse

@@ -2,16 +2,20 @@
 import crc { crc32 }
 import io
 import time
+import ./panel { Panel }
 import ./sensor { Reading, slot_of }
 
 // Checking this much of the file again takes about a millisecond.
 const cheap_to_check = 1 << 20
 
 pub type SensorLog {
+  path: Path,
   // The day whose readings are wanted.
-  pub readonly date: time.Date,
+  date: time.Date,
+  // Why the file couldn't be read the last time, if it couldn't.
+  pub readonly problem: Text? = none,
   // The number of the latest line that made no sense, unless that was before this day's.
-  pub readonly bad_line: Int? = none,
+  bad_line: Int? = none,
   // Whether the file has had a reading for that day yet.
   has_begun: Bool = false,
   // The screen copies its state for each event, so this is shared and not copied.
@@ -35,15 +39,43 @@ type History {
   latest: Moment? = none,
 }
 
-pub fn SensorLog.new(date: time.Date) -> SensorLog { SensorLog { date } }
+pub fn SensorLog.new(path: Path, date: time.Date) -> SensorLog { SensorLog { path, date } }
+
+// Gives the panel the readings that the file has for its day.
+pub fn SensorLog.keep_up(edit self, edit panel: Panel) {
+  if @date != panel.day.date { self = SensorLog.new(@path, panel.day.date) }
+  news = @read_new() catch e {
+    @problem = "Can't read the sensor: {e}."
+    return
+  }
+
+  @problem = none
+  if news.is_correction { panel.forget_readings() }
+  panel.add_readings(news.readings)
+}
+
+// Warnings of the daylight that went unmeasured, and of a line that made no sense.
+pub fn SensorLog.gaps(self, panel: Panel) -> List<Text> {
+  var gaps = List<Text>(), missed = 0
+  for minute, light in panel.outlook.daylight.measured {
+    if light is none and panel.day.clear[minute] > 0 { missed += 1 }
+  }
+
+  if missed > 0 {
+    gaps.push("No readings for {missed} min of daylight, which count as dark.")
+  }
+
+  if @bad_line is some(number) { gaps.push("Skipped line {number} of sensor.log.") }
+  gaps
+}
 
 // After a correction, these readings take the place of all those that came before.
-pub data News { readings: List<Reading>, is_correction: Bool = false }
+data News { readings: List<Reading>, is_correction: Bool = false }
 
 // Returns the day's readings that have been added since the last call. After a failure, the next
 // call starts from the same place.
-pub fn SensorLog.read_new(edit self, path: Path) -> News {
-  file = io.open(path)
+fn SensorLog.read_new(edit self) -> News {
+  file = io.open(@path)
 
   // Reading a pipe or a device could freeze the screen.
   stat = file.stat()
@@ -52,7 +84,7 @@ pub fn SensorLog.read_new(edit self, path: Path) -> News {
   var log = if @is_still_in(file, stat) {
     copy self
   } else {
-    SensorLog { date: @date, history: @history }
+    SensorLog { path: @path, date: @date, history: @history }
   }
 
   had_begun = log.has_begun

@@ -15,7 +15,7 @@ data Running { record: ServiceRecord, panel: Panel }
 fn start() -> Running {
   house = house_of([bed("a", 5)], names.map(name => lamp(name, 100, [100])))
   var running = Running {
-    record: ServiceRecord.new(),
+    record: ServiceRecord.new("lamps"),
     panel: Panel.new(house, at(midwinter, 1400)),
   }
 
@@ -24,8 +24,8 @@ fn start() -> Running {
 }
 
 fn Running.try_exchange(edit self) -> Bool {
-  @record.exchange(edit @panel, "lamps") catch _ { return false }
-  true
+  @record.keep_up(edit @panel)
+  @record.problem is none
 }
 
 fn Running.out(self) -> List<Text> { @panel.out_of_service.keys().sorted() }
