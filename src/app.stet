@@ -76,7 +76,7 @@ fn is_tick_due(live: Live) -> Bool {
   // The timer waits for as long as keys keep coming, and the orders can't. A key also belongs to
   // the present minute, which may have begun since the timer's last beat.
   ui.intercept_keys(_ => {
-    if live.has_minute_changed() { is_due = true }
+    if live.clock.has_minute_changed() { is_due = true }
     false
   })
 
@@ -86,7 +86,7 @@ fn is_tick_due(live: Live) -> Bool {
 fn App.now(self) -> Moment {
   match @source {
     :demo(demo) => demo.now
-    :live(live) => live.now
+    :live(live) => live.clock.now
   }
 }
 
