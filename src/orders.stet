@@ -73,10 +73,12 @@ pub fn Orders.has(self, date: time.Date, lamp: Size, minute: Minute) -> Bool {
   @date == date and lamp < @by_lamp.size and @by_lamp[lamp].has(minute)
 }
 
-// A save takes time, and the relay may have had the orders from `before` until it was done. So a
-// minute that ended meanwhile counts only for a lamp that both had on. That goes for every minute
-// if `saved_at` is none, which means that the relay could have either.
-pub fn Orders.in_force(self, before: Orders, saved_at: Moment?) -> Orders {
+// The part of these orders that the relay is sure to follow, once they've replaced `before`.
+//
+// A save takes time, and the relay may have had the earlier orders until it was done. So a minute
+// that ended meanwhile counts only for a lamp that both had on. That goes for every minute if
+// `saved_at` is none, which means that the relay could have either.
+pub fn Orders.taking_over_from(self, before: Orders, saved_at: Moment?) -> Orders {
   claim result.date == @date and result.by_lamp.size == @by_lamp.size
   claim every lamp, minutes in result.by_lamp {
     every minute: Minute {

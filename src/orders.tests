@@ -70,8 +70,8 @@ test "a minute that ends during a save counts only for a lamp that was on alread
   wanted = Orders.of(panel, now)
   panel.toggle_service("A")
   before = Orders.of(panel, now)
-  expect wanted.in_force(before, now + 59s) == wanted
-  expect wanted.in_force(before, now + 1m).by_lamp == [[61], [60, 61]]
-  expect wanted.in_force(before, none).by_lamp == [[], [60, 61]]
-  expect wanted.in_force(Orders.all_off(now), now + 2m).by_lamp == [[], []]
+  expect wanted.taking_over_from(before, now + 59s) == wanted
+  expect wanted.taking_over_from(before, now + 1m).by_lamp == [[61], [60, 61]]
+  expect wanted.taking_over_from(before, none).by_lamp == [[], [60, 61]]
+  expect wanted.taking_over_from(Orders.all_off(now), now + 2m).by_lamp == [[], []]
 }

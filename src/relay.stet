@@ -28,9 +28,9 @@ pub fn Relay.follow(edit self, panel: Panel, now: Moment) {
   if @saved == orders { return }
 
   match @try_saving(orders, panel.house.lamps) {
-    :new_orders => @in_force = orders.in_force(@in_force, Clock.now())
+    :new_orders => @in_force = orders.taking_over_from(@in_force, saved_at: Clock.now())
     :old_orders => {}
-    :unknown => @in_force = orders.in_force(@in_force, none)
+    :unknown => @in_force = orders.taking_over_from(@in_force, saved_at: none)
   }
 
   @saved = if @problem is none { orders } else { none }
