@@ -200,8 +200,7 @@ test "a large greenhouse is within a minute a lamp of a plan that can't be beate
     owed[on]
   })
 
-  var plan =
-    schedule.all_available(house, 0, List.filled(house.lamps.size, none), Set(), WorkLights {})
+  var plan = schedule.all_available(house, Day.new(house, midwinter, 0), Set(), WorkLights {})
   schedule.cut_back(edit plan, needs, prices)
   expect_nearly_cheapest(plan, house, owed, least, cheapest)
 }

@@ -4,8 +4,10 @@ import time
 import ./burn { Burn, has_gained, is_for }
 import ./clock { Minute, Time, minutes_in_day }
 import ./greenhouse { Greenhouse }
+import ./hours { LampState }
 import ./sensor { Reading, Readings, slot_of }
 import ./sky { ClearSky }
+import ./work_light { WorkLights }
 
 pub type Day {
   pub readonly date: time.Date,
@@ -15,6 +17,8 @@ pub type Day {
   pub readonly readings: Readings,
   // There's one of these for each lamp.
   pub readonly burned: List<Burn>,
+  // The lamps that this panel's schedule had off, when it last had a say. Only `state_of` reads it.
+  left_off: Set<Size> = Set(),
 }
   // Lamp light counts as received only once its minute is over, and only once.
   claim every burn in @burned {
@@ -63,5 +67,27 @@ pub fn Day.add_burn(edit self, lamp: Size, minute: Minute) {
   _ = @burned[lamp].minutes.push_unique(minute)
 }
 
-// The latest minute in which each lamp burned.
-pub fn Day.last_burned(self) -> List<Minute?> { @burned.map(burn => burn.minutes.max()) }
+// Notes which lamps the schedule has off in this minute. It has no say over a work light, so that
+// stays as it was noted before.
+pub fn Day.note_schedule(edit self, schedule: [Burn], minute: Minute, work_lights: WorkLights) {
+  for lamp, burn in schedule {
+    if minute < work_lights.end_of(lamp) { continue }
+    if burn.minutes.has(minute) { @left_off.swap_remove(lamp) } else { @left_off.add(lamp) }
+  }
+}
+
+// Whether a lamp is burning now, or will be as its work light ends if that's still to come.
+//
+// Its minutes can't tell that by themselves. If it burned the last one though the schedule had left
+// it off, that was as a work light, by another panel or on an old order, which is no reason to
+// carry on.
+pub fn Day.state_of(self, lamp: Size, work_lights: WorkLights) -> LampState {
+  work_end = work_lights.end_of(lamp)
+  end = if work_end > @now {
+    work_end
+  } else {
+    1 + (@burned[lamp].minutes.max() else return :unused)
+  }
+
+  if end < @now or @left_off.has(lamp) { :off(end) } else { :burning(end) }
+}

@@ -5,6 +5,12 @@ import ./greenhouse { Bed, Lamp, Price }
 const minutes_in_reserve = 180
 const minutes_of_rest = 30
 
+// What a lamp is doing as the minutes that are to be planned begin.
+pub type LampState =
+  | unused                // It hasn't burned today.
+  | burning(until: Time)  // It's on up to this time, and may carry on from there.
+  | off(since: Time)
+
 // Whether the lamp would shine on any bed in that bed's dark hours.
 pub spec fn intrudes(lamp: Lamp, beds: [Bed], minute: Minute) -> Bool {
   any bed in 0..min(beds.size, lamp.light.size) {
@@ -54,42 +60,45 @@ pub spec fn is_cheapest_first(minutes: [Minute], prices: [Price; 24]) -> Bool {
 // 3. The lamp's last hours come last, so that there's time to catch up if the sky does worse.
 // 4. Of those, the very last are any just after the lamp went off. Otherwise it would come on again
 //    for a minute each time the forecast sank a little.
-//
-// A lamp that `has_gone_off` isn't burning, even if it was until this very minute.
-pub fn by_preference(
-  open: [Minute],
-  prices: [Price; 24],
-  last_burned: Minute?,
-  has_gone_off: Bool = false,
-) -> List<Minute> {
+pub fn by_preference(open: [Minute], prices: [Price; 24], state: LampState) -> List<Minute> {
   claim is_permutation(result, open)
   claim is_cheapest_first(result, prices)
 
   first = open.first() else return []
-  has_just_burned = last_burned is some(last) and first == last + 1
-  is_burning = has_just_burned and not has_gone_off
-  run_end = if is_burning { end_of_run(open, prices, first - 1) } else { 0 }
-  rest_end = if last_burned is some(last) { last + 1 + minutes_of_rest } else { 0 }
-
+  run_end = if state is :burning(until) { end_of_run(open, prices, until - 1) } else { 0 }
   reserve = open.last_items(minutes_in_reserve).first() else 0
   open.sorted_by(minute => {
     price = prices[minute / 60].units
-
-    // A lamp takes no rest if it won't use this minute without staying on now. One that needs only
-    // some of the cheaper minutes will have gone off before them.
-    present_price = prices[first / 60].units
-    follows_on = has_just_burned
-      and (price > present_price or (price == present_price and (is_burning or first < reserve)))
     if minute < run_end {
       (price, 1, Int(minute))
     } else if minute < reserve {
       (price, 2, -minute)
-    } else if minute >= rest_end or follows_on {
+    } else if not is_rest(minute, state, first, reserve, prices) {
       (price, 3, Int(minute))
     } else {
       (price, 4, -minute)
     }
   })
+}
+
+// Whether a minute of the reserve is in the half hour after the lamp goes off.
+//
+// A lamp that's on right up to its `first` open minute might not go off at all. If that minute is
+// bought before this one, then a lamp that needs this one stays on, and has no rest to take.
+fn is_rest(
+  minute: Minute,
+  state: LampState,
+  first: Minute,
+  reserve: Minute,
+  prices: [Price; 24],
+) -> Bool {
+  (:burning(end) | :off(end)) = state else return false
+  if minute >= end + minutes_of_rest { return false }
+  if end != first { return true }
+
+  // At one price the first minute is bought first, unless it would be part of the rest itself.
+  (price, first_price) = (prices[minute / 60], prices[first / 60])
+  if price != first_price { price < first_price } else { state is :off(_) and first >= reserve }
 }
 
 // Where a lamp that burned in the minute `last` would have to stop, or pay another price.

@@ -91,7 +91,7 @@ pub fn Outlook.of(
   // A bed falls short only if it would with every lamp in service on, faint spill and all.
   claim every bed, given in result.doses {
     fixed = schedule.work_minutes(house, day.now, out_of_service, work_lights)
-    others = schedule.all_available(house, day.now, day.last_burned(), out_of_service, work_lights)
+    others = schedule.all_available(house, day, out_of_service, work_lights)
     most = exact_dose(fixed, bed) + exact_dose(others, bed)
     total(given) >= given.target or total(given) - given.planned + most < given.target
   }
@@ -148,7 +148,7 @@ pub fn Outlook.of(
 
   work = schedule.work_minutes(house, day.now, out_of_service, work_lights)
   needs = List.filled_by(unlit.size, bed => max(unlit[bed].shortfall() - dose(work, bed), 0))
-  var rest = schedule.all_available(house, day.now, day.last_burned(), out_of_service, work_lights)
+  var rest = schedule.all_available(house, day, out_of_service, work_lights)
   spec available = rest
   schedule.cut_back(edit rest, needs, house.prices)
 

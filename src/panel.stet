@@ -156,7 +156,7 @@ pub fn Panel.pass_to(edit self, now: Time) {
     if burn.minutes.has(shown) { @day.add_burn(lamp, shown) }
   }
 
-  @work_lights.note_off(@outlook.schedule, shown)
+  @day.note_schedule(@outlook.schedule, shown, @work_lights)
   @day.pass_to(now)
   @outlook = Outlook.of(@house, @day, @out_of_service, @work_lights)
 }
@@ -167,7 +167,7 @@ pub fn Panel.skip_to(edit self, now: Time) {
   claim @day.burned == (old @day).burned
 
   if now <= @day.now { return }
-  @work_lights.note_off(@outlook.schedule, Minute(@day.now))
+  @day.note_schedule(@outlook.schedule, Minute(@day.now), @work_lights)
   @day.pass_to(now)
   @outlook = Outlook.of(@house, @day, @out_of_service, @work_lights)
 }
@@ -199,7 +199,10 @@ pub fn Panel.add_burns(edit self, by_lamp: [List<Minute>]) {
     }
   }
 
-  if @day.now > shown { @work_lights.note_off(@outlook.schedule, Minute(shown)) }
+  if @day.now > shown {
+    @day.note_schedule(@outlook.schedule, Minute(shown), @work_lights)
+  }
+
   @outlook = Outlook.of(@house, @day, @out_of_service, @work_lights)
 }
 
@@ -259,7 +262,8 @@ pub fn Panel.toggle_service(edit self, lamp: Str) {
 // `now`, is behind the day, since the lamp couldn't come on.
 pub fn Panel.toggle_work_light(edit self, lamp: Size, now: ClockMinute) {
   require lamp < @house.lamps.size
-  claim identical(@day, old @day)
+  claim @day.now == (old @day).now and is_same_sky(@day, old @day)
+  claim @day.burned == (old @day).burned
   claim every other: Size {
     other == lamp or @work_lights.end_of(other) == (old @work_lights).end_of(other)
   }
@@ -275,7 +279,7 @@ pub fn Panel.toggle_work_light(edit self, lamp: Size, now: ClockMinute) {
   if @work_lights.end_of(lamp) > @day.now {
     @work_lights.ends.swap_remove(lamp)
   } else if now == @day.now and not @out_of_service.has(@house.lamps[lamp].name) {
-    @work_lights.note_off(@outlook.schedule, Minute(now))
+    @day.note_schedule(@outlook.schedule, Minute(now), @work_lights)
     @work_lights.ends[lamp] = work_light.end_from(Minute(now), @house.lamps[lamp], @house.beds)
   }
 

@@ -7,6 +7,7 @@
 // A work light's minutes are set aside first, so they're never among those that it may take away.
 import ./burn { Burn, dose, exact_dose, is_faint, light_on }
 import ./clock { Minute, Time, minutes_in_day }
+import ./day { Day }
 import ./greenhouse { Greenhouse, Price }
 import ./hours { by_preference, intrudes, is_cheapest_first, open_minutes }
 import ./packing
@@ -109,20 +110,18 @@ pub fn work_minutes(
   burns
 }
 
-// Every other minute that each lamp could still burn, cheapest first. `last_burned` has the latest
-// minute in which each lamp was on.
+// Every other minute that each lamp could still burn, cheapest first.
 pub fn all_available(
   house: Greenhouse,
-  now: Time,
-  last_burned: [Minute?],
+  day: Day,
   out_of_service: Set<Text>,
   work_lights: WorkLights,
 ) -> List<Burn> {
-  require last_burned.size == house.lamps.size
+  require day.burned.size == house.lamps.size
   claim result.size == house.lamps.size
   claim every at in 0..result.size {
     result[at].lamp == house.lamps[at]
-      and is_all_available(result[at], house, max(now, work_lights.end_of(at)), out_of_service)
+      and is_all_available(result[at], house, max(day.now, work_lights.end_of(at)), out_of_service)
   }
 
   claim every burn in result {
@@ -132,16 +131,15 @@ pub fn all_available(
   var burns = List<Burn>()
   for at, lamp in house.lamps {
     // What follows a work light is planned as it will be when that ends, so the plan holds then.
-    end = work_lights.end_of(at)
-    (from, last) = if end > now { (end, some(Minute(end - 1))) } else { (now, last_burned[at]) }
+    from = max(day.now, work_lights.end_of(at))
     open: List<Minute> = if out_of_service.has(lamp.name) {
       []
     } else {
       open_minutes(lamp, house.beds, from)
     }
 
-    has_gone_off = work_lights.otherwise_off.has(at)
-    burns.push(Burn { lamp, minutes: by_preference(open, house.prices, last, has_gone_off) })
+    state = day.state_of(at, work_lights)
+    burns.push(Burn { lamp, minutes: by_preference(open, house.prices, state) })
   }
 
   burns

@@ -1,10 +1,10 @@
 import random
 import ./burn { cost }
 import ./clock { Span }
-import ./samples { Sketch, bed, flat_prices, house_of, lamp }
+import ./samples { Sketch, bed, flat_prices, house_of, lamp, midwinter }
 
 fn plan(house: Greenhouse, now: Time, needs: [Int]) -> List<Burn> {
-  var burns = all_available(house, now, List.filled(house.lamps.size, none), Set(), WorkLights {})
+  var burns = all_available(house, Day.new(house, midwinter, now), Set(), WorkLights {})
   cut_back(edit burns, needs, house.prices)
   burns
 }

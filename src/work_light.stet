@@ -1,5 +1,4 @@
 // A work light is a lamp that the gardener has switched on to see by.
-import ./burn { Burn }
 import ./clock { Minute, Time, minutes_in_day }
 import ./greenhouse { Bed, Lamp }
 import ./hours { intrudes, may_burn }
@@ -10,27 +9,10 @@ const full_minutes = 30
 pub data WorkLights {
   // When each of today's work lights ends. It's on until then.
   ends: Map<Size, Time> = Map(),
-  // The lamps that the schedule had off, the last time that they weren't work lights. If one has
-  // just burned, it was as a work light, perhaps another panel's, and that's no reason to carry on.
-  otherwise_off: Set<Size> = Set(),
 }
 
 // This is in the past for a lamp that isn't a work light.
 pub fn WorkLights.end_of(self, lamp: Size) -> Time { @ends.get(lamp) else 0 }
-
-// Notes which lamps the schedule has off in this minute. A work light stays as it was noted before.
-pub fn WorkLights.note_off(edit self, schedule: [Burn], minute: Minute) {
-  claim identical(@ends, old @ends)
-
-  for lamp, burn in schedule {
-    if minute < @end_of(lamp) { continue }
-    if burn.minutes.has(minute) {
-      @otherwise_off.swap_remove(lamp)
-    } else {
-      @otherwise_off.add(lamp)
-    }
-  }
-}
 
 // Ends the work lights of the lamps with these names.
 pub fn WorkLights.end_named(edit self, names: Set<Text>, lamps: [Lamp]) {
