@@ -5,9 +5,9 @@ import ./clock { Span, Time }
 import ./day { Day }
 import ./greenhouse { Bed, Greenhouse, Kronur, Lamp, Light, Moles }
 import ./outlook { Outlook }
+import ./overrides { Overrides }
 import ./samples { bed, flat_prices, house_of, midwinter }
 import ./schedule
-import ./work_light { WorkLights }
 
 // Up to eight hours from some time in the evening, and now and then an hour near noon too.
 fn any_dark(edit rng: Rng) -> List<Span> {
@@ -130,7 +130,7 @@ test "a day with dark hours and a short bed is within a minute a lamp of a full 
   var rng = random.new(seed)
   house = four_beds(edit rng)
   now: Time = if rng.below(3) == 0 { rng.below(1440) } else { 0 }
-  outlook = Outlook.of(house, Day.new(house, midwinter, now), Set(), WorkLights {})
+  outlook = Outlook.of(house, Day.new(house, midwinter, now), Overrides {})
   expect outlook.doses[3].shortfall() > 0
 
   // A bed is owed what the sky won't supply, or else the lamps that give it more than faint spill.
@@ -200,7 +200,7 @@ test "a large greenhouse is within a minute a lamp of a plan that can't be beate
     owed[on]
   })
 
-  var plan = schedule.all_available(house, Day.new(house, midwinter, 0), Set(), WorkLights {})
+  var plan = schedule.all_available(house, Day.new(house, midwinter, 0), Overrides {})
   schedule.cut_back(edit plan, needs, prices)
   expect_nearly_cheapest(plan, house, owed, least, cheapest)
 }

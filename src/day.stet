@@ -5,9 +5,9 @@ import ./burn { Burn, has_gained, is_for }
 import ./clock { Minute, Time, minutes_in_day }
 import ./greenhouse { Greenhouse }
 import ./hours { LampState }
+import ./overrides { Overrides }
 import ./sensor { Reading, Readings, slot_of }
 import ./sky { ClearSky }
-import ./work_light { WorkLights }
 
 pub type Day {
   pub readonly date: time.Date,
@@ -69,9 +69,9 @@ pub fn Day.add_burn(edit self, lamp: Size, minute: Minute) {
 
 // Notes which lamps the schedule has off in this minute. It has no say over a work light, so that
 // stays as it was noted before.
-pub fn Day.note_schedule(edit self, schedule: [Burn], minute: Minute, work_lights: WorkLights) {
+pub fn Day.note_schedule(edit self, schedule: [Burn], minute: Minute, overrides: Overrides) {
   for lamp, burn in schedule {
-    if minute < work_lights.end_of(lamp) { continue }
+    if minute < overrides.work_end(lamp) { continue }
     if burn.minutes.has(minute) { @left_off.swap_remove(lamp) } else { @left_off.add(lamp) }
   }
 }
@@ -81,8 +81,8 @@ pub fn Day.note_schedule(edit self, schedule: [Burn], minute: Minute, work_light
 // Its minutes can't tell that by themselves. If it burned the last one though the schedule had left
 // it off, that was as a work light, by another panel or on an old order, which is no reason to
 // carry on.
-pub fn Day.state_of(self, lamp: Size, work_lights: WorkLights) -> LampState {
-  work_end = work_lights.end_of(lamp)
+pub fn Day.state_of(self, lamp: Size, overrides: Overrides) -> LampState {
+  work_end = overrides.work_end(lamp)
   end = if work_end > @now {
     work_end
   } else {

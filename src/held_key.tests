@@ -23,6 +23,5 @@ test "presses that come together do just what they would one at a time" (holds: 
   for key in keys { _ = slow.press(edit apart, key) }
   expect shown == slow.press(edit apart, "")
   expect together.house.beds == apart.house.beds and together.outlook == apart.outlook
-  expect together.out_of_service == apart.out_of_service
-  expect together.work_lights.ends == apart.work_lights.ends
+  expect together.overrides == apart.overrides
 }

@@ -36,8 +36,11 @@ pub fn show(panel: Panel, selected: Size, now: Moment, columns: Size, rows: Size
 }
 
 fn state(panel: Panel, lamp: Size, now: Moment) -> Run {
-  if panel.out_of_service.has(panel.house.lamps[lamp].name) { return run("out of service", alarm) }
-  work_end = panel.work_lights.end_of(lamp)
+  if panel.overrides.out_of_service.has(panel.house.lamps[lamp].name) {
+    return run("out of service", alarm)
+  }
+
+  work_end = panel.overrides.work_end(lamp)
   minute = ClockMinute(panel.day.minute_at(now))
   match countdown.next_switch(panel.outlook.schedule[lamp..lamp + 1], minute) {
     some(next) if next.goes_off and minute < work_end =>

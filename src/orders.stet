@@ -30,7 +30,7 @@ pub fn Orders.of(panel: Panel, now: Moment) -> Orders {
   claim every at, lamp in panel.house.lamps {
     every last in result.by_lamp[at] {
       minute_of(now) <= last < minute_of(now) + 2
-        and not panel.out_of_service.has(lamp.name)
+        and not panel.overrides.out_of_service.has(lamp.name)
         and every minute: Minute {
           if minute_of(now) <= minute <= last { not intrudes(lamp, panel.house.beds, minute) }
         }

@@ -4,9 +4,9 @@ import ./clock { minutes_in_day }
 import ./day { Day }
 import ./greenhouse { Bed, Greenhouse }
 import ./hours { intrudes }
+import ./overrides { Overrides }
 import ./schedule
 import ./sky { Daylight }
-import ./work_light { WorkLights }
 
 pub const micromoles_in_tenth = 100_000
 
@@ -38,12 +38,7 @@ pub fn Dose.shortfall(self) -> Int { max(@target - @expected(), 0) }
 // `schedule` has an entry for each lamp, and `doses` one for each bed.
 pub data Outlook { daylight: Daylight, schedule: List<Burn>, doses: List<Dose> }
 
-pub fn Outlook.of(
-  house: Greenhouse,
-  day: Day,
-  out_of_service: Set<Text>,
-  work_lights: WorkLights,
-) -> Outlook {
+pub fn Outlook.of(house: Greenhouse, day: Day, overrides: Overrides) -> Outlook {
   claim result.schedule.size == house.lamps.size and result.doses.size == house.beds.size
 
   // No lamp is scheduled in the dark hours of a bed that it reaches, in the past, or twice over.
@@ -57,13 +52,13 @@ pub fn Outlook.of(
 
   // Nor is a lamp that's out of service.
   claim every burn in result.schedule {
-    if out_of_service.has(burn.lamp.name) { burn.minutes.size == 0 }
+    if overrides.out_of_service.has(burn.lamp.name) { burn.minutes.size == 0 }
   }
 
   // Apart from those, a work light has every minute until it ends.
   claim every lamp, burn in result.schedule {
-    out_of_service.has(burn.lamp.name) or every minute: clock.Minute {
-      if day.now <= minute < work_lights.end_of(lamp) {
+    overrides.out_of_service.has(burn.lamp.name) or every minute: clock.Minute {
+      if day.now <= minute < overrides.work_end(lamp) {
         burn.minutes.has(minute) or intrudes(burn.lamp, house.beds, minute)
       }
     }
@@ -90,8 +85,8 @@ pub fn Outlook.of(
 
   // A bed falls short only if it would with every lamp in service on, faint spill and all.
   claim every bed, given in result.doses {
-    fixed = schedule.work_minutes(house, day.now, out_of_service, work_lights)
-    others = schedule.all_available(house, day, out_of_service, work_lights)
+    fixed = schedule.work_minutes(house, day.now, overrides)
+    others = schedule.all_available(house, day, overrides)
     most = exact_dose(fixed, bed) + exact_dose(others, bed)
     total(given) >= given.target or total(given) - given.planned + most < given.target
   }
@@ -102,7 +97,7 @@ pub fn Outlook.of(
     total(given) >= given.target or every burn in result.schedule {
       light_on(burn.lamp, bed) == 0
         or is_faint(burn.lamp, bed)
-        or out_of_service.has(burn.lamp.name)
+        or overrides.out_of_service.has(burn.lamp.name)
         or every minute: clock.Minute {
           burn.minutes.has(minute) or minute < day.now or intrudes(burn.lamp, house.beds, minute)
         }
@@ -113,7 +108,7 @@ pub fn Outlook.of(
   // a minute less of it, work lights and all. Faint spill on a bed that's short anyway isn't reason
   // enough.
   claim every lamp, burn in result.schedule {
-    (every minute in burn.minutes { minute < work_lights.end_of(lamp) })
+    (every minute in burn.minutes { minute < overrides.work_end(lamp) })
       or any bed, given in result.doses {
         light_on(burn.lamp, bed) > 0
           and total(given) - 60 * light_on(burn.lamp, bed) < given.target
@@ -125,7 +120,7 @@ pub fn Outlook.of(
   // light.
   claim every lamp, burn in result.schedule {
     every used in burn.minutes {
-      used < work_lights.end_of(lamp) or every other: clock.Minute {
+      used < overrides.work_end(lamp) or every other: clock.Minute {
         if other >= day.now and house.prices[other / 60] < house.prices[used / 60] {
           burn.minutes.has(other) or intrudes(burn.lamp, house.beds, other)
         }
@@ -146,9 +141,9 @@ pub fn Outlook.of(
     planned: 0,
   })
 
-  work = schedule.work_minutes(house, day.now, out_of_service, work_lights)
+  work = schedule.work_minutes(house, day.now, overrides)
   needs = List.filled_by(unlit.size, bed => max(unlit[bed].shortfall() - dose(work, bed), 0))
-  var rest = schedule.all_available(house, day, out_of_service, work_lights)
+  var rest = schedule.all_available(house, day, overrides)
   spec available = rest
   schedule.cut_back(edit rest, needs, house.prices)
 
@@ -169,7 +164,7 @@ pub fn Outlook.of(
 
   prove every lamp, burn in burns {
     rest[lamp].minutes.size < available[lamp].minutes.size
-      or out_of_service.has(burn.lamp.name)
+      or overrides.out_of_service.has(burn.lamp.name)
       or every minute: clock.Minute {
         burn.minutes.has(minute) or minute < day.now or intrudes(burn.lamp, house.beds, minute)
       }

@@ -16,32 +16,31 @@ test "a bed has received its share of the readings, and the lamp minutes that ar
   day.add_reading(Reading { at: at(midwinter, 12 * 60 + 5) - 24h, light: 999 })
   for minute in [60, 61, 61] { day.add_burn(0, minute) }
 
-  only = Outlook.of(house, day, Set(), WorkLights {}).doses[0]
+  only = Outlook.of(house, day, Overrides {}).doses[0]
   expect only.daylight == 10 * 60 * 20 and only.lamplight == 2 * 60 * 100
 }
 
 test "the lamp makes up what the sky won't supply, to the minute" {
   house = one_bed(5)
-  only = Outlook.of(house, Day.new(house, midwinter, 0), Set(), WorkLights {}).doses[0]
+  only = Outlook.of(house, Day.new(house, midwinter, 0), Overrides {}).doses[0]
   expect only.forecast > 0 and 5_000_000 <= only.expected() < 5_000_000 + 60 * 100
 }
 
 test "in June the sky is enough" {
   house = one_bed(5)
   june = time.Date.of(2027, 6, 21) else panic("that's a date")
-  expect Outlook.of(house, Day.new(house, june, 0), Set(), WorkLights {}).schedule[0].minutes
-    .is_empty()
+  expect Outlook.of(house, Day.new(house, june, 0), Overrides {}).schedule[0].minutes.is_empty()
 }
 
 test "a target out of reach has a shortfall from the start of the day" {
   house = one_bed(10)
-  only = Outlook.of(house, Day.new(house, midwinter, 0), Set(), WorkLights {}).doses[0]
+  only = Outlook.of(house, Day.new(house, midwinter, 0), Overrides {}).doses[0]
   expect only.planned == 18 * 360_000 and only.shortfall() == 10_000_000 - 6_480_000 - only.forecast
 }
 
 test "at the end of the day nothing is still to come" {
   house = one_bed(10)
-  only = Outlook.of(house, Day.new(house, midwinter, 1440), Set(), WorkLights {}).doses[0]
+  only = Outlook.of(house, Day.new(house, midwinter, 1440), Overrides {}).doses[0]
   expect only == Dose { target: 10_000_000, daylight: 0, lamplight: 0, forecast: 0, planned: 0 }
 }
 
@@ -66,8 +65,7 @@ test "faint spill on a bed that's out of reach changes no lamp's minutes" (
 }
 
 fn scheduled_minutes(house: Greenhouse, now: Time) -> List<List<clock.Minute>> {
-  Outlook.of(house, Day.new(house, midwinter, now), Set(), WorkLights {}).schedule
-    .map(burn => burn.minutes)
+  Outlook.of(house, Day.new(house, midwinter, now), Overrides {}).schedule.map(burn => burn.minutes)
 }
 
 // No daylight reaches these beds. Electricity is half price from 16:00 to 21:00.
@@ -81,7 +79,7 @@ fn at_noon(
   beds = [indoor("Basil", 3.6), indoor("Cress", cress)]
   lamps = [lamp("A", 1000, [200, 0]), lamp("B", 600, [spill, 100])]
   house = house_of(beds, lamps, prices)
-  Outlook.of(house, Day.new(house, midwinter, 720), Set(), WorkLights { ends })
+  Outlook.of(house, Day.new(house, midwinter, 720), Overrides { work_lights: ends })
 }
 
 fn stints_of(outlook: Outlook) -> List<Text> {

@@ -6,16 +6,15 @@ import ./day { Day }
 import ./greenhouse { Bed, Greenhouse, Moles }
 import ./hours { intrudes }
 import ./outlook { Dose, Outlook }
+import ./overrides { Overrides }
 import ./sensor { Reading }
-import ./work_light { WorkLights, is_full_length }
+import ./work_light { is_full_length }
 
 pub type Panel {
   pub readonly house: Greenhouse,
   pub readonly day: Day,
   pub readonly outlook: Outlook,
-  // The names of the lamps that mustn't be scheduled.
-  pub readonly out_of_service: Set<Text>,
-  pub readonly work_lights: WorkLights = WorkLights {},
+  pub readonly overrides: Overrides = Overrides {},
   // Each bed's dose as the last day ended, if the panel was running then.
   pub readonly yesterday: List<Dose>? = none,
 }
@@ -29,22 +28,22 @@ pub type Panel {
   // A lamp that's out of service is never scheduled, and nothing but a change of service puts it
   // back.
   claim every burn in @outlook.schedule {
-    if @out_of_service.has(burn.lamp.name) { burn.minutes.size == 0 }
+    if @overrides.out_of_service.has(burn.lamp.name) { burn.minutes.size == 0 }
   }
   claim every method except [set_out_of_service, toggle_service] {
-    identical(@out_of_service, old @out_of_service)
+    identical(@overrides.out_of_service, (old @overrides).out_of_service)
   }
   // A work light is scheduled for every minute until it ends, and left alone, that end stays put.
   claim every lamp, burn in @outlook.schedule {
     every minute: Minute {
-      if @day.now <= minute < @work_lights.end_of(lamp) { burn.minutes.has(minute) }
+      if @day.now <= minute < @overrides.work_end(lamp) { burn.minutes.has(minute) }
     }
   }
   claim every method except [toggle_work_light, set_out_of_service, toggle_service, move_to] {
-    identical(@work_lights.ends, (old @work_lights).ends)
+    identical(@overrides.work_lights, (old @overrides).work_lights)
   }
   // The schedule and the shortfalls are never out of date.
-  claim identical(@outlook, Outlook.of(@house, @day, @out_of_service, @work_lights))
+  claim identical(@outlook, Outlook.of(@house, @day, @overrides))
   // The panel's time never goes back, whatever the clock does. So no minute that's before the
   // latest which it has seen is ever scheduled.
   claim every method { is_no_earlier(@day, old @day) }
@@ -93,25 +92,19 @@ spec fn is_new_at(day: Day, now: Moment) -> Bool {
 }
 
 // The work lights of the lamps that are out of service have ended, and no others have changed.
-spec fn has_ended_those_out(panel: Panel, before: WorkLights) -> Bool {
+spec fn has_ended_those_out(panel: Panel, before: Overrides) -> Bool {
   every at, lamp in panel.house.lamps {
-    panel.work_lights.end_of(at)
-      == if panel.out_of_service.has(lamp.name) { 0 } else { before.end_of(at) }
+    panel.overrides.work_end(at)
+      == if panel.overrides.out_of_service.has(lamp.name) { 0 } else { before.work_end(at) }
   }
 }
 
 pub fn Panel.new(take house: Greenhouse, now: Moment) -> Panel {
   claim identical(result.house, old house) and is_new_at(result.day, now)
-  claim result.out_of_service.size == 0 and result.work_lights.ends.size == 0
+  claim result.overrides.out_of_service.size == 0 and result.overrides.work_lights.size == 0
 
   day = Day.new(house, time.date(now), clock.minute_of(now))
-  out_of_service = Set<Text>()
-  Panel {
-    outlook: Outlook.of(house, day, out_of_service, WorkLights {}),
-    house,
-    day,
-    out_of_service,
-  }
+  Panel { outlook: Outlook.of(house, day, Overrides {}), house, day }
 }
 
 // Moves on to this time, which starts a new day if it's on a later date. An earlier time changes
@@ -119,11 +112,11 @@ pub fn Panel.new(take house: Greenhouse, now: Moment) -> Panel {
 pub fn Panel.move_to(edit self, now: Moment) {
   claim if time.date(now) == (old @day).date {
     has_passed_to(@day, old @day, old @outlook.schedule, clock.minute_of(now))
-      and identical(@work_lights.ends, (old @work_lights).ends)
+      and identical(@overrides.work_lights, (old @overrides).work_lights)
   } else if time.date(now) < (old @day).date {
     identical(self, old self)
   } else {
-    is_new_at(@day, now) and @work_lights.ends.size == 0
+    is_new_at(@day, now) and @overrides.work_lights.size == 0
   }
 
   date = time.date(now)
@@ -133,8 +126,8 @@ pub fn Panel.move_to(edit self, now: Moment) {
   @pass_to(minutes_in_day)
   @yesterday = if time.days_between(@day.date, date) == 1 { @outlook.doses } else { none }
   @day = Day.new(@house, date, clock.minute_of(now))
-  @work_lights = WorkLights {}
-  @outlook = Outlook.of(@house, @day, @out_of_service, @work_lights)
+  @overrides.work_lights.clear()
+  @outlook = Outlook.of(@house, @day, @overrides)
 }
 
 // Moves on within the day. The lamps are taken to have followed the schedule for the minute that
@@ -156,9 +149,9 @@ pub fn Panel.pass_to(edit self, now: Time) {
     if burn.minutes.has(shown) { @day.add_burn(lamp, shown) }
   }
 
-  @day.note_schedule(@outlook.schedule, shown, @work_lights)
+  @day.note_schedule(@outlook.schedule, shown, @overrides)
   @day.pass_to(now)
-  @outlook = Outlook.of(@house, @day, @out_of_service, @work_lights)
+  @outlook = Outlook.of(@house, @day, @overrides)
 }
 
 // Moves on within the day, when none of the minutes in between was on the screen.
@@ -167,9 +160,9 @@ pub fn Panel.skip_to(edit self, now: Time) {
   claim @day.burned == (old @day).burned
 
   if now <= @day.now { return }
-  @day.note_schedule(@outlook.schedule, Minute(@day.now), @work_lights)
+  @day.note_schedule(@outlook.schedule, Minute(@day.now), @overrides)
   @day.pass_to(now)
-  @outlook = Outlook.of(@house, @day, @out_of_service, @work_lights)
+  @outlook = Outlook.of(@house, @day, @overrides)
 }
 
 // Adds minutes in which each lamp is known to have burned. Those already counted change nothing.
@@ -200,10 +193,10 @@ pub fn Panel.add_burns(edit self, by_lamp: [List<Minute>]) {
   }
 
   if @day.now > shown {
-    @day.note_schedule(@outlook.schedule, Minute(shown), @work_lights)
+    @day.note_schedule(@outlook.schedule, Minute(shown), @overrides)
   }
 
-  @outlook = Outlook.of(@house, @day, @out_of_service, @work_lights)
+  @outlook = Outlook.of(@house, @day, @overrides)
 }
 
 pub fn Panel.add_readings(edit self, readings: [Reading]) {
@@ -212,7 +205,7 @@ pub fn Panel.add_readings(edit self, readings: [Reading]) {
 
   if readings.is_empty() { return }
   for reading in readings { @day.add_reading(reading) }
-  @outlook = Outlook.of(@house, @day, @out_of_service, @work_lights)
+  @outlook = Outlook.of(@house, @day, @overrides)
 }
 
 pub fn Panel.forget_readings(edit self) {
@@ -220,7 +213,7 @@ pub fn Panel.forget_readings(edit self) {
   claim @day.burned == (old @day).burned
 
   @day.forget_readings()
-  @outlook = Outlook.of(@house, @day, @out_of_service, @work_lights)
+  @outlook = Outlook.of(@house, @day, @overrides)
 }
 
 // A target stops at the ends of its range.
@@ -233,27 +226,27 @@ pub fn Panel.adjust_target(edit self, bed: Size, change: Moles) {
 
   edit target = @house.beds[bed].target
   target = (target + change).clamp(0, greenhouse.max_target)
-  @outlook = Outlook.of(@house, @day, @out_of_service, @work_lights)
+  @outlook = Outlook.of(@house, @day, @overrides)
 }
 
 // Just the lamps with these names are out of service from now on. What they have burned stays.
 pub fn Panel.set_out_of_service(edit self, take names: Set<Text>) {
-  claim identical(@day, old @day) and identical(@out_of_service, old names)
-  claim has_ended_those_out(self, old @work_lights)
+  claim identical(@day, old @day) and identical(@overrides.out_of_service, old names)
+  claim has_ended_those_out(self, old @overrides)
 
-  @work_lights.end_named(names, @house.lamps)
-  @out_of_service = names
-  @outlook = Outlook.of(@house, @day, @out_of_service, @work_lights)
+  @overrides.set_out_of_service(names, @house.lamps)
+  @outlook = Outlook.of(@house, @day, @overrides)
 }
 
 // Takes a lamp out of service, or puts it back.
 pub fn Panel.toggle_service(edit self, lamp: Str) {
-  claim identical(@day, old @day) and has_ended_those_out(self, old @work_lights)
+  claim identical(@day, old @day) and has_ended_those_out(self, old @overrides)
   claim every name: Text {
-    @out_of_service.has(name) == ((old @out_of_service).has(name) != (name == lamp))
+    @overrides.out_of_service.has(name)
+      == ((old @overrides).out_of_service.has(name) != (name == lamp))
   }
 
-  var names = copy @out_of_service
+  var names = copy @overrides.out_of_service
   if not names.add(lamp) { names.swap_remove(lamp) }
   @set_out_of_service(names)
 }
@@ -265,23 +258,23 @@ pub fn Panel.toggle_work_light(edit self, lamp: Size, now: ClockMinute) {
   claim @day.now == (old @day).now and is_same_sky(@day, old @day)
   claim @day.burned == (old @day).burned
   claim every other: Size {
-    other == lamp or @work_lights.end_of(other) == (old @work_lights).end_of(other)
+    other == lamp or @overrides.work_end(other) == (old @overrides).work_end(other)
   }
 
-  claim if (old @work_lights).end_of(lamp) > @day.now
+  claim if (old @overrides).work_end(lamp) > @day.now
       or now != @day.now
-      or @out_of_service.has(@house.lamps[lamp].name) {
-    @work_lights.end_of(lamp) <= @day.now
+      or @overrides.out_of_service.has(@house.lamps[lamp].name) {
+    @overrides.work_end(lamp) <= @day.now
   } else {
-    is_full_length(now, @work_lights.end_of(lamp), @house.lamps[lamp], @house.beds)
+    is_full_length(now, @overrides.work_end(lamp), @house.lamps[lamp], @house.beds)
   }
 
-  if @work_lights.end_of(lamp) > @day.now {
-    @work_lights.ends.swap_remove(lamp)
-  } else if now == @day.now and not @out_of_service.has(@house.lamps[lamp].name) {
-    @day.note_schedule(@outlook.schedule, Minute(now), @work_lights)
-    @work_lights.ends[lamp] = work_light.end_from(Minute(now), @house.lamps[lamp], @house.beds)
+  if @overrides.work_end(lamp) > @day.now {
+    @overrides.work_lights.swap_remove(lamp)
+  } else if now == @day.now and not @overrides.out_of_service.has(@house.lamps[lamp].name) {
+    @day.note_schedule(@outlook.schedule, Minute(now), @overrides)
+    @overrides.work_lights[lamp] = work_light.end_from(Minute(now), @house.lamps[lamp], @house.beds)
   }
 
-  @outlook = Outlook.of(@house, @day, @out_of_service, @work_lights)
+  @outlook = Outlook.of(@house, @day, @overrides)
 }

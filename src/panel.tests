@@ -261,7 +261,7 @@ test "what follows a work light is planned as if its minutes had already burned"
   shaded = Greenhouse { ..house, beds: house.beds.map(lit => without_daylight(lit)) }
   var working = Panel.new(shaded, at(march, now)), finished = copy working
   working.toggle_work_light(0, now)
-  minutes = List.filled_by(working.work_lights.end_of(0) - now, step => Minute(now + step))
+  minutes = List.filled_by(working.overrides.work_end(0) - now, step => Minute(now + step))
   finished.add_burns([minutes])
   expect working.outlook.schedule[0].minutes == minutes + finished.outlook.schedule[0].minutes
 }

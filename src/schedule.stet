@@ -10,8 +10,8 @@ import ./clock { Minute, Time, minutes_in_day }
 import ./day { Day }
 import ./greenhouse { Greenhouse, Price }
 import ./hours { by_preference, intrudes, is_cheapest_first, open_minutes }
+import ./overrides { Overrides }
 import ./packing
-import ./work_light { WorkLights }
 
 // The lamp burns in each minute from `now` on that it may, once, and they're listed cheapest first.
 pub spec fn is_all_available(
@@ -73,32 +73,27 @@ pub spec fn wastes_nothing(burn: Burn, burns: [Burn], needs: [Int]) -> Bool {
 }
 
 // The minutes that each lamp has left as a work light.
-pub fn work_minutes(
-  house: Greenhouse,
-  now: Time,
-  out_of_service: Set<Text>,
-  work_lights: WorkLights,
-) -> List<Burn> {
+pub fn work_minutes(house: Greenhouse, now: Time, overrides: Overrides) -> List<Burn> {
   claim result.size == house.lamps.size
   claim every at, burn in result {
     burn.lamp == house.lamps[at]
       and burn.minutes.all_distinct(minute => minute)
       and every minute: Minute {
         burn.minutes.has(minute)
-          == (now <= minute < work_lights.end_of(at)
+          == (now <= minute < overrides.work_end(at)
             and not intrudes(burn.lamp, house.beds, minute)
-            and not out_of_service.has(burn.lamp.name))
+            and not overrides.out_of_service.has(burn.lamp.name))
       }
   }
 
   claim every burn in result {
-    if out_of_service.has(burn.lamp.name) { burn.minutes.size == 0 }
+    if overrides.out_of_service.has(burn.lamp.name) { burn.minutes.size == 0 }
   }
 
   var burns = List<Burn>()
   for at, lamp in house.lamps {
-    end = work_lights.end_of(at)
-    minutes: List<Minute> = if end <= now or out_of_service.has(lamp.name) {
+    end = overrides.work_end(at)
+    minutes: List<Minute> = if end <= now or overrides.out_of_service.has(lamp.name) {
       []
     } else {
       open_minutes(lamp, house.beds, now).filter(minute => minute < end)
@@ -111,34 +106,34 @@ pub fn work_minutes(
 }
 
 // Every other minute that each lamp could still burn, cheapest first.
-pub fn all_available(
-  house: Greenhouse,
-  day: Day,
-  out_of_service: Set<Text>,
-  work_lights: WorkLights,
-) -> List<Burn> {
+pub fn all_available(house: Greenhouse, day: Day, overrides: Overrides) -> List<Burn> {
   require day.burned.size == house.lamps.size
   claim result.size == house.lamps.size
   claim every at in 0..result.size {
     result[at].lamp == house.lamps[at]
-      and is_all_available(result[at], house, max(day.now, work_lights.end_of(at)), out_of_service)
+      and is_all_available(
+        result[at],
+        house,
+        max(day.now, overrides.work_end(at)),
+        overrides.out_of_service,
+      )
   }
 
   claim every burn in result {
-    if out_of_service.has(burn.lamp.name) { burn.minutes.size == 0 }
+    if overrides.out_of_service.has(burn.lamp.name) { burn.minutes.size == 0 }
   }
 
   var burns = List<Burn>()
   for at, lamp in house.lamps {
     // What follows a work light is planned as it will be when that ends, so the plan holds then.
-    from = max(day.now, work_lights.end_of(at))
-    open: List<Minute> = if out_of_service.has(lamp.name) {
+    from = max(day.now, overrides.work_end(at))
+    open: List<Minute> = if overrides.out_of_service.has(lamp.name) {
       []
     } else {
       open_minutes(lamp, house.beds, from)
     }
 
-    state = day.state_of(at, work_lights)
+    state = day.state_of(at, overrides)
     burns.push(Burn { lamp, minutes: by_preference(open, house.prices, state) })
   }
 

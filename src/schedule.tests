@@ -4,7 +4,7 @@ import ./clock { Span }
 import ./samples { Sketch, bed, flat_prices, house_of, lamp, midwinter }
 
 fn plan(house: Greenhouse, now: Time, needs: [Int]) -> List<Burn> {
-  var burns = all_available(house, Day.new(house, midwinter, now), Set(), WorkLights {})
+  var burns = all_available(house, Day.new(house, midwinter, now), Overrides {})
   cut_back(edit burns, needs, house.prices)
   burns
 }

@@ -26,7 +26,10 @@ pub type ServiceRecord {
 
 pub fn ServiceRecord.new(folder: Path) -> ServiceRecord { ServiceRecord { folder } }
 
-pub fn ServiceRecord.has_seen(self, panel: Panel) -> Bool { @seen == panel.out_of_service }
+pub fn ServiceRecord.has_seen(self, panel: Panel) -> Bool {
+  @seen == panel.overrides.out_of_service
+}
+
 fn ServiceRecord.is_saved(self) -> Bool { @unsaved.is_empty() }
 
 pub fn ServiceRecord.keep_up(edit self, edit panel: Panel) {
@@ -46,9 +49,9 @@ pub fn ServiceRecord.keep_up(edit self, edit panel: Panel) {
 // Gives the panel the file's changes, and the file the panel's. Only the lamps that were changed
 // here are written, so another panel's changes aren't undone, and a damaged file is left alone.
 fn ServiceRecord.exchange(edit self, edit panel: Panel) {
-  for name in panel.out_of_service.difference(@seen) { @unsaved[name] = true }
-  for name in @seen.difference(panel.out_of_service) { @unsaved[name] = false }
-  @seen = panel.out_of_service
+  for name in panel.overrides.out_of_service.difference(@seen) { @unsaved[name] = true }
+  for name in @seen.difference(panel.overrides.out_of_service) { @unsaved[name] = false }
+  @seen = panel.overrides.out_of_service
 
   path: Path = "{@folder}/{file_name}"
   listed = names_at(path) catch e {

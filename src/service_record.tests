@@ -28,7 +28,7 @@ fn Running.try_exchange(edit self) -> Bool {
   @record.problem is none
 }
 
-fn Running.out(self) -> List<Text> { @panel.out_of_service.keys().sorted() }
+fn Running.out(self) -> List<Text> { @panel.overrides.out_of_service.keys().sorted() }
 
 type LampIndex = Int where 0 <= it < 3
 type Step = press(LampIndex) | look | restart
@@ -50,7 +50,7 @@ test "each lamp is as the latest key on any panel left it" (steps: List<(LampInd
       :restart => running = start()
     }
 
-    expect running.try_exchange() and running.panel.out_of_service == expected
+    expect running.try_exchange() and running.panel.overrides.out_of_service == expected
   }
 }
 
@@ -107,7 +107,7 @@ test "a lamp is in service only on the word of the list or of the gardener" (ste
     expect running.try_exchange() == (listed is not none)
     told = listed else told
     for index, name in names { told[index] = pressed.get(name) else told[index] }
-    expect names.map(name => running.panel.out_of_service.has(name)) == told
+    expect names.map(name => running.panel.overrides.out_of_service.has(name)) == told
     if listed is none { expect Fs.files == before } else { (listed, pressed) = (told, Map()) }
   }
 }

@@ -74,7 +74,7 @@ fn part_shown(title: Str, shown: Screenful) -> List<Run> {
 }
 
 fn lamps_out(panel: Panel) -> List<Run> {
-  count = panel.house.lamps.count(lamp => panel.out_of_service.has(lamp.name))
+  count = panel.house.lamps.count(lamp => panel.overrides.out_of_service.has(lamp.name))
   if count == 0 {
     []
   } else {

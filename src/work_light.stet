@@ -5,24 +5,6 @@ import ./hours { intrudes, may_burn }
 
 const full_minutes = 30
 
-// Lamps are known here by their positions.
-pub data WorkLights {
-  // When each of today's work lights ends. It's on until then.
-  ends: Map<Size, Time> = Map(),
-}
-
-// This is in the past for a lamp that isn't a work light.
-pub fn WorkLights.end_of(self, lamp: Size) -> Time { @ends.get(lamp) else 0 }
-
-// Ends the work lights of the lamps with these names.
-pub fn WorkLights.end_named(edit self, names: Set<Text>, lamps: [Lamp]) {
-  claim every at, lamp in lamps {
-    @end_of(at) == if names.has(lamp.name) { 0 } else { (old self).end_of(at) }
-  }
-
-  @ends.retain((at, _) => not names.has(lamps[at].name))
-}
-
 // When a work light that's switched on now has to end. That's now if the lamp may not burn at all.
 pub fn end_from(now: Minute, lamp: Lamp, beds: [Bed]) -> Time {
   require lamp.light.size == beds.size
