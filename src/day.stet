@@ -67,9 +67,34 @@ pub fn Day.add_burn(edit self, lamp: Size, minute: Minute) {
   _ = @burned[lamp].minutes.push_unique(minute)
 }
 
-// Notes which lamps the schedule has off in this minute. It has no say over a work light, so that
-// stays as it was noted before.
-pub fn Day.note_schedule(edit self, schedule: [Burn], minute: Minute, overrides: Overrides) {
+// Does that for these minutes of each lamp.
+pub fn Day.add_burns(edit self, by_lamp: [List<Minute>]) {
+  claim @burned.size == (old @burned).size and every lamp, burn in @burned {
+    has_gained(burn, (old @burned)[lamp], if lamp < by_lamp.size { by_lamp[lamp] } else { [] })
+  }
+
+  claim @now == old @now or (@now > old @now and any minutes in by_lamp { minutes.has(@now - 1) })
+
+  for lamp, minutes in by_lamp {
+    invariant every at, burn in @burned {
+      has_gained(burn, (old @burned)[at], if at < lamp { by_lamp[at] } else { [] })
+    }
+
+    spec before = @burned
+    for done, minute in minutes {
+      invariant every at, burn in @burned {
+        has_gained(burn, before[at], if at == lamp { minutes[..done] } else { [] })
+      }
+
+      @add_burn(lamp, minute)
+    }
+  }
+}
+
+// Notes which lamps the schedule has off in the present minute. It has no say over a work light, so
+// that stays as it was noted before.
+pub fn Day.note_schedule(edit self, schedule: [Burn], overrides: Overrides) {
+  minute = Minute(@now)
   for lamp, burn in schedule {
     if minute < overrides.work_end(lamp) { continue }
     if burn.minutes.has(minute) { @left_off.swap_remove(lamp) } else { @left_off.add(lamp) }

@@ -1,9 +1,9 @@
-// The panel's state. Every change goes through here, and revises the outlook before it returns.
+// The panel's state. Each method decides on a change, and `apply` makes it and revises the outlook.
 import time
 import ./burn { Burn, has_gained, is_for }
 import ./clock { ClockMinute, Minute, Time, minutes_in_day }
 import ./day { Day }
-import ./greenhouse { Bed, Greenhouse, Moles }
+import ./greenhouse { Bed, Greenhouse, Moles, Target }
 import ./hours { intrudes }
 import ./outlook { Dose, Outlook }
 import ./overrides { Overrides }
@@ -30,7 +30,7 @@ pub type Panel {
   claim every burn in @outlook.schedule {
     if @overrides.out_of_service.has(burn.lamp.name) { burn.minutes.size == 0 }
   }
-  claim every method except [set_out_of_service, toggle_service] {
+  claim every pub method except [set_out_of_service, toggle_service] {
     identical(@overrides.out_of_service, (old @overrides).out_of_service)
   }
   // A work light is scheduled for every minute until it ends, and left alone, that end stays put.
@@ -39,7 +39,7 @@ pub type Panel {
       if @day.now <= minute < @overrides.work_end(lamp) { burn.minutes.has(minute) }
     }
   }
-  claim every method except [toggle_work_light, set_out_of_service, toggle_service, move_to] {
+  claim every pub method except [toggle_work_light, set_out_of_service, toggle_service, move_to] {
     identical(@overrides.work_lights, (old @overrides).work_lights)
   }
   // The schedule and the shortfalls are never out of date.
@@ -49,7 +49,7 @@ pub type Panel {
   claim every method { is_no_earlier(@day, old @day) }
   // The dark hours, the spill and the prices stay as they were read.
   claim every method { differs_only_in_targets(@house, old @house) }
-  claim every method except [adjust_target] { identical(@house, old @house) }
+  claim every pub method except [adjust_target] { identical(@house, old @house) }
 
 spec fn differs_only_in_targets(house: Greenhouse, before: Greenhouse) -> Bool {
   house.lamps == before.lamps
@@ -107,6 +107,52 @@ pub fn Panel.new(take house: Greenhouse, now: Moment) -> Panel {
   Panel { outlook: Outlook.of(house, day, Overrides {}), house, day }
 }
 
+type Change =
+  | start_day(Moment)
+  | pass(to: Time, burned: [List<Minute>])
+  | add_readings([Reading])
+  | forget_readings
+  | set_target(bed: Size, target: Target)
+  | set_out_of_service(Set<Text>)
+  | start_work_light(lamp: Size)
+  | end_work_light(lamp: Size)
+
+fn Panel.apply(edit self, take change: Change) {
+  proved require if change is :start_day(now) { time.date(now) > @day.date }
+  proved require if change is :start_work_light(lamp) {
+    lamp < @house.lamps.size and not @overrides.out_of_service.has(@house.lamps[lamp].name)
+  }
+
+  // A lamp carries on only if the schedule itself had it on. That has to be noted first, because a
+  // minute that has passed drops out of the schedule, and one that's given to a work light is in it
+  // either way.
+  if change is :start_work_light(_) or (change is :pass(to, _) and to > @day.now) {
+    @day.note_schedule(@outlook.schedule, @overrides)
+  }
+
+  match take change {
+    :start_day(now) => {
+      @day = Day.new(@house, time.date(now), clock.minute_of(now))
+      @overrides.work_lights.clear()
+    }
+    :pass(to, burned) => {
+      @day.pass_to(to)
+      @day.add_burns(burned)
+    }
+    :add_readings(readings) => for reading in readings { @day.add_reading(reading) }
+    :forget_readings => @day.forget_readings()
+    :set_target(bed, target) => @house.beds[bed].target = target
+    :set_out_of_service(names) => @overrides.set_out_of_service(names, @house.lamps)
+    :start_work_light(lamp) => {
+      end = work_light.end_from(Minute(@day.now), @house.lamps[lamp], @house.beds)
+      @overrides.work_lights[lamp] = end
+    }
+    :end_work_light(lamp) => @overrides.work_lights.swap_remove(lamp)
+  }
+
+  @outlook = Outlook.of(@house, @day, @overrides)
+}
+
 // Moves on to this time, which starts a new day if it's on a later date. An earlier time changes
 // nothing.
 pub fn Panel.move_to(edit self, now: Moment) {
@@ -125,9 +171,7 @@ pub fn Panel.move_to(edit self, now: Moment) {
 
   @pass_to(minutes_in_day)
   @yesterday = if time.days_between(@day.date, date) == 1 { @outlook.doses } else { none }
-  @day = Day.new(@house, date, clock.minute_of(now))
-  @overrides.work_lights.clear()
-  @outlook = Outlook.of(@house, @day, @overrides)
+  @apply(:start_day(now))
 }
 
 // Moves on within the day. The lamps are taken to have followed the schedule for the minute that
@@ -137,21 +181,9 @@ pub fn Panel.pass_to(edit self, now: Time) {
 
   if now <= @day.now { return }
   shown = Minute(@day.now)
-  for lamp, burn in @outlook.schedule {
-    invariant every at, past in @day.burned {
-      every minute: Minute {
-        past.minutes.has(minute)
-          == ((old @day).burned[at].minutes.has(minute)
-            or (at < lamp and minute == shown and @outlook.schedule[at].minutes.has(minute)))
-      }
-    }
-
-    if burn.minutes.has(shown) { @day.add_burn(lamp, shown) }
-  }
-
-  @day.note_schedule(@outlook.schedule, shown, @overrides)
-  @day.pass_to(now)
-  @outlook = Outlook.of(@house, @day, @overrides)
+  burned: List<List<Minute>> =
+    @outlook.schedule.map(burn => if burn.minutes.has(shown) { [shown] } else { [] })
+  @apply(:pass(now, burned))
 }
 
 // Moves on within the day, when none of the minutes in between was on the screen.
@@ -159,10 +191,7 @@ pub fn Panel.skip_to(edit self, now: Time) {
   claim @day.now == max((old @day).now, now) and is_same_sky(@day, old @day)
   claim @day.burned == (old @day).burned
 
-  if now <= @day.now { return }
-  @day.note_schedule(@outlook.schedule, Minute(@day.now), @overrides)
-  @day.pass_to(now)
-  @outlook = Outlook.of(@house, @day, @overrides)
+  if now > @day.now { @apply(:pass(now, [])) }
 }
 
 // Adds minutes in which each lamp is known to have burned. Those already counted change nothing.
@@ -176,44 +205,22 @@ pub fn Panel.add_burns(edit self, by_lamp: [List<Minute>]) {
   claim @day.now == (old @day).now
     or (@day.now > (old @day).now and any minutes in by_lamp { minutes.has(@day.now - 1) })
 
-  shown = @day.now
-  for lamp, minutes in by_lamp {
-    invariant every at, burn in @day.burned {
-      has_gained(burn, (old @day).burned[at], if at < lamp { by_lamp[at] } else { [] })
-    }
-
-    spec before = @day.burned
-    for done, minute in minutes {
-      invariant every at, burn in @day.burned {
-        has_gained(burn, before[at], if at == lamp { minutes[..done] } else { [] })
-      }
-
-      @day.add_burn(lamp, minute)
-    }
-  }
-
-  if @day.now > shown {
-    @day.note_schedule(@outlook.schedule, Minute(shown), @overrides)
-  }
-
-  @outlook = Outlook.of(@house, @day, @overrides)
+  latest = by_lamp.filter_map(minutes => minutes.max()).max()
+  @apply(:pass(if latest is some(minute) { minute + 1 } else { @day.now }, by_lamp))
 }
 
 pub fn Panel.add_readings(edit self, readings: [Reading]) {
   claim @day.date == (old @day).date and @day.now == (old @day).now
   claim @day.burned == (old @day).burned
 
-  if readings.is_empty() { return }
-  for reading in readings { @day.add_reading(reading) }
-  @outlook = Outlook.of(@house, @day, @overrides)
+  if not readings.is_empty() { @apply(:add_readings(readings)) }
 }
 
 pub fn Panel.forget_readings(edit self) {
   claim @day.date == (old @day).date and @day.now == (old @day).now
   claim @day.burned == (old @day).burned
 
-  @day.forget_readings()
-  @outlook = Outlook.of(@house, @day, @overrides)
+  @apply(:forget_readings)
 }
 
 // A target stops at the ends of its range.
@@ -224,9 +231,8 @@ pub fn Panel.adjust_target(edit self, bed: Size, change: Moles) {
     after.target.units == if at == bed { min(max(before + change.units, 0), 4320) } else { before }
   }
 
-  edit target = @house.beds[bed].target
-  target = (target + change).clamp(0, greenhouse.max_target)
-  @outlook = Outlook.of(@house, @day, @overrides)
+  target = (@house.beds[bed].target + change).clamp(0, greenhouse.max_target)
+  @apply(:set_target(bed, target))
 }
 
 // Just the lamps with these names are out of service from now on. What they have burned stays.
@@ -234,8 +240,7 @@ pub fn Panel.set_out_of_service(edit self, take names: Set<Text>) {
   claim identical(@day, old @day) and identical(@overrides.out_of_service, old names)
   claim has_ended_those_out(self, old @overrides)
 
-  @overrides.set_out_of_service(names, @house.lamps)
-  @outlook = Outlook.of(@house, @day, @overrides)
+  @apply(:set_out_of_service(names))
 }
 
 // Takes a lamp out of service, or puts it back.
@@ -269,12 +274,10 @@ pub fn Panel.toggle_work_light(edit self, lamp: Size, now: ClockMinute) {
     is_full_length(now, @overrides.work_end(lamp), @house.lamps[lamp], @house.beds)
   }
 
+  is_in_service = not @overrides.out_of_service.has(@house.lamps[lamp].name)
   if @overrides.work_end(lamp) > @day.now {
-    @overrides.work_lights.swap_remove(lamp)
-  } else if now == @day.now and not @overrides.out_of_service.has(@house.lamps[lamp].name) {
-    @day.note_schedule(@outlook.schedule, Minute(now), @overrides)
-    @overrides.work_lights[lamp] = work_light.end_from(Minute(now), @house.lamps[lamp], @house.beds)
+    @apply(:end_work_light(lamp))
+  } else if now == @day.now and is_in_service {
+    @apply(:start_work_light(lamp))
   }
-
-  @outlook = Outlook.of(@house, @day, @overrides)
 }
