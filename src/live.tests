@@ -78,7 +78,7 @@ fn Line.text(self) -> Text { "{@reading().at} {Int(@light).zero_pad(3)}\n" }
 
 type Edit = add(Line) | insert(u8, Line) | change(u8, Line) | delete(u8) | new_file([Line?; 3])
 
-// The readings that the panel should have, by the words of NOTES.md.
+// The readings that the panel should have, by the words of README.md.
 data Model { has: List<Reading> = [], rotated: List<Reading> = [], ever: List<Reading> = [] }
 
 fn Model.see(edit self, before: [Line], after: [Line]) {
